@@ -1,0 +1,50 @@
+# Notes
+
+## Open questions
+The brief leaves these open. Each has the answer that the app gives today.
+
+- **How much shorter is the second reading?** It counts as a share of the manuscript's words,
+  rounded up. The editor sets that share, from 10% to 90%, and it starts at 50%. It's shorter in
+  words, so in a busy season it can still take more weeks than the first.
+- **Which gap is "never shortened"?** The weeks that the author asked for. If the editor is busy,
+  the gap comes out longer. A move that's accepted can take back those extra weeks, but never the
+  ones that were asked for.
+- **Can a reading start in the week that the manuscript is ready?** Yes. "Ready" means by the Monday
+  of that week, so the earliest week that can be chosen is next week.
+- **Does the editor approve a booking?** No. Anyone can join and book at once. She can cancel a
+  booking, and disable its author.
+- **What if the editor can't work a week that's booked?** The app never moves anyone to make room.
+  She moves or cancels those books one at a time, and can then lower the week.
+
+## Rules that always hold
+1. Each reading accounts for all its words, and the second has fewer than the first.
+2. No week holds more words than the editor entered for it.
+3. A first reading never starts before the manuscript is ready.
+4. The weeks that an author asked for are left whole between the readings. Their number can go up,
+   and never down.
+5. One author's booking, delay or cancellation never moves another's dates. Nor does a change to the
+   editor's weeks.
+6. Authors never see each other's names, addresses, titles, notes or bookings. All that they learn
+   is how much room each week has left.
+7. A preview changes nothing. An author keeps their dates until they accept new ones, and then gets
+   just the ones that they were shown, or else keeps the old ones.
+8. Nothing new is put in a week that has begun, and an author can't move a reading that has begun.
+
+### Who may do what
+| | A visitor | An author | The editor |
+|-|-|-|-|
+| Join and sign in | yes | yes | yes |
+| See the room that's left, preview dates, and book in their own name | no | yes | yes |
+| See, move or cancel a book | no | their own | any |
+| Enter her weeks, and set the second reading's share | no | no | yes |
+| See the whole calendar, and invite or disable people | no | no | yes |
+
+## Other rules that a user would notice
+- There's one calendar. Every account that has the editor's role shares it.
+- A week runs from Monday to Sunday, and begins at midnight UTC.
+- The editor can enter this week and the next 104. A week that she hasn't entered has no room.
+- A manuscript has 1,000 to 500,000 words, a rewrite takes 1 to 52 weeks, and a week holds up to
+  500,000 words.
+- A reading takes all the spare room of each week in turn. It skips a full week, and can share a
+  week with other books.
+- A book is only booked if both of its readings fit.
