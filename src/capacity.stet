@@ -1,11 +1,16 @@
 // The words that the editor can read in each coming week.
-import server/backend { Now, Staff }
+import calls { Edit }
+import server/backend { Now, Staff, Tx }
+import ../share/weeks
 import ../share/weeks { Week, week_of, weeks_ahead }
-import ./state { State }
+import ./state { Load, State }
 
 pub type Capacity = state.Capacity
 
-pub data WeekLoad { key week: Week, capacity: Capacity, booked: Int, is_entered: Bool }
+// `words` is none for a week that she has left blank.
+pub data Entry { words: Capacity? }
+
+pub data WeekLoad { key week: Week, entry: Entry, booked: Int }
 
 // Starts with this week, and has every week that she can enter.
 export query coming_weeks(_: Staff, db: State, now: Now) -> List<WeekLoad> {
@@ -13,6 +18,67 @@ export query coming_weeks(_: Staff, db: State, now: Now) -> List<WeekLoad> {
 }
 
 pub fn week_load(db: State, week: Week) -> WeekLoad {
-  load = db.load(week)
-  WeekLoad { week, capacity: load.capacity, booked: load.booked, is_entered: db.loads.has(week) }
+  WeekLoad { week, entry: entry_for(db, week), booked: db.load(week).booked }
+}
+
+fn entry_for(db: State, week: Week) -> Entry { Entry { words: db.loads.get(week)?.capacity } }
+
+export mutation set_week(
+  _: Staff,
+  edit db: State,
+  edit tx: Tx,
+  week: Week,
+  change: Edit<Entry>,
+) -> Entry {
+  check_in_reach(week, week_of(tx.now))
+  entry = change.over(entry_for(db, week))
+  set_capacity(edit db, week, entry.words else 0)
+  if entry.words is none { db.loads.remove(week) }
+  entry
+}
+
+// Gives a run of weeks the same capacity, and returns how many it set. If one of them has more than
+// that booked, none is changed.
+export mutation fill(
+  _: Staff,
+  edit db: State,
+  edit tx: Tx,
+  from: Week,
+  through: Week,
+  words: Capacity,
+  only_blank: Bool,
+) -> Int {
+  check_in_reach(from, week_of(tx.now))
+  check_in_reach(through, week_of(tx.now))
+  if through < from {
+    fail calls.invalid("The last week can't come before the first.", field: "through")
+  }
+
+  var filled = 0
+  for week in from..=through {
+    if only_blank and db.loads.has(week) { continue }
+    set_capacity(edit db, week, words)
+    filled += 1
+  }
+
+  filled
+}
+
+fn check_in_reach(week: Week, this_week: Week) {
+  if week < this_week {
+    fail calls.invalid("You can't change {weeks.describe(week)}, which is over.")
+  }
+
+  if week > this_week + weeks_ahead { fail calls.invalid("You can only plan two years ahead.") }
+}
+
+fn set_capacity(edit db: State, week: Week, capacity: Capacity) {
+  booked = db.load(week).booked
+  if capacity < booked {
+    fail calls.invalid(
+      "You've promised {booked.with_commas()} words in {weeks.describe(week)}. To go lower, first move or cancel a book."
+    )
+  }
+
+  db.loads.put(week, Load { capacity, booked })
 }

@@ -1,18 +1,88 @@
-import server/scenarios { anonymous }
+import test_tabs { css }
+import server/scenarios { TestClient, anonymous, wait }
 import ./account { joined, signed_in }
 import ./main { play, week }
+
+// Signs the editor in, and gives her this many words in each of the next 30 weeks.
+pub fn editor_reading(words: Capacity) -> TestClient {
+  editor = signed_in("editor")
+  _ = editor.send(Server.capacity.fill(week(1), week(30), words, false))
+  editor
+}
+
+// The words that she has entered for this week and the next few.
+fn entered(editor: TestClient, count: Size) -> List<Capacity?> {
+  editor.send(Server.capacity.coming_weeks())[..count].map(load => load.entry.words)
+}
 
 test "a new calendar has two years of weeks, none with any room" with scenarios {
   play(() => {
     coming = signed_in("editor").send(Server.capacity.coming_weeks())
     expect coming.size == 105 and coming[0].week == week(0) and coming[104].week == week(104)
-    expect coming.all(it => it.capacity == 0 and not it.is_entered)
+    expect coming.all(it => it.entry.words is none)
   })
 }
 
-test "only the editor sees her weeks" with scenarios {
+test "only the editor sees or changes her weeks" with scenarios {
   play(() => {
-    expect joined("ann").send(Server.capacity.coming_weeks()) fails e and e.kind is :forbidden
+    (ann, change) = (joined("ann"), Edit.of(Entry { words: none }, Entry { words: 9 }))
+    expect ann.send(Server.capacity.coming_weeks()) fails e and e.kind is :forbidden
+    expect ann.send(Server.capacity.set_week(week(1), change)) fails e and e.kind is :forbidden
+    expect ann.send(Server.capacity.fill(week(1), week(2), 9, false)) fails e
+      and e.kind is :forbidden
     expect anonymous().send(Server.capacity.coming_weeks()) fails e and e.kind is :signed_out
+  })
+}
+
+test "filling a run can leave alone the weeks that she has entered" with scenarios {
+  play(() => {
+    editor = signed_in("editor")
+    expect editor.send(Server.capacity.fill(week(2), week(2), 0, false)) == 1
+    expect editor.send(Server.capacity.fill(week(1), week(3), 500, true)) == 2
+    expect entered(editor, 5) == [none, some(500), some(0), some(500), none]
+    expect editor.send(Server.capacity.fill(week(2), week(3), 700, false)) == 2
+    expect entered(editor, 5) == [none, some(500), some(700), some(700), none]
+  })
+}
+
+test "a run can't be backward, in the past or over two years off" with scenarios {
+  play(() => {
+    editor = signed_in("editor")
+    expect editor.send(Server.capacity.fill(week(3), week(2), 9, false)) fails e
+      and e.message == "The last week can't come before the first."
+    expect editor.send(Server.capacity.fill(week(0), week(105), 9, false)) fails e
+      and e.message == "You can only plan two years ahead."
+    wait(168h)
+    expect signed_in("editor").send(Server.capacity.fill(week(0), week(2), 9, false)) fails e
+      and e.message == "You can't change the week of March 1, 2027, which is over."
+  })
+}
+
+test "an old screen doesn't overwrite a week that was changed elsewhere" with scenarios {
+  play(() => {
+    editor = editor_reading(500)
+    stale = Edit.of(Entry { words: none }, Entry { words: 900 })
+    expect editor.send(Server.capacity.set_week(week(1), stale)) fails e
+      and e.code == "changed_elsewhere"
+  })
+}
+
+// ## Through the page
+
+test "the editor fills her weeks, takes one off and clears another" with scenarios, test_tabs {
+  play(() => {
+    editor = signed_in("editor")
+    tab = editor.open_tab("/weeks")
+    tab.type("Words a week", "30,000")
+    tab.type("Through the week of", "Mar 22, 2027")
+    tab.click("Fill these weeks")
+    expect tab.is_visible("Filled 4 weeks.")
+
+    tab.type("Words in the week of Mar 8, 2027", "0")
+    tab.press("enter")
+    tab.type("Words in the week of Mar 15, 2027", "")
+    tab.press("tab")
+    expect entered(editor, 5) == [some(30_000), some(0), none, some(30_000), none]
+    expect tab.texts(css(".tile small"))[..4] == ["All free", "Week off", "Not open", "All free"]
   })
 }

@@ -2,6 +2,7 @@
 import avatar { Avatar }
 import icons { Icon }
 import router
+import widgets/toasts
 import ../../src/account
 import ./sign_in { SignInAgain }
 
@@ -28,6 +29,7 @@ pub view Shell(children: view()) in Layout {
       <a class="brand" href="/"><Icon name={icons.book_open_text}/>"Two Passes"</a>
       <nav>
         if @me.is_editor {
+          <NavLink to="/weeks"><Icon name={icons.gauge}/>"Your weeks"</NavLink>
           <NavLink to="/people"><Icon name={icons.users}/>"People"</NavLink>
         }
       </nav>
@@ -41,6 +43,7 @@ pub view Shell(children: view()) in Layout {
     </header>
     children()
   </div>
+  <toasts.ToastList/>
 }
 
 view NavLink(to: Href, children: view()) {

@@ -1,0 +1,123 @@
+// Where the editor says how many words she can read in each coming week.
+import editing { Draft }
+import locale
+import widgets/toasts
+import ../../share/weeks { Week, monday, weeks_ahead }
+import ../../src/capacity { WeekLoad }
+import ./layout { Field, Shell }
+import ./week_options { WeekOptions }
+import ./wording
+
+data Month { key name: Text, weeks: List<WeekLoad> }
+
+const months_at_first = 9
+
+view WeeksScreen() at "/weeks" in Shell {
+  live coming = await Server.capacity.coming_weeks()
+  live months = by_month(@coming)
+  var shows_all = false
+
+  <title>"Your weeks"</title>
+  <main class="flow">
+    <hgroup>
+      <h1>"Your weeks"</h1>
+      <p>"Say how many words you can read in each week. Authors can only book what you enter."</p>
+    </hgroup>
+    <div class="with-sidebar">
+      <div class="stack">
+        if @coming.first() is some(first) { <FillForm this_week={first.week}/> }
+      </div>
+      <div class="stack months">
+        for i, month in @months if @shows_all or i < months_at_first { <MonthRow month={month}/> }
+        if not @shows_all {
+          <button on.click={@shows_all = true}>"Show all two years"</button>
+        }
+      </div>
+    </div>
+  </main>
+}
+
+// A week belongs to the month that its Monday is in.
+fn by_month(loads: [WeekLoad]) -> List<Month> {
+  var grouped = Map<Text, List<WeekLoad>>()
+  for load in loads {
+    grouped.get_or_insert(locale.date(monday(load.week), :month_and_year), []).push(load)
+  }
+
+  grouped.map((name, weeks) => Month { name, weeks })
+}
+
+view FillForm(this_week: Week) {
+  <form
+    class="card"
+    on.submit={
+      filled = await Server.capacity.fill(form)
+      if filled == 0 {
+        toasts.show("None of those weeks was blank, so nothing changed.")
+      } else {
+        toasts.show("Filled {wording.weeks(filled)}.", kind: :success)
+      }
+    }
+  >
+    <h2>"Fill a run of weeks"</h2>
+    <Field label="Words a week" name="words" inputmode="numeric" placeholder="30,000" required/>
+    <label>
+      "From the week of"
+      <select name="from" value={this_week}>
+        <WeekOptions from={this_week} through={this_week + weeks_ahead}/>
+      </select>
+    </label>
+    <label>
+      "Through the week of"
+      <select name="through" value={this_week + 25}>
+        <WeekOptions from={this_week} through={this_week + weeks_ahead}/>
+      </select>
+    </label>
+    <label><input type="checkbox" name="only_blank" checked/> "Only weeks that are blank"</label>
+    <button class="primary">"Fill these weeks"</button>
+  </form>
+}
+
+view MonthRow(month: Month) {
+  <div class="month">
+    <h2>{month.name}</h2>
+    <div class="tiles">
+      for load in month.weeks { <WeekTile load={load}/> }
+    </div>
+  </div>
+}
+
+// A week is saved as soon as she leaves its field, or presses Enter.
+view WeekTile(load: WeekLoad) {
+  var draft = Draft.of(load.entry)
+  live capacity = load.entry.words else 0
+
+  <form
+    class="tile"
+    class.closed={@capacity == 0}
+    edits={edit @draft}
+    key={load.week}
+    on.submit={await Server.capacity.set_week(load.week, form)}
+  >
+    <label>
+      {wording.short_date(load.week)}
+      <input
+        aria-label="Words in the week of {wording.full_date(load.week)}"
+        inputmode="numeric"
+        placeholder="—"
+        value={edit @draft.words}
+        on.change={form.submit()}
+      />
+    </label>
+    <div class="meter"><div style.width="{load.booked * 100 / max(@capacity, 1)}%"></div></div>
+    <small>{summary(load)}</small>
+  </form>
+}
+
+fn summary(load: WeekLoad) -> Text {
+  capacity = load.entry.words else return "Not open"
+  if capacity == 0 { return "Week off" }
+  if load.booked == 0 { return "All free" }
+  if load.booked == capacity { return "Full" }
+  "{load.booked.with_commas()} booked"
+}
