@@ -4,7 +4,7 @@ import time
 // Week 0 began on Monday, January 5, 1970. The limit keeps every week within the year 9999.
 pub type Week = Int where 0 <= it <= last_week, "Choose a week."
 
-const last_week = 400_000
+pub const last_week = 400_000
 const first_monday = 4  // as a day number
 
 // How many weeks after this one the editor can enter.

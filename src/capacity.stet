@@ -1,14 +1,13 @@
 // The words that the editor can read in each coming week.
 import calls { Edit }
 import server/backend { Now, Staff, Tx }
+import ../share/plan { Words }
 import ../share/weeks
 import ../share/weeks { Week, week_of, weeks_ahead }
 import ./state { Load, State }
 
-pub type Capacity = state.Capacity
-
 // `words` is none for a week that she has left blank.
-pub data Entry { words: Capacity? }
+pub data Entry { words: Words? }
 
 pub data WeekLoad { key week: Week, entry: Entry, booked: Int }
 
@@ -45,7 +44,7 @@ export mutation fill(
   edit tx: Tx,
   from: Week,
   through: Week,
-  words: Capacity,
+  words: Words,
   only_blank: Bool,
 ) -> Int {
   check_in_reach(from, week_of(tx.now))
@@ -72,7 +71,7 @@ fn check_in_reach(week: Week, this_week: Week) {
   if week > this_week + weeks_ahead { fail calls.invalid("You can only plan two years ahead.") }
 }
 
-fn set_capacity(edit db: State, week: Week, capacity: Capacity) {
+fn set_capacity(edit db: State, week: Week, capacity: Words) {
   booked = db.load(week).booked
   if capacity < booked {
     fail calls.invalid(

@@ -4,14 +4,14 @@ import ./account { joined, signed_in }
 import ./main { play, week }
 
 // Signs the editor in, and gives her this many words in each of the next 30 weeks.
-pub fn editor_reading(words: Capacity) -> TestClient {
+pub fn editor_reading(words: Words) -> TestClient {
   editor = signed_in("editor")
   _ = editor.send(Server.capacity.fill(week(1), week(30), words, false))
   editor
 }
 
 // The words that she has entered for this week and the next few.
-fn entered(editor: TestClient, count: Size) -> List<Capacity?> {
+fn entered(editor: TestClient, count: Size) -> List<Words?> {
   editor.send(Server.capacity.coming_weeks())[..count].map(load => load.entry.words)
 }
 

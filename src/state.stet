@@ -4,6 +4,7 @@ import server/members
 import server/private_rows { Private }
 import server/saved_state
 import server/store
+import ../share/plan { Words }
 import ../share/weeks { Week }
 import ./roles { Role }
 
@@ -11,11 +12,9 @@ import ./roles { Role }
 pub type UserName = Text
   where not it.is_blank() and it.char_count() <= 100, "Enter a name of up to 100 characters."
 
-pub type Capacity = Int where 0 <= it <= 500_000, "Enter 0 to 500,000 words."
-
 // How many words the editor can read in one week, and how many of those are spoken for. An
 // overfilled week can't be made, so it can't be saved.
-pub data Load { capacity: Capacity = 0, booked: Int = 0 } where 0 <= booked <= capacity
+pub data Load { capacity: Words = 0, booked: Int = 0 } where 0 <= booked <= capacity
 
 pub type State {
   pub names: store.Table<Text, Private<UserName>> = store.Table(),  // by user id

@@ -48,6 +48,7 @@ fn by_month(loads: [WeekLoad]) -> List<Month> {
 }
 
 view FillForm(this_week: Week) {
+  // allow(unchecked-edit): It only suggests the weeks, and shows nothing that it replaces.
   <form
     class="card"
     on.submit={

@@ -1,0 +1,53 @@
+// A book's plan: two readings with a rewrite between them. The rules are on the types, so a plan
+// that drops a word or cuts the rewrite short can't be made, sent or saved.
+import ./weeks { Week }
+
+pub type Words = Int where 0 <= it <= 500_000, "Enter 0 to 500,000 words."
+pub type Length = Int where 1_000 <= it <= 500_000, "Enter 1,000 to 500,000 words."
+pub type RewriteWeeks = Int where 1 <= it <= 52, "Enter 1 to 52 weeks."
+pub type Percent = Int where 10 <= it <= 90, "Enter a share from 10% to 90%."
+
+// What an author asks for. The manuscript is ready by the Monday of the week `ready`.
+pub data Request { words: Length, ready: Week, rewrite_weeks: RewriteWeeks }
+
+// The words that are read in each week from `start` on. A week in the middle may have none.
+pub data Reading { start: Week, by_week: List<Words> }
+  where by_week.size > 0
+    and by_week[0] > 0
+    and by_week[by_week.size - 1] > 0
+    and start + by_week.size - 1 <= weeks.last_week
+
+// The last week of the reading.
+pub fn Reading.end(self) -> Week { @start + @by_week.size - 1 }
+
+pub fn Reading.words_in(self, week: Week) -> Words { @by_week.get(week - @start) else 0 }
+
+pub fn Reading.total(self) -> Int { @by_week.sum() }
+
+// How many words the second reading counts as.
+pub fn second_length(words: Length, percent: Percent) -> Words {
+  claim 0 < result < words
+  claim result * 100 >= words * percent and (result - 1) * 100 < words * percent
+
+  (words * percent).ceil_div(100)
+}
+
+// `percent` is the second reading's share, as it was when the book was booked.
+pub data Plan { request: Request, percent: Percent, first: Reading, second: Reading }
+  where is_sound(request, percent, first, second)
+
+pub fn is_sound(request: Request, percent: Percent, first: Reading, second: Reading) -> Bool {
+  first.total() == request.words
+    and second.total() == second_length(request.words, percent)
+    and first.start >= request.ready
+    and second.start > first.end() + request.rewrite_weeks
+}
+
+pub fn Plan.words_in(self, week: Week) -> Int { @first.words_in(week) + @second.words_in(week) }
+
+// The whole weeks between the readings. That's more than were asked for if the editor is busy.
+pub fn Plan.gap(self) -> Int {
+  claim result >= @request.rewrite_weeks
+
+  @second.start - @first.end() - 1
+}
