@@ -4,21 +4,47 @@ import server/members
 import server/private_rows { Private }
 import server/saved_state
 import server/store
-import ../share/plan { Words }
-import ../share/weeks { Week }
+import ../share/plan { Percent, Plan, Words }
+import ../share/weeks { Week, week_of }
 import ./roles { Role }
+import ./rules
 
 // A form shows the message that follows each `where`.
 pub type UserName = Text
   where not it.is_blank() and it.char_count() <= 100, "Enter a name of up to 100 characters."
 
+pub type Title = Text
+  where not it.is_blank() and it.char_count() <= 200, "Enter a title of up to 200 characters."
+
+pub type Note = Text where it.char_count() <= 2_000, "Keep the note to 2,000 characters."
+
 // How many words the editor can read in one week, and how many of those are spoken for. An
 // overfilled week can't be made, so it can't be saved.
 pub data Load { capacity: Words = 0, booked: Int = 0 } where 0 <= booked <= capacity
 
+pub fn Load.spare(self) -> Words { @capacity - @booked }
+
+// A book's place in the calendar. What the book is called is kept apart, in a private row.
+pub data Booking { author_id: Text, plan: Plan, is_canceled: Bool = false }
+
+pub fn Booking.words_in(self, week: Week) -> Int {
+  if @is_canceled { 0 } else { @plan.words_in(week) }
+}
+
+pub data BookingIndexes { author: store.Index<Text> }
+
+pub BookingIndexes is store.Indexes<Text, Booking> {
+  fn add_keys(edit self, _id: Text, booking: Booking) { @author.add(booking.author_id) }
+}
+
+pub data Manuscript { title: Title, note: Note }
+
 pub type State {
   pub names: store.Table<Text, Private<UserName>> = store.Table(),  // by user id
   pub loads: store.Table<Week, Load> = store.Table(),
+  pub bookings: store.Table<Text, Booking, store.InMemory, BookingIndexes> = store.Table(),
+  pub manuscripts: store.Table<Text, Private<Manuscript>> = store.Table(),  // by booking id
+  pub second_percent: Percent = 50,  // the second reading's share, for new bookings
 }
 
 pub State is store.Tables
@@ -45,18 +71,59 @@ pub State is saved_state.Stored {
   // This runs after every change, whichever mutation, job or sign-up made it. If a rule is broken,
   // nothing is saved.
   fn rules(before: State, after: State, edit tx: saved_state.Tx) {
-    State { names, loads } = after
+    State { names, loads, bookings, manuscripts, second_percent } = after
     is_editor = roles.is_editor(tx.role)
 
     only_own_name = names.all_changes(before.names, (member_id, _, _) => member_id == tx.user_id)
     tx.guard_rule("only the editor can set someone else's name", only_own_name or is_editor)
 
-    same_capacities = loads.all_changes(before.loads, (week, _, _) => {
-      after.load(week).capacity == before.load(week).capacity
+    only_own_titles = manuscripts.all_changes(before.manuscripts, (id, was, now) => {
+      (was?.owner else tx.user_id) == tx.user_id
+        and now?.owner == tx.user_id
+        and bookings.get(id)?.author_id == tx.user_id
     })
 
-    kept_capacities =
-      tx.keeps_rule("only the editor says how much she can read", same_capacities or is_editor)
-    proved require kept_capacities
+    tx.guard_rule("only its author can name a book", only_own_titles)
+
+    same_terms = second_percent == before.second_percent
+      and loads.all_changes(before.loads, (week, _, _) => {
+        after.load(week).capacity == before.load(week).capacity
+      })
+
+    kept_terms = tx.keeps_rule("only the editor says how much she reads", same_terms or is_editor)
+    proved require kept_terms
+
+    only_own_dates = bookings.all_changes(before.bookings, (_, was, now) => {
+      rules.is_theirs_to_change(was, now, tx.user_id, is_editor)
+    })
+
+    kept_dates = tx.keeps_rule("one author never changes another's dates", only_own_dates)
+    proved require kept_dates
+
+    whole_rewrites =
+      bookings.all_changes(before.bookings, (_, was, now) => rules.keeps_rewrite(was, now))
+    kept_rewrites = tx.keeps_rule("a rewrite is never shortened", whole_rewrites)
+    proved require kept_rewrites
+
+    in_time = bookings.all_changes(before.bookings, (_, was, now) => {
+      rules.respects_the_past(was, now, week_of(tx.now), is_editor)
+    })
+
+    kept_in_time = tx.keeps_rule("a week that has begun isn't planned again", in_time)
+    proved require kept_in_time
+  }
+
+  // A Load can't be over its capacity, so while its total is right, no week is overfilled.
+  fn invariants(before: State, after: State, edit checks: saved_state.Checks) {
+    totals_are_right = after.loads.all_changes(
+      before.loads,
+      (week, _, _) => rules.total_follows(before, after, week),
+    )
+      and after.bookings.all_changes(before.bookings, (_, was, now) => {
+        rules.totals_follow(before, after, was) and rules.totals_follow(before, after, now)
+      })
+
+    kept_totals = checks.keeps_rule("a week's total is the sum of its readings", totals_are_right)
+    proved require kept_totals
   }
 }

@@ -1,14 +1,47 @@
 // These tests break each rule in `State.rules` on purpose. The mutations never do, so nothing else
 // would notice if a rule were weakened or removed.
+import ../share/plan { Reading, Request, RewriteWeeks }
+import ../share/weeks { monday }
+import ./ledger
+
+// 1,000 words, with each reading in a single week.
+fn booking_for(
+  author_id: Str,
+  first: Week,
+  second: Week,
+  rewrite_weeks: RewriteWeeks = 2,
+) -> Booking {
+  plan = Plan {
+    request: Request { words: 1_000, ready: first, rewrite_weeks },
+    percent: 50,
+    first: Reading { start: first, by_week: [1_000] },
+    second: Reading { start: second, by_week: [500] },
+  }
+
+  Booking { author_id, plan }
+}
+
+// Ann's book is read in weeks 10 and 14.
+fn sample_state() -> State {
+  var sample = State {}
+  for week in 0..30 { sample.loads.put(week, Load { capacity: 2_000 }) }
+  ledger.save(edit sample, "anns", booking_for("ann", 10, 14))
+  sample
+}
 
 // Returns whether the rules let `user_id` make this edit. Only "eve" is an editor.
-fn is_allowed(user_id: Str, make_edit: fn(edit State)) -> Bool {
-  before = State {}
+fn is_allowed(user_id: Str, this_week: Week = 5, make_edit: fn(edit State)) -> Bool {
+  before = sample_state()
   role: Role = if user_id == "eve" { :editor } else { :author }
-  var after = copy before, tx = saved_state.fake_tx(user_id, Moment.epoch(), role.rank())
+  var after = copy before
+  var tx = saved_state.fake_tx(user_id, monday(this_week).start_of_day(), role.rank())
   make_edit(edit after)
   saved_state.run_rules(before, after, edit tx)
   tx.broken_rule is none
+}
+
+fn may_save(user_id: Str, id: Str, booking: Booking, this_week: Week = 5) -> Bool {
+  is_allowed(user_id, this_week, current => ledger.save(edit current, id, booking))
 }
 
 test "only the editor can set someone else's name" {
@@ -17,7 +50,60 @@ test "only the editor can set someone else's name" {
   expect not is_allowed("bo", current => current.names.put("ann", name))
 }
 
-test "only the editor says how much she can read" {
+test "only the editor says how much she reads" {
   expect is_allowed("eve", current => current.loads.put(9, Load { capacity: 100 }))
   expect not is_allowed("ann", current => current.loads.put(9, Load { capacity: 100 }))
+  expect is_allowed("eve", current => { current.second_percent = 10 })
+  expect not is_allowed("ann", current => { current.second_percent = 10 })
+}
+
+fn name_book(edit current: State, owner: Str) {
+  current.manuscripts.put("anns", Private(owner, Manuscript { title: "Salt", note: "" }))
+}
+
+test "only its author can name a book" {
+  expect is_allowed("ann", current => name_book(edit current, "ann"))
+  expect not is_allowed("ann", current => name_book(edit current, "bo"))
+  expect not is_allowed("bo", current => name_book(edit current, each("ann", "bo")))
+}
+
+test "one author never changes another's dates" {
+  expect may_save(each("ann", "eve"), "anns", booking_for("ann", 11, 15))
+  expect may_save("bo", "new", booking_for("bo", 11, 15))
+  expect not may_save("bo", "anns", booking_for(each("ann", "bo"), 11, 15))
+  expect not may_save("bo", "anns", Booking { ..booking_for("ann", 10, 14), is_canceled: true })
+  expect not may_save("bo", "new", booking_for("ann", 11, 15))
+  expect not may_save("eve", "anns", booking_for("bo", 10, 14))
+}
+
+test "a rewrite is never shortened, even by the editor" {
+  expect may_save("ann", "anns", booking_for("ann", 10, 14, rewrite_weeks: 3))
+  expect not may_save(each("ann", "eve"), "anns", booking_for("ann", 10, 14, rewrite_weeks: 1))
+}
+
+test "a week that has begun isn't planned again" {
+  expect may_save("bo", "new", booking_for("bo", 6, 15))
+  expect not may_save("bo", "new", booking_for("bo", 5, 15))
+  expect not may_save("eve", "anns", booking_for("ann", 5, 14))
+  expect may_save("ann", "anns", booking_for("ann", 10, 15), this_week: 13)
+  expect not may_save("ann", "anns", booking_for("ann", 11, 14), this_week: 10)
+  expect not may_save("ann", "anns", booking_for("ann", 10, 15), this_week: 14)
+  expect may_save("eve", "anns", booking_for("ann", 11, 14), this_week: 10)
+}
+
+test "a week's total is the sum of its readings" {
+  expect not is_allowed("bo", current => current.bookings.put("new", booking_for("bo", 10, 14)))
+  expect not is_allowed("ann", current => current.bookings.put("anns", booking_for("ann", 10, 15)))
+  expect not is_allowed("eve", current => current.loads.remove(10))
+  expect not is_allowed("bo", current => current.loads.put(14, Load {
+    capacity: 2_000,
+    booked: 499,
+  }))
+}
+
+test "moving a book gives back its old words, and leaves a neighbor's" {
+  var sample = sample_state()
+  ledger.save(edit sample, "bos", booking_for("bo", 10, 15))
+  ledger.save(edit sample, "anns", booking_for("ann", 11, 15))
+  expect ledger.room(sample, 9).by_week[..6] == [1_000, 1_000, 2_000, 2_000, 2_000, 1_000]
 }

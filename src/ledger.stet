@@ -1,0 +1,45 @@
+// Keeps each week's total in step with the bookings, and says what room that leaves.
+import ../share/weeks { Week, last_week, weeks_ahead }
+import ./planner { Room }
+import ./state { Booking, Load, State }
+
+// The spare room from next week on, since this one has begun.
+pub fn room(db: State, this_week: Week) -> Room {
+  claim result.start > this_week or result.by_week.is_empty()
+  claim every week: Week { result.spare(week) <= db.load(week).spare() }
+
+  start = min(this_week + 1, last_week)
+  count = min(weeks_ahead, last_week - start)
+  Room { start, by_week: List.filled_by(count, ahead => db.load(start + ahead).spare()) }
+}
+
+// Adds or replaces one booking. Its old words are given back and its new ones taken in one step, so
+// there's never a moment when an author has no dates.
+pub fn save(edit db: State, id: Str, booking: Booking) {
+  claim db.bookings.row(id) == booking and db.bookings.differs_only_at(old db.bookings, id)
+  claim every week: Week {
+    db.load(week).capacity == (old db).load(week).capacity
+      and db.load(week).booked - (old db).load(week).booked
+        == booking.words_in(week) - words_in((old db).bookings.get(id), week)
+  }
+
+  previous = db.bookings.get(id)
+  from = min(booking.plan.first.start, previous?.plan.first.start else last_week)
+  through = max(booking.plan.second.end(), previous?.plan.second.end() else 0)
+  for week in from..=through {
+    invariant every other: Week {
+      db.load(other).capacity == (old db).load(other).capacity
+        and db.load(other).booked - (old db).load(other).booked
+          == if other < week { booking.words_in(other) - words_in(previous, other) } else { 0 }
+    }
+
+    change = booking.words_in(week) - words_in(previous, week)
+    if change == 0 { continue }
+    load = db.load(week)
+    db.loads.put(week, Load { ..load, booked: load.booked + change })
+  }
+
+  db.bookings.put(id, booking)
+}
+
+fn words_in(booking: Booking?, week: Week) -> Int { booking?.words_in(week) else 0 }
