@@ -1,9 +1,10 @@
 // Who may see and do what. Queries and mutations get their rows from these functions, and don't
 // test the user themselves. An export that takes `Staff` is only for the editor.
+import calls
 import server/backend { User }
 import server/private_rows { Private }
 import ./roles
-import ./state { State }
+import ./state { Booking, Manuscript, State }
 
 pub fn is_editor(user: User) -> Bool { roles.is_editor(user.role) }
 
@@ -23,3 +24,27 @@ pub fn name_of(db: State, user: User, person_id: Str) -> Text {
   stored = db.names.get(person_id) else return ""
   open(user, stored) else ""
 }
+
+pub fn own_booking_ids(db: State, user: User) -> List<Text> {
+  db.bookings.all_with_key(it => it.author, user.id).keys()
+}
+
+// Another author gets the same answer as for a book that doesn't exist.
+pub fn booking(db: State, user: User, id: Str) -> Booking {
+  claim succeeds
+    == (db.bookings.row(id) is some(saved) and (saved.author_id == user.id or is_editor(user)))
+  claim if succeeds { db.bookings.row(id) == result }
+
+  if db.bookings.get(id) is some(found) and (found.author_id == user.id or is_editor(user)) {
+    return found
+  }
+
+  fail no_such_book()
+}
+
+pub fn manuscript(db: State, user: User, id: Str) -> Manuscript {
+  stored = db.manuscripts.get(id) else fail no_such_book()
+  open(user, stored) else fail no_such_book()
+}
+
+fn no_such_book() -> calls.CallError { calls.not_found("We can't find that book.") }

@@ -1,9 +1,14 @@
+import calls { Seen }
 import server/access_test { Customer }
 import server/scenarios { anonymous }
 import server/two_worlds
 import ./account { joined, signed_in }
+import ./books { Details }
+import ./capacity { editor_reading }
 import ./main { play }
+import ./offers { asking, booked, offered }
 import ./people { invited }
+import ./state
 
 // This fails if an author can see or change what's another's, or use what's only for the editor. It
 // finds each export by itself.
@@ -12,12 +17,17 @@ test "each route keeps users apart" with scenarios {
   access_test.run(play, set_up_users, [
     :shared("/_calls/account/join"),
     :shared("/_calls/reset/*"),
+
+    // Every booking takes from the same weeks, and every author may see what room is left.
+    :shared_table("loads"),
+    :shared_reply("/_calls/offers/availability"),
+    :shared_reply("/_calls/offers/preview"),
   ])
 }
 
 // The test above lets a `:shared` route send anything. This one plays a scene twice, changing only
 // a secret, and fails if any route then sends an outsider something different.
-test "only the editor can tell what an author's email address is" with scenarios {
+test "only the editor can tell an author's name or email address" with scenarios {
   set_time_limit(5m)
   two_worlds.run(play, worlds => {
     (editor, (bo, _)) = (signed_in("editor"), invited("bo"))
@@ -25,17 +35,37 @@ test "only the editor can tell what an author's email address is" with scenarios
       owner: editor,
       outsiders: [bo, anonymous()],
       () => editor.post_call(Server.people.invite("Ann", "ann@example.com", :author)),
-      () => editor.post_call(Server.people.invite("Ann", "amy@example.com", :author)),
+      () => editor.post_call(Server.people.invite("Amy", "amy@example.com", :author)),
     )
+  })
+}
+
+test "an author can't tell what another's book is called, or what its note says" with scenarios {
+  set_time_limit(5m)
+  two_worlds.run(play, worlds => {
+    (_, ann, bo) = (editor_reading(30_000), joined("ann"), joined("bo"))
+    _ = booked(bo, "Moth", asking(40_000, 1, 2))
+    shown = Seen.of(offered(ann, asking(40_000, 1, 2)))
+    _ = worlds.secretly_either(
+      owner: ann,
+      outsiders: [bo, anonymous()],
+      () => ann.post_call(Server.offers.book(shown, Details { title: "Salt", note: "A saga" })),
+      () => ann.post_call(Server.offers.book(shown, Details { title: "Tides", note: "" })),
+    )
+
+    _ = booked(bo, "Lamp", asking(40_000, 1, 2))
   })
 }
 
 // This is called for each of two users, on one server. If the test can't make an export work, it
 // prints a line to add here, and a release waits for that.
 fn set_up_users(name: Str) -> Customer {
-  (author, signed_out, editor) = (joined(name), joined("old-{name}"), signed_in("editor"))
+  (author, signed_out, editor) = (joined(name), joined("old-{name}"), editor_reading(500_000))
   expect signed_out.post("/_calls/sign_out", "").status() == 204
   (leaver, leaver_id) = invited("left-{name}", :editor)
+
+  // The book is small, so that the same dates can be booked again and again.
+  _ = booked(author, state.Title.of("The {name} book") else never, asking(1_000, 2, 3))
   Customer {
     people: [author],
     staff: [copy editor],

@@ -13,17 +13,25 @@ pub fn room(db: State, this_week: Week) -> Room {
   Room { start, by_week: List.filled_by(count, ahead => db.load(start + ahead).spare()) }
 }
 
-// Adds or replaces one booking. Its old words are given back and its new ones taken in one step, so
-// there's never a moment when an author has no dates.
-pub fn save(edit db: State, id: Str, booking: Booking) {
-  claim db.bookings.row(id) == booking and db.bookings.differs_only_at(old db.bookings, id)
+pub fn add(edit db: State, id: Str, take booking: Booking) {
+  shift_words(edit db, none, booking)
+  db.bookings.insert(id, booking)
+}
+
+// A book's old words are given back and its new ones taken in one change, so there's never a moment
+// when its author has no dates.
+pub fn replace(edit db: State, id: Str, take booking: Booking) {
+  shift_words(edit db, db.bookings.get(id), booking)
+  db.bookings.put(id, booking)
+}
+
+fn shift_words(edit db: State, previous: Booking?, booking: Booking) {
   claim every week: Week {
     db.load(week).capacity == (old db).load(week).capacity
       and db.load(week).booked - (old db).load(week).booked
-        == booking.words_in(week) - words_in((old db).bookings.get(id), week)
+        == booking.words_in(week) - words_in(previous, week)
   }
 
-  previous = db.bookings.get(id)
   from = min(booking.plan.first.start, previous?.plan.first.start else last_week)
   through = max(booking.plan.second.end(), previous?.plan.second.end() else 0)
   for week in from..=through {
@@ -38,8 +46,6 @@ pub fn save(edit db: State, id: Str, booking: Booking) {
     load = db.load(week)
     db.loads.put(week, Load { ..load, booked: load.booked + change })
   }
-
-  db.bookings.put(id, booking)
 }
 
 fn words_in(booking: Booking?, week: Week) -> Int { booking?.words_in(week) else 0 }

@@ -3,7 +3,9 @@ import server/backend
 import server/http
 import ./account
 import ./account_mail
+import ./books
 import ./capacity
+import ./offers
 import ./people
 import ./reset
 import ./state { database }
@@ -18,7 +20,9 @@ pub fn config() -> http.Config {
 // A file's add_routes serves its queries and mutations.
 pub fn add(edit router: backend.Router) {
   account.add_routes(edit router)
+  books.add_routes(edit router)
   capacity.add_routes(edit router)
+  offers.add_routes(edit router)
   people.add_routes(edit router)
   reset.add_routes(edit router)
   backend.add_sign_out(edit router, database)

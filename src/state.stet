@@ -5,6 +5,7 @@ import server/private_rows { Private }
 import server/saved_state
 import server/store
 import ../share/plan { Percent, Plan, Words }
+import ../share/stage { Stage, stage_of }
 import ../share/weeks { Week, week_of }
 import ./roles { Role }
 import ./rules
@@ -30,6 +31,8 @@ pub data Booking { author_id: Text, plan: Plan, is_canceled: Bool = false }
 pub fn Booking.words_in(self, week: Week) -> Int {
   if @is_canceled { 0 } else { @plan.words_in(week) }
 }
+
+pub fn Booking.stage(self, this_week: Week) -> Stage { stage_of(@plan, @is_canceled, this_week) }
 
 pub data BookingIndexes { author: store.Index<Text> }
 

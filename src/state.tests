@@ -25,7 +25,7 @@ fn booking_for(
 fn sample_state() -> State {
   var sample = State {}
   for week in 0..30 { sample.loads.put(week, Load { capacity: 2_000 }) }
-  ledger.save(edit sample, "anns", booking_for("ann", 10, 14))
+  ledger.replace(edit sample, "anns", booking_for("ann", 10, 14))
   sample
 }
 
@@ -41,7 +41,7 @@ fn is_allowed(user_id: Str, this_week: Week = 5, make_edit: fn(edit State)) -> B
 }
 
 fn may_save(user_id: Str, id: Str, booking: Booking, this_week: Week = 5) -> Bool {
-  is_allowed(user_id, this_week, current => ledger.save(edit current, id, booking))
+  is_allowed(user_id, this_week, current => ledger.replace(edit current, id, booking))
 }
 
 test "only the editor can set someone else's name" {
@@ -103,7 +103,7 @@ test "a week's total is the sum of its readings" {
 
 test "moving a book gives back its old words, and leaves a neighbor's" {
   var sample = sample_state()
-  ledger.save(edit sample, "bos", booking_for("bo", 10, 15))
-  ledger.save(edit sample, "anns", booking_for("ann", 11, 15))
+  ledger.replace(edit sample, "bos", booking_for("bo", 10, 15))
+  ledger.replace(edit sample, "anns", booking_for("ann", 11, 15))
   expect ledger.room(sample, 9).by_week[..6] == [1_000, 1_000, 2_000, 2_000, 2_000, 1_000]
 }

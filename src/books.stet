@@ -1,0 +1,46 @@
+// The books that have been booked, as their author and the editor see them.
+import server/backend { Now, User }
+import ../share/plan { Plan }
+import ../share/stage { Stage }
+import ../share/weeks { Week, week_of }
+import ./access
+import ./state { Manuscript, Note, State, Title }
+
+pub data Details { title: Title, note: Note }
+
+pub data Book {
+  key id: Text,
+  details: Details,
+  author: Text,
+  plan: Plan,
+  stage: Stage,
+  this_week: Week,
+}
+
+// The user's own books, with the one that starts soonest first.
+export query mine(user: User, db: State, now: Now) -> List<Book> {
+  access.own_booking_ids(db, user)
+    .map(id => shown(db, user, id, week_of(now)))
+    .sorted_by(book => book.plan.first.start)
+}
+
+export query one(user: User, db: State, now: Now, id: Text) -> Book {
+  shown(db, user, id, week_of(now))
+}
+
+pub fn shown(db: State, user: User, id: Str, this_week: Week) -> Book {
+  booking = access.booking(db, user, id)
+  Book {
+    id,
+    details: details_of(db, user, id),
+    author: access.name_of(db, user, booking.author_id),
+    plan: booking.plan,
+    stage: booking.stage(this_week),
+    this_week,
+  }
+}
+
+fn details_of(db: State, user: User, id: Str) -> Details {
+  Manuscript { title, note } = access.manuscript(db, user, id)
+  Details { title, note }
+}

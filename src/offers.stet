@@ -1,0 +1,71 @@
+// Finding dates for a new book, and booking them.
+import calls { Seen }
+import server/backend { Now, Tx, User }
+import server/private_rows { Private }
+import ../share/plan { Plan, Request }
+import ../share/weeks
+import ../share/weeks { Week, week_of }
+import ./books { Details }
+import ./ledger
+import ./planner
+import ./planner { NoRoom, Room }
+import ./state { Booking, Manuscript, State }
+
+pub type Offer = dates(Plan) | refused(Text)
+
+// All that an author learns about the rest of the calendar.
+pub data Availability { this_week: Week, room: Room, second_percent: Int }
+
+export query availability(_: User, db: State, now: Now) -> Availability {
+  this_week = week_of(now)
+  Availability { this_week, room: ledger.room(db, this_week), second_percent: db.second_percent }
+}
+
+export query preview(_: User, db: State, now: Now, request: Request) -> Offer {
+  :dates(best_plan(db, request, week_of(now)) catch refusal { return :refused(refusal.message) })
+}
+
+// Returns the new book's id. `seen` comes from the browser, so the plan is worked out again, and
+// only saved if it's the one that the author was shown.
+export mutation book(
+  _: User,
+  edit db: State,
+  edit tx: Tx,
+  seen: Seen<Plan>,
+  details: Details,
+) -> Text {
+  found = best_plan(db, seen.value.request, week_of(tx.now))
+  seen.check_unchanged(
+    found,
+    "The calendar has just changed, so nothing was booked. Look over the new dates.",
+  )
+
+  id = tx.new_id()
+  ledger.add(edit db, id, Booking { author_id: tx.user_id, plan: found })
+  db.manuscripts.insert(id, Private(tx.user_id, Manuscript {
+    title: details.title,
+    note: details.note,
+  }))
+
+  id
+}
+
+fn best_plan(db: State, request: Request, this_week: Week) -> Plan {
+  check_ready(request.ready, this_week)
+  planner.plan_both(request, db.second_percent, ledger.room(db, this_week)) catch shortage {
+    fail calls.invalid(explain(shortage))
+  }
+}
+
+pub fn check_ready(ready: Week, this_week: Week) {
+  if ready <= this_week {
+    fail calls.invalid(
+      "It's too late for {weeks.describe(ready)}. Choose a week that hasn't begun."
+    )
+  }
+}
+
+pub table explain(shortage: NoRoom) -> Str {
+  :first  => "The editor's open weeks don't have room for the first reading."
+  :second => "The first reading fits, but the editor's open weeks don't have room for the second after the rewrite."
+}
