@@ -1,7 +1,11 @@
 // Scenes run the real main on a simulated network, disk and clock.
 import server/scenarios
 import ../share/weeks { Week }
-import ./account { joined, signed_in }  // so that stet eval has them
+
+// These are imported so that stet eval has them.
+import ./account { joined, signed_in }
+import ./capacity { editor_reading }
+import ./offers { asking, booked }
 
 // Counts from the week that every scene starts in, which begins on Monday, March 1, 2027.
 pub fn week(ahead: Int) -> Week { 2_982 + ahead }

@@ -3,6 +3,7 @@ import avatar { Avatar }
 import icons { Icon }
 import router
 import widgets/toasts
+import widgets/tooltips
 import ../../src/account
 import ./sign_in { SignInAgain }
 
@@ -31,6 +32,9 @@ pub view Shell(children: view()) in Layout {
         if @me.is_editor {
           <NavLink to="/weeks"><Icon name={icons.gauge}/>"Your weeks"</NavLink>
           <NavLink to="/people"><Icon name={icons.users}/>"People"</NavLink>
+        } else {
+          <NavLink to="/"><Icon name={icons.library_big}/>"Your books"</NavLink>
+          <NavLink to="/plan"><Icon name={icons.calendar_plus}/>"Plan a book"</NavLink>
         }
       </nav>
       <div class="row">
@@ -44,6 +48,7 @@ pub view Shell(children: view()) in Layout {
     children()
   </div>
   <toasts.ToastList/>
+  <tooltips.Tooltips/>
 }
 
 view NavLink(to: Href, children: view()) {

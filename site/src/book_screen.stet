@@ -1,0 +1,69 @@
+// One book, for its author or the editor.
+import ../../share/stage { Stage }
+import ../../src/books { Book }
+import ./layout { Shell }
+import ./phases { Phases }
+import ./timeline { Span }
+import ./wording
+
+view BookScreen(id: Text) at "/books/{id}" in Shell {
+  live book = await Server.books.one(id)
+
+  <title>{@book.details.title}</title>
+  <main class="flow">
+    <header>
+      <hgroup>
+        <h1>{@book.details.title}</h1>
+        <p>"by {@book.author} · {wording.words(@book.plan.request.words)}"</p>
+      </hgroup>
+    </header>
+    <div class="card stack" class.canceled={@book.stage is :canceled}>
+      <NextStep book={@book}/>
+      <BookTimeline book={@book}/>
+      <Phases plan={@book.plan}/>
+    </div>
+    if not @book.details.note.is_blank() {
+      <div class="stack">
+        <h2>"Note to the editor"</h2>
+        <p class="note">{@book.details.note}</p>
+      </div>
+    }
+  </main>
+}
+
+pub view NextStep(book: Book) {
+  <p class="next-step"><StageBadge stage={book.stage}/><span>{next_step(book)}</span></p>
+}
+
+fn next_step(book: Book) -> Text {
+  plan = book.plan
+  match book.stage {
+    :waiting if book.this_week < plan.request.ready =>
+      "The manuscript is due on Monday, {wording.full_date(plan.request.ready)}."
+    :waiting => "The first reading starts on Monday, {wording.full_date(plan.first.start)}."
+    :first_reading => "The first notes are due by {wording.end_date(plan.first.end())}."
+    :rewriting => "The new draft is due on Monday, {wording.full_date(plan.second.start)}."
+    :second_reading => "The final notes are due by {wording.last_day(plan)}."
+    :finished => "The second reading ended on {wording.last_day(plan)}."
+    :canceled => "These dates are no longer held."
+  }
+}
+
+pub view StageBadge(stage: Stage) {
+  <span class="badge stage-{stage.name}">{stage.label}</span>
+}
+
+// It begins with this week if the book is still to come, so that the wait can be seen.
+pub view BookTimeline(book: Book) {
+  live from = if book.stage is :waiting { book.this_week } else { book.plan.first.start }
+  live span = Span {
+    from: min(@from, book.plan.request.ready),
+    through: book.plan.second.end() + 1,
+  }
+
+  <div>
+    <timeline.Months span={@span}/>
+    <timeline.Track plan={book.plan} span={@span} this_week={book.this_week}/>
+    <timeline.ThisWeek span={@span} this_week={book.this_week}/>
+  </div>
+}

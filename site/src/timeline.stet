@@ -1,0 +1,129 @@
+// The parts of a timeline. Each is a row with a column for every week of a span, so they line up
+// when they're stacked.
+import locale
+import ../../share/plan { Plan }
+import ../../share/weeks { Week, monday }
+import ./wording
+
+pub data Span { from: Week, through: Week }
+
+pub fn Span.weeks(self) -> List<Week> { List.filled_by(@size(), i => @from + i) }
+
+fn Span.size(self) -> Size { max(0, @through - @from + 1) }
+
+// Grid lines count from 1.
+fn Span.line(self, week: Int) -> Int { week - @from + 1 }
+
+// The words in one week. `room` is the height of the column's outline.
+pub data Column { key week: Week, room: Int, first: Int, second: Int, label: Text }
+
+// The names of the months, each over its first Monday.
+pub view Months(span: Span) {
+  <div class="lane months" style.--weeks={span.size()} aria-hidden="true">
+    for week in span.weeks() if is_labeled(week, span) key week {
+      day = monday(week)
+      <span style.grid-column-start={span.line(week)}>
+        {locale.date(day, :short_month)}
+        if day.month == 1 { " {day.year}" }
+      </span>
+    }
+  </div>
+}
+
+// A month that's cut off is left out if its name wouldn't have room.
+fn is_labeled(week: Week, span: Span) -> Bool {
+  if week == span.from {
+    monday(week).day <= 14
+  } else {
+    monday(week).day <= 7 and week < span.through
+  }
+}
+
+pub view Columns(columns: List<Column>) {
+  live tallest = max(1, columns.map(column => column.room).max() else 0)
+
+  <div class="lane columns-lane" style.--weeks={columns.size}>
+    for column in columns {
+      <div class="week" role="img" aria-label={column.label} data-tip={column.label}>
+        <div class="room" style.height="{percent(column.room, @tallest)}%">
+          <div class="second" style.height="{percent(column.second, column.room)}%"></div>
+          <div class="first" style.height="{percent(column.first, column.room)}%"></div>
+        </div>
+      </div>
+    }
+  </div>
+}
+
+// Rounds up, so that even a few words show.
+fn percent(part: Int, whole: Int) -> Int { min(100, (part * 100).ceil_div(max(whole, 1))) }
+
+// One book: the wait after it's ready, its two readings, and the rewrite between them.
+pub view Track(plan: Plan, span: Span, this_week: Week? = none) {
+  <div class="lane track" style.--weeks={span.size()}>
+    if this_week is some(now) and span.from <= now <= span.through {
+      <div class="now" style.grid-column-start={span.line(now)}></div>
+    }
+    <Bar
+      class="waiting"
+      label="Waiting its turn"
+      span={span}
+      from={plan.request.ready}
+      through={plan.first.start - 1}
+    />
+    <Bar
+      class="first"
+      label="First reading"
+      span={span}
+      from={plan.first.start}
+      through={plan.first.end()}
+    />
+    <Bar
+      class="rewrite"
+      label="Rewrite"
+      span={span}
+      from={plan.first.end() + 1}
+      through={plan.second.start - 1}
+    />
+    <Bar
+      class="second"
+      label="Second reading"
+      span={span}
+      from={plan.second.start}
+      through={plan.second.end()}
+    />
+  </div>
+}
+
+view Bar(label: Str, span: Span, from: Int, through: Int, ...div) {
+  (first, last) = (max(from, span.from), min(through, span.through))
+  if first <= last {
+    text = "{label}: {wording.dates(from, through)}"
+    <div
+      class="bar"
+      role="img"
+      aria-label={text}
+      data-tip={text}
+      style.grid-column-start={span.line(first)}
+      style.grid-column-end={span.line(last + 1)}
+      ...
+    ></div>
+  }
+}
+
+// Names the column that `Track` shades.
+pub view ThisWeek(span: Span, this_week: Week) {
+  if span.from <= this_week <= span.through {
+    <div class="lane" style.--weeks={span.size()}>
+      <span class="now-label" style.grid-column-start={span.line(this_week)}>"This week"</span>
+    </div>
+  }
+}
+
+pub view Legend(has_room: Bool = false) {
+  <ul class="legend">
+    <li><span class="first"></span>"First reading"</li>
+    <li><span class="rewrite"></span>"Rewrite"</li>
+    <li><span class="second"></span>"Second reading"</li>
+    if has_room { <li><span class="room"></span>"Spare room"</li> }
+  </ul>
+}

@@ -1,0 +1,137 @@
+// An author's screens, read back against answers that were worked out by hand.
+import test_tabs { BrowserTab, becomes_true, css }
+import server/scenarios { anonymous, wait }
+import ./account { joined, signed_in }
+import ./capacity { editor_reading }
+import ./main { play, week }
+import ./offers { asking, booked }
+
+with scenarios
+
+test "a book can be opened by its author and the editor, and nobody else" {
+  play(() => {
+    (editor, ann, bo) = (editor_reading(30_000), joined("ann"), joined("bo"))
+    id = booked(ann, "Salt", asking(80_000, 1, 2))
+    expect editor.send(Server.books.one(id)).author == "ann"
+    expect bo.send(Server.books.one(each(id, "nothing"))) fails e
+      and e.message == "We can't find that book."
+    expect bo.send(Server.books.mine()).is_empty()
+    expect anonymous().send(Server.books.one(id)) fails e and e.kind is :signed_out
+  })
+}
+
+fn ask(tab: BrowserTab, words: Str, ready: Str, rewrite_weeks: Str) {
+  tab.type("Length in words", words)
+  tab.type("Ready by Monday", ready)
+  tab.type("Weeks to rewrite", rewrite_weeks)
+}
+
+// Each bar's label, and the grid lines that it runs between.
+pub fn bars(tab: BrowserTab, within: Str) -> List<Text> {
+  ["waiting", "first", "rewrite", "second"].filter_map(kind => {
+    bar = css("{within} .bar.{kind}")
+    if tab.count(bar) == 0 { return none }
+    lines = try (try tab.attribute(bar, "style")).cut(':').1
+    "{tab.name_of(bar)} @ {lines.replace(";", "").trim()}"
+  })
+}
+
+test "an author sees dates around another's book, and books them" with test_tabs {
+  play(() => {
+    _ = editor_reading(30_000)
+    _ = booked(joined("bo"), "Moth", asking(80_000, 1, 2))
+    tab = joined("ann").open_tab("/")
+    expect tab.is_visible("Nothing is booked")
+    tab.visit("/plan")
+    ask(tab, "50,000", "Mar 8, 2027", "1")
+    expect tab.is_visible("Both readings done by May 2, 2027")
+    expect tab.texts(css(".phases li")) == [
+      "First reading Mar 22 – Apr 11, 2027 50,000 words in 3 weeks Week of Mar 22 10,000 Week of Mar 29 30,000 Week of Apr 5 10,000",
+      "Rewrite Apr 12 – Apr 18, 2027 1 week, kept clear The new draft is due on Monday, Apr 19.",
+      "Second reading Apr 19 – May 2, 2027 25,000 words in 2 weeks Week of Apr 19 20,000 Week of Apr 26 5,000",
+    ]
+
+    expect bars(tab, "main") == [
+      "Waiting its turn: Mar 8 – Mar 21, 2027 @ 1 / 3",
+      "First reading: Mar 22 – Apr 11, 2027 @ 3 / 6",
+      "Rewrite: Apr 12 – Apr 18, 2027 @ 6 / 7",
+      "Second reading: Apr 19 – May 2, 2027 @ 7 / 9",
+    ]
+
+    expect tab.name_of(css(".week:nth-child(5)"))
+      == "Week of Apr 5: 30,000 words spare, 10,000 for you"
+    expect tab.attribute(css(".week:nth-child(5) .first"), "style")?.contains("34%") == true
+    expect tab.attribute(css(".week:nth-child(7) .room"), "style")?.contains("67%") == true
+    expect not tab.screen().contains("Moth")
+
+    tab.type("Title", "Salt")
+    tab.click("Book these dates")
+    expect tab.is_visible("by ann · 50,000 words")
+    tab.click("Your books")
+    expect tab.texts(css("article dd"))
+      == ["Mar 22 – Apr 11, 2027", "Apr 12 – Apr 18, 2027", "Apr 19 – May 2, 2027"]
+  })
+}
+
+test "an author is told when there's no room, or their length is wrong" with test_tabs {
+  play(() => {
+    tab = joined("ann").open_tab("/plan")
+    expect tab.is_visible("The editor has no open weeks just now. Please look again soon.")
+    _ = editor_reading(30_000)
+    ask(tab, "60000", "Sep 6, 2027", "2")
+    expect tab.has_text(css(".alert"), "The first reading fits, but")
+    tab.type("Length in words", "999")
+    expect tab.has_text(css("main"), "Enter a length of 1,000 to 500,000 words")
+    expect not tab.is_visible("Book these dates")
+  })
+}
+
+test "if the dates change under an author's eyes, their next press is stopped" with test_tabs {
+  play(() => {
+    (_, ann, bo) = (editor_reading(30_000), joined("ann"), joined("bo"))
+    tab = ann.open_tab("/plan")
+    ask(tab, "30000", "Mar 8, 2027", "2")
+    tab.type("Title", "Salt")
+    _ = booked(bo, "Moth", asking(30_000, 1, 8))
+    expect becomes_true(5s, () => tab.is_visible("Both readings done by Apr 11, 2027"))
+    wait(1s)
+    tab.click("Book these dates")
+    expect ann.send(Server.books.mine()).is_empty() and tab.has_text(css("body"), "changed")
+    tab.click("Book these dates")
+    expect ann.send(Server.books.mine())[0].plan.first.start == week(2)
+  })
+}
+
+test "a book is booked once, whatever the network does" with test_tabs {
+  play(() => {
+    (_, ann) = (editor_reading(30_000), joined("ann"))
+    tab = ann.open_tab("/plan")
+    ask(tab, "30000", "Mar 8, 2027", "2")
+    tab.type("Title", "Salt")
+    tab.set_network(each(:lost_request(1), :lost_reply(1), :repeat(5s)))
+    tab.click("Book these dates")
+    wait(45s)
+    expect ann.send(Server.books.mine()).size == 1 and tab.address().starts_with("/books/")
+  })
+}
+
+test "a book's page says what comes next as the weeks go by" with test_tabs {
+  play(() => {
+    _ = editor_reading(30_000)
+    _ = booked(joined("bo"), "Moth", asking(30_000, 1, 9))
+    id = booked(joined("ann"), "Salt", asking(30_000, 1, 1))
+    for step in [
+      "Booked The manuscript is due on Monday, Mar 8, 2027.",
+      "Booked The first reading starts on Monday, Mar 15, 2027.",
+      "First reading The first notes are due by Mar 21, 2027.",
+      "Rewriting The new draft is due on Monday, Mar 29, 2027.",
+      "Second reading The final notes are due by Apr 4, 2027.",
+      "Finished The second reading ended on Apr 4, 2027.",
+    ] {
+      tab = signed_in("ann").open_tab("/books/{id}")
+      expect tab.texts(css(".next-step")) == [step]
+      tab.close()
+      wait(168h)
+    }
+  })
+}
