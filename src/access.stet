@@ -3,6 +3,8 @@
 import calls
 import server/backend { User }
 import server/private_rows { Private }
+import ../share/stage { Stage }
+import ../share/weeks { Week }
 import ./roles
 import ./state { Booking, Manuscript, State }
 
@@ -48,3 +50,27 @@ pub fn manuscript(db: State, user: User, id: Str) -> Manuscript {
 }
 
 fn no_such_book() -> calls.CallError { calls.not_found("We can't find that book.") }
+
+pub type Action = delay_manuscript | extend_rewrite
+
+// For a booking that `user` may see. The page is sent these answers, so it only offers what the
+// server would allow.
+pub fn allowed(user: User, booking: Booking, this_week: Week) -> List<Action> {
+  Action.all.filter(action => refusal(action, booking.stage(this_week), is_editor(user)) is none)
+}
+
+pub fn permit(user: User, booking: Booking, action: Action, this_week: Week) {
+  if refusal(action, booking.stage(this_week), is_editor(user)) is some(reason) {
+    fail calls.forbidden(reason)
+  }
+}
+
+// The first row that matches wins.
+table refusal(action: Action, stage: Stage, by_editor: Bool) -> Str? {
+  _                 | :canceled                    | _    => "This book has been canceled."
+  _                 | _                            | true => none
+  _                 | :waiting                     | _    => none
+  :delay_manuscript | _                            | _    => "The first reading has begun, so only the editor can move it."
+  :extend_rewrite   | :first_reading or :rewriting | _    => none
+  :extend_rewrite   | _                            | _    => "The second reading has begun, so only the editor can move it."
+}

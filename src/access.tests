@@ -6,6 +6,7 @@ import ./account { joined, signed_in }
 import ./books { Details }
 import ./capacity { editor_reading }
 import ./main { play }
+import ./moves { moved }
 import ./offers { asking, booked, offered }
 import ./people { invited }
 import ./state
@@ -65,7 +66,8 @@ fn set_up_users(name: Str) -> Customer {
   (leaver, leaver_id) = invited("left-{name}", :editor)
 
   // The book is small, so that the same dates can be booked again and again.
-  _ = booked(author, state.Title.of("The {name} book") else never, asking(1_000, 2, 3))
+  id = booked(author, state.Title.of("The {name} book") else never, asking(1_000, 2, 3))
+  _ = moved(author, id, asking(1_000, 3, 3))
   Customer {
     people: [author],
     staff: [copy editor],

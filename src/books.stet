@@ -4,6 +4,7 @@ import ../share/plan { Plan }
 import ../share/stage { Stage }
 import ../share/weeks { Week, week_of }
 import ./access
+import ./access { Action }
 import ./state { Manuscript, Note, State, Title }
 
 pub data Details { title: Title, note: Note }
@@ -15,6 +16,7 @@ pub data Book {
   plan: Plan,
   stage: Stage,
   this_week: Week,
+  allowed: List<Action>,
 }
 
 // The user's own books, with the one that starts soonest first.
@@ -37,6 +39,7 @@ pub fn shown(db: State, user: User, id: Str, this_week: Week) -> Book {
     plan: booking.plan,
     stage: booking.stage(this_week),
     this_week,
+    allowed: access.allowed(user, booking, this_week),
   }
 }
 

@@ -3,14 +3,20 @@ import ../share/weeks { Week, last_week, weeks_ahead }
 import ./planner { Room }
 import ./state { Booking, Load, State }
 
-// The spare room from next week on, since this one has begun.
-pub fn room(db: State, this_week: Week) -> Room {
+// The spare room from next week on, since this one has begun. A book that's being moved passes
+// itself as `freeing`, so that it can use its own weeks again.
+pub fn room(db: State, this_week: Week, freeing: Booking? = none) -> Room {
   claim result.start > this_week or result.by_week.is_empty()
-  claim every week: Week { result.spare(week) <= db.load(week).spare() }
+  claim every week: Week {
+    result.spare(week) <= db.load(week).spare() + words_in(freeing, week)
+  }
 
   start = min(this_week + 1, last_week)
-  count = min(weeks_ahead, last_week - start)
-  Room { start, by_week: List.filled_by(count, ahead => db.load(start + ahead).spare()) }
+  by_week = List.filled_by(min(weeks_ahead, last_week - start), ahead => {
+    Size(db.load(start + ahead).spare() + words_in(freeing, start + ahead))
+  })
+
+  Room { start, by_week }
 }
 
 pub fn add(edit db: State, id: Str, take booking: Booking) {

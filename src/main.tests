@@ -3,9 +3,6 @@ import server/scenarios
 import ../share/weeks { Week }
 
 // These are imported so that stet eval has them.
-import ./account { joined, signed_in }
-import ./capacity { editor_reading }
-import ./offers { asking, booked }
 
 // Counts from the week that every scene starts in, which begins on Monday, March 1, 2027.
 pub fn week(ahead: Int) -> Week { 2_982 + ahead }

@@ -34,6 +34,12 @@ export mutation book(
   seen: Seen<Plan>,
   details: Details,
 ) -> Text {
+  claim if succeeds {
+    db.bookings.row(result)?.plan == seen.value and not (old db).bookings.has(result)
+  }
+
+  claim if succeeds { db.bookings.differs_only_at(old db.bookings, result) }
+
   found = best_plan(db, seen.value.request, week_of(tx.now))
   seen.check_unchanged(
     found,
@@ -51,6 +57,10 @@ export mutation book(
 }
 
 fn best_plan(db: State, request: Request, this_week: Week) -> Plan {
+  claim if succeeds {
+    every week: Week { result.words_in(week) <= db.load(week).spare() }
+  }
+
   check_ready(request.ready, this_week)
   planner.plan_both(request, db.second_percent, ledger.room(db, this_week)) catch shortage {
     fail calls.invalid(explain(shortage))

@@ -27,7 +27,7 @@ fn spread(words: Words, from: Int, room: Room) -> Reading? {
   require words > 0
   claim (result is none) == (room.total_from(from) < words)
   claim if result is some(reading) {
-    reading.total() == words and reading.start >= from and room.holds(reading)
+    reading.total() == words and reading.start >= max(from, room.start) and room.holds(reading)
   }
 
   // No room is passed over, so no reading could end sooner.
@@ -70,24 +70,51 @@ pub fn plan_both(request: Request, percent: Percent, room: Room) -> Plan fails N
   claim never panics
   claim if succeeds { result.request == request and result.percent == percent }
   claim if succeeds { room.holds(result.first) and room.holds(result.second) }
+  claim if succeeds { result.first.start >= room.start }
 
   first = spread(request.words, request.ready, room) else fail NoRoom.first
-  plan_second(request, percent, first, room)
+  second = spread(second_length(request.words, percent), after_rewrite(first, request), room)
+    else fail NoRoom.second
+  Plan { request, percent, first, second }
 }
 
-// Keeps a first reading, and plans the rewrite and the second reading that follow it.
-pub fn plan_second(request: Request, percent: Percent, take first: Reading, room: Room) -> Plan
-    fails NoRoom {
-  proved require first.total() == request.words and first.start >= request.ready
+// Plans a book again for a later delivery, a longer rewrite or a new length. A reading that still
+// suits stays just as it is. Neither comes sooner, even if room has opened up, since an author who
+// asks for more time mustn't be given less.
+pub fn postpone(current: Plan, request: Request, room: Room) -> Plan fails NoRoom {
   claim never panics
-  claim fails
-    == (room.total_from(first.end() + request.rewrite_weeks + 1)
-      < second_length(request.words, percent))
-  claim if succeeds { result.request == request and result.percent == percent }
-  claim if succeeds { result.first == first and room.holds(result.second) }
+  claim if succeeds {
+    result.request == request and result.percent == current.percent
+  }
 
-  after_rewrite = first.end() + request.rewrite_weeks + 1
-  second =
-    spread(second_length(request.words, percent), after_rewrite, room) else fail NoRoom.second
+  claim if succeeds {
+    result.first.start >= current.first.start and result.second.start >= current.second.start
+  }
+
+  claim if succeeds {
+    (result.first == current.first or room.holds(result.first))
+      and (result.second == current.second or room.holds(result.second))
+  }
+
+  claim if succeeds
+      and request.words == current.request.words
+      and request.ready <= current.first.start {
+    result.first == current.first
+  }
+
+  percent = current.percent
+  first = keep_or_spread(current.first, request.words, request.ready, room) else fail NoRoom.first
+  words = second_length(request.words, percent)
+  second = keep_or_spread(current.second, words, after_rewrite(first, request), room)
+    else fail NoRoom.second
   Plan { request, percent, first, second }
+}
+
+fn keep_or_spread(current: Reading, words: Words, from: Int, room: Room) -> Reading? {
+  if current.total() == words and current.start >= from { return current }
+  spread(words, max(from, current.start), room)
+}
+
+fn after_rewrite(first: Reading, request: Request) -> Int {
+  first.end() + request.rewrite_weeks + 1
 }

@@ -1,0 +1,78 @@
+// Previewing a later delivery, and giving up a book's dates for the new ones.
+import calls { Seen }
+import server/backend { Now, Tx, User }
+import ../share/plan { Plan, Request }
+import ../share/weeks { Week, week_of }
+import ./access
+import ./ledger
+import ./offers
+import ./planner
+import ./state { Booking, State }
+
+// What's given up, and what's taken in its place.
+pub data Move { from: Plan, to: Plan }
+
+pub type MoveOffer = dates(Move) | refused(Text)
+
+export query preview(user: User, db: State, now: Now, id: Text, request: Request) -> MoveOffer {
+  booking = access.booking(db, user, id)
+  to = later_plan(db, user, booking, request, week_of(now)) catch refusal {
+    return :refused(refusal.message)
+  }
+
+  :dates(Move { from: booking.plan, to })
+}
+
+// The move is worked out again, and only made if it's the one that was shown.
+export mutation accept(user: User, edit db: State, edit tx: Tx, id: Text, seen: Seen<Move>) {
+  claim db.bookings.differs_only_at(old db.bookings, id)
+  claim if succeeds { db.bookings.row(id)?.plan == seen.value.to }
+
+  booking = access.booking(db, user, id)
+  to = later_plan(db, user, booking, seen.value.to.request, week_of(tx.now))
+  seen.check_unchanged(
+    Move { from: booking.plan, to },
+    "The calendar has just changed, so nothing was moved. Look over the dates again.",
+  )
+
+  ledger.replace(edit db, id, Booking { ..booking, plan: to })
+}
+
+fn later_plan(db: State, user: User, booking: Booking, request: Request, this_week: Week) -> Plan {
+  // A move only takes room that's spare, or that the book already had.
+  claim if succeeds {
+    every week: Week {
+      result.words_in(week) <= db.load(week).spare() + booking.words_in(week)
+    }
+  }
+
+  current = booking.plan.request
+  access.permit(user, booking, :extend_rewrite, this_week)
+  if request.ready != current.ready or request.words != current.words {
+    access.permit(user, booking, :delay_manuscript, this_week)
+  }
+
+  check_is_later(current, request, this_week)
+  planner.postpone(
+    booking.plan,
+    request,
+    ledger.room(db, this_week, freeing: booking),
+  ) catch shortage {
+    fail calls.invalid(offers.explain(shortage))
+  }
+}
+
+fn check_is_later(current: Request, request: Request, this_week: Week) {
+  if request == current {
+    fail calls.invalid("That's the plan that this book already has.")
+  }
+
+  if request.rewrite_weeks < current.rewrite_weeks {
+    fail calls.invalid(
+      "A rewrite is never shortened. Ask for at least {current.rewrite_weeks.with_noun("week", "weeks")}."
+    )
+  }
+
+  if request.ready < current.ready { fail calls.invalid("A delivery can only be moved later.") }
+  if request.ready != current.ready { offers.check_ready(request.ready, this_week) }
+}

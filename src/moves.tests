@@ -1,0 +1,129 @@
+import tasks
+import server/scenarios { TestClient, wait }
+import ../share/plan { Reading }
+import ./account { joined, signed_in }
+import ./books
+import ./capacity { editor_reading }
+import ./main { play, week }
+import ./offers { asking, booked, booked_words, offered }
+
+with scenarios
+
+pub fn previewed(person: TestClient, id: Str, request: Request) -> Move {
+  :dates(move) = person.send(Server.moves.preview(id, request)) else panic("it was refused")
+  move
+}
+
+pub fn moved(person: TestClient, id: Str, request: Request) -> Plan {
+  person.send(Server.moves.accept(id, Seen.of(previewed(person, id, request))))
+  plan_of(person, id)
+}
+
+pub fn plan_of(person: TestClient, id: Str) -> Plan { person.send(Server.books.one(id)).plan }
+
+// Returns why a preview is refused, having checked that the move itself is refused in the same way.
+fn refusal(person: TestClient, id: Str, request: Request) -> Text {
+  :refused(reason) = person.send(Server.moves.preview(id, request)) else panic("it was offered")
+  roomy = planner.Room { start: request.ready, by_week: List.filled(60, 500_000) }
+  forced = Move { from: plan_of(person, id), to: planner.plan_both(request, 50, roomy) }
+  expect person.send(Server.moves.accept(id, Seen.of(forced))) fails e and e.message == reason
+  reason
+}
+
+test "a late book reuses its own weeks, goes around the next one, and doesn't move it" {
+  play(() => {
+    (editor, ann, bo) = (editor_reading(30_000), joined("ann"), joined("bo"))
+    salt = booked(ann, "Salt", asking(60_000, 1, 2))
+    moth = booked(bo, "Moth", asking(30_000, 3, 4))
+    (anns, bos) = (plan_of(ann, salt), plan_of(bo, moth))
+
+    shown = previewed(ann, salt, asking(60_000, 2, 2))
+    expect shown.to.first == Reading { start: week(2), by_week: [30_000, 0, 30_000] }
+    expect shown.to.second == Reading { start: week(7), by_week: [30_000] }
+    expect plan_of(ann, salt) == anns
+
+    ann.send(Server.moves.accept(salt, Seen.of(shown)))
+    expect plan_of(ann, salt) == shown.to and plan_of(bo, moth) == bos
+    expect booked_words(editor, 9) == [0, 30_000, 30_000, 30_000, 0, 0, 30_000, 15_000, 0]
+  })
+}
+
+test "an author keeps their dates if the previewed ones have gone, or nothing later fits" {
+  play(() => {
+    (_, ann, bo) = (editor_reading(30_000), joined("ann"), joined("bo"))
+    salt = booked(ann, "Salt", asking(30_000, 1, 2))
+    shown = previewed(ann, salt, asking(30_000, 10, 2))
+    _ = booked(bo, "Moth", asking(1_000, 10, 9))
+    expect ann.send(Server.moves.accept(salt, Seen.of(shown))) fails e
+      and e.message.contains("nothing was moved")
+    expect refusal(ann, salt, asking(30_000, 28, 2)) == offers.explain(:second)
+    expect plan_of(ann, salt) == shown.from
+  })
+}
+
+test "a move can't shorten the rewrite, come sooner, or be made from an old screen" {
+  play(() => {
+    (editor, ann) = (editor_reading(30_000), joined("ann"))
+    salt = booked(ann, "Salt", asking(30_000, 3, 4))
+    expect refusal(editor, salt, asking(30_000, 5, 3))
+      == "A rewrite is never shortened. Ask for at least 4 weeks."
+    expect refusal(ann, salt, asking(30_000, 2, 4)) == "A delivery can only be moved later."
+
+    stale = previewed(ann, salt, asking(30_000, 9, 4))
+    _ = moved(editor, salt, asking(30_000, 5, 4))
+    expect ann.send(Server.moves.accept(salt, Seen.of(stale))) fails e
+      and e.code == "changed_elsewhere"
+  })
+}
+
+test "once a reading has begun, only the editor can move it" {
+  play(() => {
+    _ = editor_reading(30_000)
+    salt = booked(joined("ann"), "Salt", asking(60_000, 1, 1))
+    wait(168h)
+    ann = signed_in("ann")
+    for request in [asking(60_000, 2, 1), asking(61_000, 1, 1)] {
+      expect refusal(ann, salt, request)
+        == "The first reading has begun, so only the editor can move it."
+    }
+
+    longer = moved(ann, salt, asking(60_000, 1, 2))
+    expect longer.first.start == week(1) and longer.second.start == week(5)
+
+    wait(168h * 4)
+    expect refusal(signed_in("ann"), salt, asking(60_000, 1, 5))
+      == "The second reading has begun, so only the editor can move it."
+
+    editor = signed_in("editor")
+    expect refusal(editor, salt, asking(60_000, 5, 2)).starts_with("It's too late")
+    expect moved(editor, salt, asking(60_000, 1, 5)).second.start == week(8)
+  })
+}
+
+test "another author can't preview or move a book" {
+  play(() => {
+    (_, ann, bo) = (editor_reading(30_000), joined("ann"), joined("bo"))
+    salt = booked(ann, "Salt", asking(30_000, 1, 2))
+    shown = previewed(ann, salt, asking(30_000, 5, 2))
+    expect bo.send(Server.moves.preview(salt, shown.to.request)) fails e and e.kind is :not_found
+    expect bo.send(Server.moves.accept(salt, Seen.of(shown))) fails e and e.kind is :not_found
+  })
+}
+
+test "of two late authors who race for one week, the loser keeps their dates" {
+  play(() => {
+    (editor, authors) = (editor_reading(30_000), [joined("ann"), joined("bo")])
+    ids = authors.map(author => booked(author, "Salt", asking(30_000, 1, 2)))
+    shown = List.filled_by(2, i => previewed(authors[i], ids[i], asking(30_000, 10, 2)))
+    simulate(only: [], () => {
+      won = tasks.map_index(2, i => {
+        authors[i].post_call(Server.moves.accept(ids[i], Seen.of(shown[i]))).status() == 200
+      })
+
+      expect won[0] != won[1] and booked_words(editor, 10)[9] == 30_000
+      for i in 0..2 {
+        expect plan_of(authors[i], ids[i]) == if won[i] { shown[i].to } else { shown[i].from }
+      }
+    })
+  })
+}
