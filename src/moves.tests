@@ -1,8 +1,9 @@
 import tasks
+import test_tabs { css }
 import server/scenarios { TestClient, wait }
 import ../share/plan { Reading }
 import ./account { joined, signed_in }
-import ./books
+import ./books { bars }
 import ./capacity { editor_reading }
 import ./main { play, week }
 import ./offers { asking, booked, booked_words, offered }
@@ -125,5 +126,61 @@ test "of two late authors who race for one week, the loser keeps their dates" {
         expect plan_of(authors[i], ids[i]) == if won[i] { shown[i].to } else { shown[i].from }
       }
     })
+  })
+}
+
+// ## Through the page
+
+test "an author compares a later delivery, keeps their dates, and then takes it" with test_tabs {
+  play(() => {
+    (_, ann) = (editor_reading(30_000), joined("ann"))
+    salt = booked(ann, "Salt", asking(60_000, 1, 2))
+    _ = booked(joined("bo"), "Moth", asking(30_000, 3, 4))
+    (original, tab) = (plan_of(ann, salt), ann.open_tab("/"))
+    tab.click("Preview later dates for Salt")
+    tab.type("Ready by Monday", "Mar 15, 2027")
+    expect tab.is_visible("Done by Apr 25, 2027, 2 weeks later")
+    expect tab.texts(css(".phases .dates"))
+      == ["Mar 15 – Apr 4, 2027", "Apr 5 – Apr 18, 2027", "Apr 19 – Apr 25, 2027"]
+    expect tab.texts(css(".was"))
+      == ["Was Mar 8 – Mar 21, 2027", "Was Mar 22 – Apr 4, 2027", "Was Apr 5 – Apr 11, 2027"]
+    expect bars(tab, ".booked")[2] == "Second reading: Apr 5 – Apr 11, 2027 @ 5 / 6"
+    expect bars(tab, ".preview")[2] == "Second reading: Apr 19 – Apr 25, 2027 @ 7 / 8"
+
+    tab.click("Keep the booked dates")
+    expect plan_of(ann, salt) == original
+    tab.click("Preview later dates for Salt")
+    tab.type("Ready by Monday", "Mar 15, 2027")
+    tab.click("Take the new dates")
+    expect tab.address() == "/books/{salt}"
+    expect tab.is_visible("The manuscript is due on Monday, Mar 15, 2027.")
+  })
+}
+
+test "during the first reading, the page only offers a longer rewrite" with test_tabs {
+  play(() => {
+    _ = editor_reading(30_000)
+    salt = booked(joined("ann"), "Salt", asking(30_000, 1, 2))
+    wait(168h)
+    tab = signed_in("ann").open_tab("/books/{salt}/move")
+    expect tab.is_disabled("Ready by Monday") and tab.is_disabled("Length in words")
+    tab.type("Weeks to rewrite", "1")
+    expect tab.has_text(css(".alert"), "A rewrite is never shortened.")
+    tab.type("Weeks to rewrite", "40")
+    expect tab.has_text(css(".alert"), "The book keeps these dates.")
+    expect not tab.is_visible("Take the new dates")
+    tab.type("Weeks to rewrite", "3")
+    expect tab.texts(css(".was"))[0] == "Same dates"
+    expect tab.is_visible("Done by Apr 11, 2027, 1 week later")
+  })
+}
+
+test "a delay that the queue has already absorbed moves nothing" with test_tabs {
+  play(() => {
+    (_, ann) = (editor_reading(30_000), joined("ann"))
+    _ = booked(joined("bo"), "Moth", asking(60_000, 1, 1))
+    tab = ann.open_tab("/books/{booked(ann, "Salt", asking(30_000, 1, 2))}/move")
+    tab.type("Ready by Monday", "Mar 22, 2027")
+    expect tab.is_visible("Both readings stay where they are")
   })
 }

@@ -6,6 +6,7 @@ import ./layout { Layout }
 import ./account_screen
 import ./book_screen
 import ./home_screen
+import ./move_screen
 import ./people_screen
 import ./plan_screen
 import ./reset_screens

@@ -1,4 +1,5 @@
 // One book, for its author or the editor.
+import icons { Icon }
 import ../../share/stage { Stage }
 import ../../src/books { Book }
 import ./layout { Shell }
@@ -16,6 +17,7 @@ view BookScreen(id: Text) at "/books/{id}" in Shell {
         <h1>{@book.details.title}</h1>
         <p>"by {@book.author} · {wording.words(@book.plan.request.words)}"</p>
       </hgroup>
+      <MoveLink book={@book}/>
     </header>
     <div class="card stack" class.canceled={@book.stage is :canceled}>
       <NextStep book={@book}/>
@@ -29,6 +31,15 @@ view BookScreen(id: Text) at "/books/{id}" in Shell {
       </div>
     }
   </main>
+}
+
+pub view MoveLink(book: Book) {
+  if book.allowed.has(:extend_rewrite) {
+    <a class="button" href="/books/{book.id}/move" aria-label="Preview later dates for {book.details.title}">
+      <Icon name={icons.calendar_clock}/>
+      "Preview later dates"
+    </a>
+  }
 }
 
 pub view NextStep(book: Book) {

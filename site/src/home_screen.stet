@@ -1,7 +1,7 @@
 // The first screen, which has an author's own books.
 import icons { Icon }
 import ../../src/books { Book }
-import ./book_screen { BookTimeline, NextStep }
+import ./book_screen { BookTimeline, MoveLink, NextStep }
 import ./layout { Shell }
 import ./wording
 
@@ -45,10 +45,13 @@ view HomeScreen() at "/" in Shell {
 
 view BookCard(book: Book) {
   <article class="card stack">
-    <hgroup>
-      <h2><a href="/books/{book.id}">{book.details.title}</a></h2>
-      <p>{wording.words(book.plan.request.words)}</p>
-    </hgroup>
+    <header>
+      <hgroup>
+        <h2><a href="/books/{book.id}">{book.details.title}</a></h2>
+        <p>{wording.words(book.plan.request.words)}</p>
+      </hgroup>
+      <MoveLink book={book}/>
+    </header>
     <NextStep book={book}/>
     <BookTimeline book={book}/>
     <dl class="key-dates">

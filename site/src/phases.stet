@@ -2,16 +2,18 @@
 import ../../share/plan { Plan, Reading }
 import ./wording
 
-pub view Phases(plan: Plan) {
+// In a preview, `was` is the plan that this one would replace.
+pub view Phases(plan: Plan, was: Plan? = none) {
   <ol class="phases">
-    <ReadingPhase class="first" name="First reading" reading={plan.first}/>
+    <ReadingPhase class="first" name="First reading" reading={plan.first} was={was?.first}/>
     <li class="rewrite">
       <h3>"Rewrite"</h3>
       <p class="dates">{wording.rewrite_dates(plan)}</p>
+      if was is some(previous) { <Was dates={wording.rewrite_dates(previous)} now={wording.rewrite_dates(plan)}/> }
       <p class="muted">{gap_text(plan)}</p>
       <p class="due">"The new draft is due on Monday, {wording.short_date(plan.second.start)}."</p>
     </li>
-    <ReadingPhase class="second" name="Second reading" reading={plan.second}/>
+    <ReadingPhase class="second" name="Second reading" reading={plan.second} was={was?.second}/>
   </ol>
 }
 
@@ -21,10 +23,11 @@ fn gap_text(plan: Plan) -> Text {
   "{wording.weeks(asked)}, and {plan.gap() - asked} to spare"
 }
 
-view ReadingPhase(name: Str, reading: Reading, ...li) {
+view ReadingPhase(name: Str, reading: Reading, was: Reading?, ...li) {
   <li ...>
     <h3>{name}</h3>
     <p class="dates">{wording.reading_dates(reading)}</p>
+    if was is some(previous) { <Was dates={wording.reading_dates(previous)} now={wording.reading_dates(reading)}/> }
     <p class="muted">"{wording.words(reading.total())} in {wording.weeks(reading.by_week.size)}"</p>
     <dl>
       for i, words in reading.by_week if words > 0 key i {
@@ -35,4 +38,8 @@ view ReadingPhase(name: Str, reading: Reading, ...li) {
       }
     </dl>
   </li>
+}
+
+view Was(dates: Str, now: Str) {
+  <p class="was muted">if dates == now { "Same dates" } else { "Was " <del>{dates}</del> }</p>
 }

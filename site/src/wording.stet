@@ -31,3 +31,8 @@ pub fn words(count: Int) -> Text {
 
 // "6 weeks"
 pub fn weeks(count: Int) -> Text { count.with_noun("week", "weeks") }
+
+// "2 weeks later"
+pub fn shift(later: Int) -> Text {
+  if later < 0 { "{weeks(-later)} sooner" } else { "{weeks(later)} later" }
+}
