@@ -53,3 +53,6 @@ The brief leaves these open. Each has the answer that the app gives today.
 - An author can change the ready week and the length until the first reading begins, and lengthen
   the rewrite until the second does. The editor can do both later too, since she knows whether the
   pages arrived. A reading that she moves then is planned again in full.
+- A book can be canceled until its second reading is over. It stays on record, but holds no words in
+  any week, past ones included. That can't be undone.
+- Only its author can change a book's title or note.

@@ -51,23 +51,32 @@ pub fn manuscript(db: State, user: User, id: Str) -> Manuscript {
 
 fn no_such_book() -> calls.CallError { calls.not_found("We can't find that book.") }
 
-pub type Action = delay_manuscript | extend_rewrite
+pub type Action = delay_manuscript | extend_rewrite | cancel | rename
 
 // For a booking that `user` may see. The page is sent these answers, so it only offers what the
 // server would allow.
 pub fn allowed(user: User, booking: Booking, this_week: Week) -> List<Action> {
-  Action.all.filter(action => refusal(action, booking.stage(this_week), is_editor(user)) is none)
+  Action.all.filter(action => refusal(user, booking, action, this_week) is none)
 }
 
 pub fn permit(user: User, booking: Booking, action: Action, this_week: Week) {
-  if refusal(action, booking.stage(this_week), is_editor(user)) is some(reason) {
-    fail calls.forbidden(reason)
+  if refusal(user, booking, action, this_week) is some(reason) { fail calls.forbidden(reason) }
+}
+
+fn refusal(user: User, booking: Booking, action: Action, this_week: Week) -> Str? {
+  if action is :rename and booking.author_id != user.id {
+    return "Only its author can change a book's title or note."
   }
+
+  timing_rules(action, booking.stage(this_week), is_editor(user))
 }
 
 // The first row that matches wins.
-table refusal(action: Action, stage: Stage, by_editor: Bool) -> Str? {
+table timing_rules(action: Action, stage: Stage, by_editor: Bool) -> Str? {
+  :rename           | _                            | _    => none
   _                 | :canceled                    | _    => "This book has been canceled."
+  :cancel           | :finished                    | _    => "Both readings are over, so there's nothing to cancel."
+  :cancel           | _                            | _    => none
   _                 | _                            | true => none
   _                 | :waiting                     | _    => none
   :delay_manuscript | _                            | _    => "The first reading has begun, so only the editor can move it."

@@ -1,11 +1,14 @@
 // The books that have been booked, as their author and the editor see them.
-import server/backend { Now, User }
+import calls { Edit, Seen }
+import server/backend { Now, Tx, User }
+import server/private_rows { Private }
 import ../share/plan { Plan }
 import ../share/stage { Stage }
 import ../share/weeks { Week, week_of }
 import ./access
 import ./access { Action }
-import ./state { Manuscript, Note, State, Title }
+import ./ledger
+import ./state { Booking, Manuscript, Note, State, Title }
 
 pub data Details { title: Title, note: Note }
 
@@ -28,6 +31,29 @@ export query mine(user: User, db: State, now: Now) -> List<Book> {
 
 export query one(user: User, db: State, now: Now, id: Text) -> Book {
   shown(db, user, id, week_of(now))
+}
+
+export mutation rename(
+  user: User,
+  edit db: State,
+  edit tx: Tx,
+  id: Text,
+  change: Edit<Details>,
+) -> Details {
+  access.permit(user, access.booking(db, user, id), :rename, week_of(tx.now))
+  details = change.over(details_of(db, user, id))
+  db.manuscripts.put(id, Private(user.id, Manuscript { title: details.title, note: details.note }))
+  details
+}
+
+// The book stays on record, but holds no words. Nobody else is moved into the room that it leaves.
+export mutation cancel(user: User, edit db: State, edit tx: Tx, id: Text, seen: Seen<Plan>) {
+  claim db.bookings.differs_only_at(old db.bookings, id)
+
+  booking = access.booking(db, user, id)
+  access.permit(user, booking, :cancel, week_of(tx.now))
+  seen.check_unchanged(booking.plan, "This book's dates have just changed, so it wasn't canceled.")
+  ledger.replace(edit db, id, Booking { ..booking, is_canceled: true })
 }
 
 pub fn shown(db: State, user: User, id: Str, this_week: Week) -> Book {

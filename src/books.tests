@@ -1,10 +1,10 @@
-// An author's screens, read back against answers that were worked out by hand.
 import test_tabs { BrowserTab, becomes_true, css }
 import server/scenarios { anonymous, wait }
 import ./account { joined, signed_in }
 import ./capacity { editor_reading }
 import ./main { play, week }
-import ./offers { asking, booked }
+import ./moves { moved, plan_of, previewed }
+import ./offers { asking, booked, booked_words }
 
 with scenarios
 
@@ -19,6 +19,49 @@ test "a book can be opened by its author and the editor, and nobody else" {
     expect anonymous().send(Server.books.one(id)) fails e and e.kind is :signed_out
   })
 }
+
+test "canceling frees a book's weeks once, and nobody is moved into them" {
+  play(() => {
+    (editor, ann, bo) = (editor_reading(30_000), joined("ann"), joined("bo"))
+    salt = booked(ann, "Salt", asking(40_000, 1, 1))
+    moth = booked(bo, "Moth", asking(10_000, 1, 1))
+    (bos, later) = (plan_of(bo, moth), previewed(ann, salt, asking(40_000, 9, 1)))
+    cancel = Server.books.cancel(salt, Seen.of(plan_of(ann, salt)))
+    expect bo.send(cancel) fails e and e.kind is :not_found
+
+    editor.send(cancel)
+    expect ann.send(cancel) fails e and e.message == "This book has been canceled."
+    expect ann.send(Server.moves.accept(salt, Seen.of(later))) fails e
+      and e.message == "This book has been canceled."
+    expect booked_words(editor, 4) == [0, 10_000, 0, 5_000] and plan_of(bo, moth) == bos
+  })
+}
+
+test "a book isn't canceled from an old screen, or after it's finished" {
+  play(() => {
+    (editor, ann) = (editor_reading(30_000), joined("ann"))
+    salt = booked(ann, "Salt", asking(10_000, 1, 1))
+    stale = Seen.of(plan_of(ann, salt))
+    current = Seen.of(moved(ann, salt, asking(10_000, 2, 1)))
+    expect editor.send(Server.books.cancel(salt, stale)) fails e and e.code == "changed_elsewhere"
+    wait(168h * 5)
+    expect signed_in(each("ann", "editor")).send(Server.books.cancel(salt, current)) fails e
+      and e.message == "Both readings are over, so there's nothing to cancel."
+  })
+}
+
+test "only its author can rename a book" {
+  play(() => {
+    (editor, ann) = (editor_reading(30_000), joined("ann"))
+    salt = booked(ann, "Salt", asking(10_000, 1, 1))
+    change = Edit.of(Details { title: "Salt", note: "" }, Details { title: "Tides", note: "" })
+    expect editor.send(Server.books.rename(salt, change)) fails e and e.kind is :forbidden
+    expect joined("bo").send(Server.books.rename(salt, change)) fails e and e.kind is :not_found
+    expect not editor.send(Server.books.one(salt)).allowed.has(:rename)
+  })
+}
+
+// ## Through the page
 
 fn ask(tab: BrowserTab, words: Str, ready: Str, rewrite_weeks: Str) {
   tab.type("Length in words", words)
@@ -133,5 +176,30 @@ test "a book's page says what comes next as the weeks go by" with test_tabs {
       tab.close()
       wait(168h)
     }
+  })
+}
+
+test "an author renames a book, thinks better of canceling it, and then does" with test_tabs {
+  play(() => {
+    (_, ann) = (editor_reading(30_000), joined("ann"))
+    tab = ann.open_tab("/books/{booked(ann, "Salt", asking(30_000, 1, 1))}")
+    tab.click("More")
+    tab.click("Edit the title or note")
+    tab.type("Title", "Tides")
+    tab.type("Note to the editor", "The middle sags.")
+    tab.click("Save")
+    expect tab.texts(css("h1")) == ["Tides"] and tab.is_visible("The middle sags.")
+
+    for (answer, stage) in [("Keep it", "Booked"), ("Cancel the booking", "Canceled")] {
+      tab.click("More")
+      tab.click("Cancel this booking…")
+      tab.click(answer)
+      expect tab.texts(css(".badge")) == [stage]
+    }
+
+    expect not tab.is_visible("Preview later dates for Tides")
+    tab.click("Your books")
+    expect tab.is_visible("Nothing is booked")
+    expect tab.texts(css(".list li")) == ["Tides Mar 8 – Mar 28, 2027 Canceled"]
   })
 }

@@ -2,6 +2,7 @@
 import icons { Icon }
 import ../../share/stage { Stage }
 import ../../src/books { Book }
+import ./book_actions { BookMenu }
 import ./layout { Shell }
 import ./phases { Phases }
 import ./timeline { Span }
@@ -18,6 +19,7 @@ view BookScreen(id: Text) at "/books/{id}" in Shell {
         <p>"by {@book.author} · {wording.words(@book.plan.request.words)}"</p>
       </hgroup>
       <MoveLink book={@book}/>
+      <BookMenu book={@book}/>
     </header>
     <div class="card stack" class.canceled={@book.stage is :canceled}>
       <NextStep book={@book}/>
@@ -35,7 +37,11 @@ view BookScreen(id: Text) at "/books/{id}" in Shell {
 
 pub view MoveLink(book: Book) {
   if book.allowed.has(:extend_rewrite) {
-    <a class="button" href="/books/{book.id}/move" aria-label="Preview later dates for {book.details.title}">
+    <a
+      class="button"
+      href="/books/{book.id}/move"
+      aria-label="Preview later dates for {book.details.title}"
+    >
       <Icon name={icons.calendar_clock}/>
       "Preview later dates"
     </a>

@@ -46,10 +46,19 @@ view MovePlanner(book: Book) {
         "Ready by Monday"
         <select value={edit @ready} disabled={@is_locked}>
           <option value={@current.ready}>"{wording.full_date(@current.ready)} (as booked)"</option>
-          <WeekOptions from={max(@current.ready, book.this_week) + 1} through={book.this_week + weeks_ahead}/>
+          <WeekOptions
+            from={max(@current.ready, book.this_week) + 1}
+            through={book.this_week + weeks_ahead}
+          />
         </select>
       </label>
-      <Field label="Weeks to rewrite" type="number" min={@current.rewrite_weeks} max="52" value={edit @rewrite_weeks}/>
+      <Field
+        label="Weeks to rewrite"
+        type="number"
+        min={@current.rewrite_weeks}
+        max="52"
+        value={edit @rewrite_weeks}
+      />
       <Field label="Length in words" inputmode="numeric" disabled={@is_locked} value={edit @words}/>
       <small class="muted">
         if @is_locked { "The first reading has begun, so it stays as it is. " }
@@ -59,12 +68,20 @@ view MovePlanner(book: Book) {
     if @words is some(words) and @rewrite_weeks is some(rewrite_weeks) {
       request = Request { words, ready: @ready, rewrite_weeks }
       if request == @current {
-        <Unmoved book={book}><p class="muted">"Choose a later week or a longer rewrite, and the new dates appear here."</p></Unmoved>
+        <Unmoved book={book}>
+          <p class="muted">
+            "Choose a later week or a longer rewrite, and the new dates appear here."
+          </p>
+        </Unmoved>
       } else {
         <Preview book={book} request={request}/>
       }
     } else {
-      <Unmoved book={book}><p class="alert warning">"Enter 1 to 52 weeks to rewrite, and a length of 1,000 to 500,000 words."</p></Unmoved>
+      <Unmoved book={book}>
+        <p class="alert warning">
+          "Enter 1 to 52 weeks to rewrite, and a length of 1,000 to 500,000 words."
+        </p>
+      </Unmoved>
     }
   </div>
 }
@@ -92,7 +109,9 @@ view Preview(book: Book, request: Request) {
       </div>
     }
     some(:refused(reason)) => {
-      <Unmoved book={book}><p class="alert warning" role="status">"{reason} The book keeps these dates."</p></Unmoved>
+      <Unmoved book={book}>
+        <p class="alert warning" role="status">"{reason} The book keeps these dates."</p>
+      </Unmoved>
     }
     none => <Unmoved book={book}><p class="muted">"Finding the new dates…"</p></Unmoved>
   }

@@ -9,7 +9,9 @@ pub view Phases(plan: Plan, was: Plan? = none) {
     <li class="rewrite">
       <h3>"Rewrite"</h3>
       <p class="dates">{wording.rewrite_dates(plan)}</p>
-      if was is some(previous) { <Was dates={wording.rewrite_dates(previous)} now={wording.rewrite_dates(plan)}/> }
+      if was is some(previous) {
+        <Was dates={wording.rewrite_dates(previous)} now={wording.rewrite_dates(plan)}/>
+      }
       <p class="muted">{gap_text(plan)}</p>
       <p class="due">"The new draft is due on Monday, {wording.short_date(plan.second.start)}."</p>
     </li>
@@ -27,7 +29,9 @@ view ReadingPhase(name: Str, reading: Reading, was: Reading?, ...li) {
   <li ...>
     <h3>{name}</h3>
     <p class="dates">{wording.reading_dates(reading)}</p>
-    if was is some(previous) { <Was dates={wording.reading_dates(previous)} now={wording.reading_dates(reading)}/> }
+    if was is some(previous) {
+      <Was dates={wording.reading_dates(previous)} now={wording.reading_dates(reading)}/>
+    }
     <p class="muted">"{wording.words(reading.total())} in {wording.weeks(reading.by_week.size)}"</p>
     <dl>
       for i, words in reading.by_week if words > 0 key i {
@@ -41,5 +45,7 @@ view ReadingPhase(name: Str, reading: Reading, was: Reading?, ...li) {
 }
 
 view Was(dates: Str, now: Str) {
-  <p class="was muted">if dates == now { "Same dates" } else { "Was " <del>{dates}</del> }</p>
+  <p class="was muted">
+    if dates == now { "Same dates" } else { "Was " <del>{dates}</del> }
+  </p>
 }

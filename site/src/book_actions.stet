@@ -1,0 +1,68 @@
+// The less common things to do with a book: renaming it and canceling it.
+import calls
+import editing { Draft }
+import icons { Icon }
+import widgets/dialog
+import widgets/menus
+import widgets/toasts
+import ../../src/books { Book }
+import ./layout { Field }
+
+pub view BookMenu(book: Book) {
+  live decision = calls.deciding_on(book.plan)
+  var is_editing = false
+
+  action cancel() {
+    skip if running
+
+    is_sure = await dialog.confirm(
+      "Cancel both readings of {book.details.title}?",
+      detail: "Its weeks go to whoever books them next, and this can't be undone.",
+      accept: "Cancel the booking",
+      decline: "Keep it",
+      is_destructive: true,
+    )
+
+    if not is_sure { return }
+    await Server.books.cancel(book.id, @decision.seen)
+    toasts.show("The booking is canceled.")
+  }
+
+  if book.allowed.has(:rename) or book.allowed.has(:cancel) {
+    <menus.Menu aria-label="More" class="icon">
+      view label() { <Icon name={icons.ellipsis}/> }
+      if book.allowed.has(:rename) {
+        <menus.MenuItem on.click={@is_editing = true}>"Edit the title or note"</menus.MenuItem>
+      }
+      if book.allowed.has(:cancel) {
+        <menus.MenuItem class="danger" on.click={cancel()}>"Cancel this booking…"</menus.MenuItem>
+      }
+    </menus.Menu>
+  }
+  if @is_editing {
+    <DetailsEditor book={book} on.close={@is_editing = false}/>
+  }
+}
+
+view DetailsEditor(book: Book, on.close) {
+  var draft = Draft.of(book.details)
+
+  <dialog.Dialog aria-label="Edit the title or note" on.close={on.close()}>
+    <form
+      edits={edit @draft}
+      key={book.id}
+      on.submit={
+        await Server.books.rename(book.id, form)
+        on.close()
+      }
+    >
+      <h2>"Edit the title or note"</h2>
+      <Field label="Title" value={edit @draft.title} required autofocus/>
+      <label>"Note to the editor" <textarea value={edit @draft.note}></textarea></label>
+      <footer>
+        <button type="button" on.click={on.close()}>"Close"</button>
+        <button class="primary">"Save"</button>
+      </footer>
+    </form>
+  </dialog.Dialog>
+}
