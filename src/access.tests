@@ -71,7 +71,7 @@ fn set_up_users(name: Str) -> Customer {
   Customer {
     people: [author],
     staff: [copy editor],
-    staff_only: ["/_calls/people/*", "/_calls/capacity/*"],
+    staff_only: ["/_calls/people/*", "/_calls/capacity/*", "/_calls/calendar/*"],
     refused: [(signed_out, "/_calls/account/me")],
     leavers: [(leaver, editor.new_call(Server.people.set_disabled(leaver_id, true)))],
   }

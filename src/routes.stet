@@ -4,6 +4,7 @@ import server/http
 import ./account
 import ./account_mail
 import ./books
+import ./calendar
 import ./capacity
 import ./moves
 import ./offers
@@ -22,6 +23,7 @@ pub fn config() -> http.Config {
 pub fn add(edit router: backend.Router) {
   account.add_routes(edit router)
   books.add_routes(edit router)
+  calendar.add_routes(edit router)
   capacity.add_routes(edit router)
   moves.add_routes(edit router)
   offers.add_routes(edit router)

@@ -34,10 +34,13 @@ pub fn Booking.words_in(self, week: Week) -> Int {
 
 pub fn Booking.stage(self, this_week: Week) -> Stage { stage_of(@plan, @is_canceled, this_week) }
 
-pub data BookingIndexes { author: store.Index<Text> }
+pub data BookingIndexes { author: store.Index<Text>, last_week: store.Index<Week> }
 
 pub BookingIndexes is store.Indexes<Text, Booking> {
-  fn add_keys(edit self, _id: Text, booking: Booking) { @author.add(booking.author_id) }
+  fn add_keys(edit self, _id: Text, booking: Booking) {
+    @author.add(booking.author_id)
+    if not booking.is_canceled { @last_week.add(booking.plan.second.end()) }
+  }
 }
 
 pub data Manuscript { title: Title, note: Note }

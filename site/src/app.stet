@@ -5,6 +5,7 @@ import site
 import ./layout { Layout }
 import ./account_screen
 import ./book_screen
+import ./calendar_screen
 import ./home_screen
 import ./move_screen
 import ./people_screen

@@ -1,14 +1,28 @@
-// The first screen, which has an author's own books.
+// The first screen, which has an author's own books. The editor is sent on to her calendar.
 import icons { Icon }
+import router
+import ../../src/account
 import ../../src/books { Book }
 import ./book_screen { BookTimeline, MoveLink, NextStep }
 import ./layout { Shell }
 import ./wording
 
 view HomeScreen() at "/" in Shell {
+  live me = await Server.account.me()
   live books = await Server.books.mine()
-  live current = @books.filter(book => not book.stage.is_over())
-  live past = @books.filter(book => book.stage.is_over())
+
+  task to_calendar {
+    run while @me.is_editor
+
+    router.replace("/calendar")
+  }
+
+  if not @me.is_editor { <OwnBooks books={@books}/> }
+}
+
+view OwnBooks(books: List<Book>) {
+  live current = books.filter(book => not book.stage.is_over())
+  live past = books.filter(book => book.stage.is_over())
 
   <title>"Your books"</title>
   <main class="flow">

@@ -31,6 +31,7 @@ pub view Shell(children: view()) in Layout {
       <a class="brand" href="/"><Icon name={icons.book_open_text}/>"Two Passes"</a>
       <nav>
         if @me.is_editor {
+          <NavLink to="/calendar"><Icon name={icons.calendar_range}/>"Calendar"</NavLink>
           <NavLink to="/weeks"><Icon name={icons.gauge}/>"Your weeks"</NavLink>
           <NavLink to="/people"><Icon name={icons.users}/>"People"</NavLink>
         } else {

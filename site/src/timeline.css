@@ -9,7 +9,7 @@
 .week:hover { background: color-mix(in srgb, var(--foreground) 5%, transparent) }
 .week > .room { display: flex; flex: 1; flex-direction: column; justify-content: end; border-radius: 3px 3px 0 0; overflow: hidden }
 
-.track { height: 2.25rem; align-items: center }
+.track { height: var(--track-height, 2.25rem); align-items: center }
 .bar { height: 1.1rem; margin-inline: min(2px, 8%); border-radius: 3px }
 .bar.rewrite { margin-inline: 0; height: .6rem; border-radius: 0 }
 .bar.waiting { height: .6rem; border-radius: 0; border-inline-start: 2px solid var(--muted-foreground) }

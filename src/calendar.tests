@@ -1,0 +1,100 @@
+import calls { Seen }
+import test_tabs { css }
+import server/scenarios { TestClient, wait }
+import ./account { joined, signed_in }
+import ./books { bars }
+import ./capacity { editor_reading }
+import ./main { play, week }
+import ./moves { plan_of }
+import ./offers { asking, booked }
+
+with scenarios
+
+// Books four novels at 30,000 words a week, and signs the editor in during week 3.
+//
+//     week       1   2   3   4   5   6   7   8   9  10  11  12
+//     Salt      30   .  15
+//     Moth          30  15   5   .   .  25
+//     Lamp                                      20   .   .  10
+//
+// Gone was booked too, and canceled.
+pub fn busy_editor() -> TestClient {
+  (_, ann, bo) = (editor_reading(30_000), joined("ann"), joined("bo"))
+  _ = booked(ann, "Salt", asking(30_000, 1, 1))
+  _ = booked(bo, "Moth", asking(50_000, 1, 2))
+  _ = booked(ann, "Lamp", asking(20_000, 9, 2))
+  gone = booked(bo, "Gone", asking(9_000, 5, 1))
+  bo.send(Server.books.cancel(gone, Seen.of(plan_of(bo, gone))))
+  wait(168h * 3)
+  signed_in("editor")
+}
+
+test "an author can't see the calendar" {
+  play(() => {
+    ann = joined("ann")
+    expect ann.send(Server.calendar.desk()) fails e and e.kind is :forbidden
+    expect ann.send(Server.calendar.season(0)) fails e and e.kind is :forbidden
+  })
+}
+
+test "the calendar can be paged as far as its address allows" {
+  play(() => {
+    expect busy_editor().send(Server.calendar.season(each(-32_768, 32_767))).books.is_empty()
+  })
+}
+
+test "the editor's figures and lists add up" with test_tabs {
+  play(() => {
+    tab = busy_editor().open_tab("/")
+    expect tab.address() == "/calendar"
+    expect tab.texts(css(".stats > div")) == [
+      "To read this week 30,000 of 30,000 words",
+      "Books under way 2 and 1 to come",
+      "Next week with room Mar 29, 2027",
+      "Spare words 300,000 in the next 12 weeks",
+    ]
+
+    expect tab.texts(css("#on-the-desk li")) == [
+      "Salt Second reading, notes due on Sunday 15,000 words",
+      "Moth First reading, 90% done by Sunday 15,000 words",
+    ]
+
+    expect tab.texts(css("#coming-in li")) == [
+      "Salt New draft from ann Mar 22, 2027",
+      "Moth New draft from bo Apr 19, 2027",
+      "Lamp Manuscript from ann May 3, 2027",
+    ]
+  })
+}
+
+test "the timeline has each book in its weeks, and can be paged" with test_tabs {
+  play(() => {
+    tab = busy_editor().open_tab("/calendar")
+    expect tab.texts(css(".book .name")) == ["Salt ann", "Moth bo", "Lamp ann"]
+    expect bars(tab, ".season > :nth-child(4)") == [
+      "First reading: Mar 15 – Apr 4, 2027 @ 1 / 3",
+      "Rewrite: Apr 5 – Apr 18, 2027 @ 3 / 5",
+      "Second reading: Apr 19 – Apr 25, 2027 @ 5 / 6",
+    ]
+
+    expect tab.name_of(css(".week:nth-child(5)")) == "Week of Apr 19: 25,000 of 30,000 words booked"
+    expect tab.attribute(css(".week:nth-child(5) .second"), "style")?.contains("84%") == true
+    expect tab.texts(css(".months span")) == ["Apr", "May", "Jun", "Jul", "Aug", "Sep"]
+    expect tab.attribute(css(".months span", text: "May"), "style")?.contains(": 7;") == true
+
+    tab.click("Later")
+    expect tab.is_visible("Jun 21 – Dec 19, 2027")
+    expect tab.is_visible("No books are booked in these months.")
+    tab.visit("/weeks")
+    expect tab.texts(css(".tile small"))[..3] == ["Full", "5,000 booked", "All free"]
+  })
+}
+
+test "a new editor is told to enter her weeks" with test_tabs {
+  play(() => {
+    tab = signed_in("editor").open_tab("/")
+    expect tab.is_visible("There's nothing to read this week.")
+    tab.click("Enter your weeks")
+    expect tab.address() == "/weeks"
+  })
+}
