@@ -71,7 +71,9 @@ fn set_up_users(name: Str) -> Customer {
   Customer {
     people: [author],
     staff: [copy editor],
-    staff_only: ["/_calls/people/*", "/_calls/capacity/*", "/_calls/calendar/*"],
+    staff_only: [
+      "/_calls/people/*", "/_calls/capacity/*", "/_calls/calendar/*", "/_calls/history/latest",
+    ],
     refused: [(signed_out, "/_calls/account/me")],
     leavers: [(leaver, editor.new_call(Server.people.set_disabled(leaver_id, true)))],
   }

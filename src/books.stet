@@ -7,6 +7,7 @@ import ../share/stage { Stage }
 import ../share/weeks { Week, week_of }
 import ./access
 import ./access { Action }
+import ./history
 import ./ledger
 import ./state { Booking, Manuscript, Note, State, Title }
 
@@ -54,6 +55,7 @@ export mutation cancel(user: User, edit db: State, edit tx: Tx, id: Text, seen: 
   access.permit(user, booking, :cancel, week_of(tx.now))
   seen.check_unchanged(booking.plan, "This book's dates have just changed, so it wasn't canceled.")
   ledger.replace(edit db, id, Booking { ..booking, is_canceled: true })
+  history.record(edit db, edit tx, id, :canceled)
 }
 
 pub fn shown(db: State, user: User, id: Str, this_week: Week) -> Book {

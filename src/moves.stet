@@ -4,6 +4,7 @@ import server/backend { Now, Tx, User }
 import ../share/plan { Plan, Request }
 import ../share/weeks { Week, week_of }
 import ./access
+import ./history
 import ./ledger
 import ./offers
 import ./planner
@@ -36,6 +37,7 @@ export mutation accept(user: User, edit db: State, edit tx: Tx, id: Text, seen: 
   )
 
   ledger.replace(edit db, id, Booking { ..booking, plan: to })
+  history.record(edit db, edit tx, id, :moved)
 }
 
 fn later_plan(db: State, user: User, booking: Booking, request: Request, this_week: Week) -> Plan {

@@ -6,6 +6,7 @@ import ../share/plan { Plan, Request }
 import ../share/weeks
 import ../share/weeks { Week, week_of }
 import ./books { Details }
+import ./history
 import ./ledger
 import ./planner
 import ./planner { NoRoom, Room }
@@ -48,6 +49,7 @@ export mutation book(
 
   id = tx.new_id()
   ledger.add(edit db, id, Booking { author_id: tx.user_id, plan: found })
+  history.record(edit db, edit tx, id, :booked)
   db.manuscripts.insert(id, Private(tx.user_id, Manuscript {
     title: details.title,
     note: details.note,

@@ -6,6 +6,7 @@ import ./account_mail
 import ./books
 import ./calendar
 import ./capacity
+import ./history
 import ./moves
 import ./offers
 import ./people
@@ -25,6 +26,7 @@ pub fn add(edit router: backend.Router) {
   books.add_routes(edit router)
   calendar.add_routes(edit router)
   capacity.add_routes(edit router)
+  history.add_routes(edit router)
   moves.add_routes(edit router)
   offers.add_routes(edit router)
   people.add_routes(edit router)

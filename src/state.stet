@@ -45,11 +45,30 @@ pub BookingIndexes is store.Indexes<Text, Booking> {
 
 pub data Manuscript { title: Title, note: Note }
 
+pub type EventKind = booked | moved | canceled
+
+// One line of a book's history, with its dates as they were afterward.
+pub data Event {
+  booking_id: Text,
+  kind: EventKind,
+  at: Moment,
+  by_editor: Bool,
+  ready: Week,
+  last_week: Week,
+}
+
+pub data EventIndexes { booking: store.Index<Text> }
+
+pub EventIndexes is store.Indexes<Text, Event> {
+  fn add_keys(edit self, _id: Text, event: Event) { @booking.add(event.booking_id) }
+}
+
 pub type State {
   pub names: store.Table<Text, Private<UserName>> = store.Table(),  // by user id
   pub loads: store.Table<Week, Load> = store.Table(),
   pub bookings: store.Table<Text, Booking, store.InMemory, BookingIndexes> = store.Table(),
   pub manuscripts: store.Table<Text, Private<Manuscript>> = store.Table(),  // by booking id
+  pub events: store.Table<Text, Event, store.InMemory, EventIndexes> = store.Table(),
   pub second_percent: Percent = 50,  // the second reading's share, for new bookings
 }
 
@@ -77,7 +96,7 @@ pub State is saved_state.Stored {
   // This runs after every change, whichever mutation, job or sign-up made it. If a rule is broken,
   // nothing is saved.
   fn rules(before: State, after: State, edit tx: saved_state.Tx) {
-    State { names, loads, bookings, manuscripts, second_percent } = after
+    State { names, loads, bookings, manuscripts, events, second_percent } = after
     is_editor = roles.is_editor(tx.role)
 
     only_own_name = names.all_changes(before.names, (member_id, _, _) => member_id == tx.user_id)
@@ -90,6 +109,8 @@ pub State is saved_state.Stored {
     })
 
     tx.guard_rule("only its author can name a book", only_own_titles)
+
+    tx.guard_rule("the history is never changed", events.all_old_rows(before.events, _ => false))
 
     same_terms = second_percent == before.second_percent
       and loads.all_changes(before.loads, (week, _, _) => {

@@ -26,6 +26,16 @@ fn sample_state() -> State {
   var sample = State {}
   for week in 0..30 { sample.loads.put(week, Load { capacity: 2_000 }) }
   ledger.replace(edit sample, "anns", booking_for("ann", 10, 14))
+  event = Event {
+    booking_id: "anns",
+    kind: :booked,
+    at: Moment.epoch(),
+    by_editor: false,
+    ready: 10,
+    last_week: 14,
+  }
+
+  sample.events.insert("first", event)
   sample
 }
 
@@ -65,6 +75,10 @@ test "only its author can name a book" {
   expect is_allowed("ann", current => name_book(edit current, "ann"))
   expect not is_allowed("ann", current => name_book(edit current, "bo"))
   expect not is_allowed("bo", current => name_book(edit current, each("ann", "bo")))
+}
+
+test "the history is never changed" {
+  expect not is_allowed(each("ann", "eve"), current => current.events.remove("first"))
 }
 
 test "one author never changes another's dates" {

@@ -2,7 +2,9 @@
 import icons { Icon }
 import ../../share/stage { Stage }
 import ../../src/books { Book }
+import ../../src/history
 import ./book_actions { BookMenu }
+import ./changes { BookHistory }
 import ./layout { Shell }
 import ./phases { Phases }
 import ./timeline { Span }
@@ -10,6 +12,7 @@ import ./wording
 
 view BookScreen(id: Text) at "/books/{id}" in Shell {
   live book = await Server.books.one(id)
+  live changes = await Server.history.of_book(id)
 
   <title>{@book.details.title}</title>
   <main class="flow">
@@ -26,12 +29,17 @@ view BookScreen(id: Text) at "/books/{id}" in Shell {
       <BookTimeline book={@book}/>
       <Phases plan={@book.plan}/>
     </div>
-    if not @book.details.note.is_blank() {
-      <div class="stack">
+    <div class="columns">
+      <BookHistory changes={@changes}/>
+      <section>
         <h2>"Note to the editor"</h2>
-        <p class="note">{@book.details.note}</p>
-      </div>
-    }
+        if @book.details.note.is_blank() {
+          <p class="muted">"There's no note."</p>
+        } else {
+          <p class="note">{@book.details.note}</p>
+        }
+      </section>
+    </div>
   </main>
 }
 

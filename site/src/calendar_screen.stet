@@ -2,6 +2,8 @@
 import icons { Icon }
 import ../../share/weeks { Week }
 import ../../src/calendar { Season, WeekTotal }
+import ../../src/history
+import ./changes { LatestChanges }
 import ./desk
 import ./layout { Shell }
 import ./timeline { Column, Span }
@@ -10,6 +12,7 @@ import ./wording
 view CalendarScreen(quarters: i16 = 0) at "/calendar" in Shell {
   live today = await Server.calendar.desk()
   live season = await Server.calendar.season(quarters)
+  live latest = await Server.history.latest()
   live this_week = @today.this_week.week
 
   <title>"Calendar"</title>
@@ -41,6 +44,7 @@ view CalendarScreen(quarters: i16 = 0) at "/calendar" in Shell {
     <div class="columns">
       <desk.OnTheDesk desk={@today}/>
       <desk.ComingIn desk={@today}/>
+      <LatestChanges changes={@latest}/>
     </div>
   </main>
 }

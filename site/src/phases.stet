@@ -5,7 +5,7 @@ import ./wording
 // In a preview, `was` is the plan that this one would replace.
 pub view Phases(plan: Plan, was: Plan? = none) {
   <ol class="phases">
-    <ReadingPhase class="first" name="First reading" reading={plan.first} was={was?.first}/>
+    <ReadingPhase class="first" name="First reading" reading={plan.first} was={copy was?.first}/>
     <li class="rewrite">
       <h3>"Rewrite"</h3>
       <p class="dates">{wording.rewrite_dates(plan)}</p>
@@ -15,7 +15,12 @@ pub view Phases(plan: Plan, was: Plan? = none) {
       <p class="muted">{gap_text(plan)}</p>
       <p class="due">"The new draft is due on Monday, {wording.short_date(plan.second.start)}."</p>
     </li>
-    <ReadingPhase class="second" name="Second reading" reading={plan.second} was={was?.second}/>
+    <ReadingPhase
+      class="second"
+      name="Second reading"
+      reading={plan.second}
+      was={copy was?.second}
+    />
   </ol>
 }
 

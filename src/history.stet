@@ -1,0 +1,59 @@
+// The record of who booked, moved or canceled each book, and when.
+import server/backend { Staff, Tx, User }
+import ../share/weeks { Week }
+import ./access
+import ./state { Event, EventKind, State }
+
+// `ready` and `last_week` are the book's dates as the change left them.
+pub data Change {
+  key id: Text,
+  book_id: Text,
+  title: Text,
+  kind: EventKind,
+  at: Moment,
+  by: Text,
+  ready: Week,
+  last_week: Week,
+}
+
+// Call this after saving the booking.
+pub fn record(edit db: State, edit tx: Tx, booking_id: Str, kind: EventKind) {
+  booking = db.bookings.get(booking_id) else panic("it has just been saved")
+  event = Event {
+    booking_id,
+    kind,
+    at: tx.now,
+    by_editor: tx.user_id != booking.author_id,
+    ready: booking.plan.request.ready,
+    last_week: booking.plan.second.end(),
+  }
+
+  db.events.insert(tx.new_id(), event)
+}
+
+// Newest first.
+export query of_book(user: User, db: State, id: Text) -> List<Change> {
+  _ = access.booking(db, user, id)
+  newest = db.events.all_with_key(it => it.booking, id).reversed().limit(50).to_list()
+  newest.map(((key, event)) => shown(db, user, key, event))
+}
+
+export query latest(staff: Staff, db: State) -> List<Change> {
+  newest = db.events.all().reversed().limit(5).to_list()
+  newest.map(((key, event)) => shown(db, User.of_staff(staff), key, event))
+}
+
+fn shown(db: State, user: User, id: Str, event: Event) -> Change {
+  Event { booking_id, kind, at, by_editor, ready, last_week } = event
+  author_id = access.booking(db, user, booking_id).author_id
+  Change {
+    id,
+    book_id: booking_id,
+    title: access.manuscript(db, user, booking_id).title,
+    kind,
+    at,
+    by: if by_editor { "the editor" } else { access.name_of(db, user, author_id) },
+    ready,
+    last_week,
+  }
+}

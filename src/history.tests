@@ -1,0 +1,35 @@
+import calls { Seen }
+import test_tabs { css }
+import server/scenarios { wait }
+import ./account { joined }
+import ./capacity { editor_reading }
+import ./main { play }
+import ./moves { moved }
+import ./offers { asking, booked }
+import ./books
+
+test "each change is listed for the book's author and the editor" with scenarios, test_tabs {
+  play(() => {
+    (editor, ann, bo) = (editor_reading(30_000), joined("ann"), joined("bo"))
+    salt = booked(ann, "Salt", asking(30_000, 1, 1))
+    _ = booked(bo, "Moth", asking(30_000, 9, 1))
+    wait(24h)
+    editor.send(Server.books.cancel(salt, Seen.of(moved(ann, salt, asking(30_000, 2, 1)))))
+
+    expect ann.open_tab("/books/{salt}").texts(css("#history li")) == [
+      "Canceled by the editor Mar 2, 2027",
+      "Moved by ann Ready Mar 15, 2027, done by Apr 4, 2027 Mar 2, 2027",
+      "Booked by ann Ready Mar 8, 2027, done by Mar 28, 2027 Mar 1, 2027",
+    ]
+
+    expect editor.open_tab("/calendar").texts(css("#latest li")) == [
+      "Salt Canceled by the editor Mar 2",
+      "Salt Moved by ann Mar 2",
+      "Moth Booked by bo Mar 1",
+      "Salt Booked by ann Mar 1",
+    ]
+
+    expect bo.send(Server.history.of_book(salt)) fails e and e.kind is :not_found
+    expect bo.send(Server.history.latest()) fails e and e.kind is :forbidden
+  })
+}
