@@ -56,3 +56,5 @@ The brief leaves these open. Each has the answer that the app gives today.
 - A book can be canceled until its second reading is over. It stays on record, but holds no words in
   any week, past ones included. That can't be undone.
 - Only its author can change a book's title or note.
+- An author is mailed a link when the editor moves or cancels their book. The editor isn't mailed,
+  and sees authors' changes under her calendar.

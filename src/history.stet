@@ -2,6 +2,7 @@
 import server/backend { Staff, Tx, User }
 import ../share/weeks { Week }
 import ./access
+import ./notices
 import ./state { Event, EventKind, State }
 
 // `ready` and `last_week` are the book's dates as the change left them.
@@ -28,6 +29,7 @@ pub fn record(edit db: State, edit tx: Tx, booking_id: Str, kind: EventKind) {
     last_week: booking.plan.second.end(),
   }
 
+  if event.by_editor { notices.tell_author(edit tx, booking.author_id, booking_id) }
   db.events.insert(tx.new_id(), event)
 }
 
