@@ -58,3 +58,4 @@ The brief leaves these open. Each has the answer that the app gives today.
 - Only its author can change a book's title or note.
 - An author is mailed a link when the editor moves or cancels their book. The editor isn't mailed,
   and sees authors' changes under her calendar.
+- Disabling an author doesn't cancel their books.

@@ -1,6 +1,9 @@
 // The editor's view of all the books together.
+import fields
+import time
 import server/backend { Now, Staff, User }
-import ../share/weeks { Week, last_week, week_of }
+import ../share/stage { Stage }
+import ../share/weeks { Week, last_week, monday, sunday, week_of }
 import ./books
 import ./books { Book }
 import ./ledger
@@ -45,6 +48,38 @@ export query desk(staff: Staff, db: State, now: Now) -> Desk {
       .find_where(spare => spare > 0)
       .map(ahead => Week(room.start + ahead)),
     spare_soon: room.by_week[..min(12, room.by_week.size)].sum(spare => Int(spare)),
+  }
+}
+
+pub data BookRow {
+  id: Text,
+  title: Text,
+  author: Text,
+  stage: Stage,
+  words: Int,
+  ready: time.Date,
+  first_starts: time.Date,
+  second_starts: time.Date,
+  done_by: time.Date,
+}
+
+pub BookRow is fields.Fields
+
+export query all_books(staff: Staff, db: State, now: Now) -> List<BookRow> {
+  db.bookings.all().keys().map(id => row(books.shown(db, User.of_staff(staff), id, week_of(now))))
+}
+
+fn row(book: Book) -> BookRow {
+  BookRow {
+    id: book.id,
+    title: book.details.title,
+    author: book.author,
+    stage: book.stage,
+    words: book.plan.request.words,
+    ready: monday(book.plan.request.ready),
+    first_starts: monday(book.plan.first.start),
+    second_starts: monday(book.plan.second.start),
+    done_by: sunday(book.plan.second.end()),
   }
 }
 

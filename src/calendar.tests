@@ -33,6 +33,7 @@ test "an author can't see the calendar" {
   play(() => {
     ann = joined("ann")
     expect ann.send(Server.calendar.desk()) fails e and e.kind is :forbidden
+    expect ann.send(Server.calendar.all_books()) fails e and e.kind is :forbidden
     expect ann.send(Server.calendar.season(0)) fails e and e.kind is :forbidden
   })
 }
@@ -96,5 +97,23 @@ test "a new editor is told to enter her weeks" with test_tabs {
     expect tab.is_visible("There's nothing to read this week.")
     tab.click("Enter your weeks")
     expect tab.address() == "/weeks"
+  })
+}
+
+test "the table has every book, and can be searched" with test_tabs {
+  play(() => {
+    tab = busy_editor().open_tab("/books")
+    expect tab.texts(css("tbody tr")) == [
+      "Lamp ann Booked 20,000 May 3, 2027 May 3, 2027 May 24, 2027 May 30, 2027",
+      "Moth bo First reading 50,000 Mar 8, 2027 Mar 15, 2027 Apr 19, 2027 Apr 25, 2027",
+      "Gone bo Canceled 9,000 Apr 5, 2027 Apr 5, 2027 Apr 19, 2027 Apr 25, 2027",
+      "Salt ann Second reading 30,000 Mar 8, 2027 Mar 8, 2027 Mar 22, 2027 Mar 28, 2027",
+    ]
+
+    tab.type("Search", "moth")
+    wait(1s)
+    expect tab.count(css("tbody tr")) == 1
+    tab.click("Moth")
+    expect tab.is_visible("by bo · 50,000 words")
   })
 }

@@ -4,6 +4,7 @@ import calls { CallError }
 import site
 import ./layout { Layout }
 import ./account_screen
+import ./all_books_screen
 import ./book_screen
 import ./calendar_screen
 import ./home_screen

@@ -32,6 +32,7 @@ pub view Shell(children: view()) in Layout {
       <nav>
         if @me.is_editor {
           <NavLink to="/calendar"><Icon name={icons.calendar_range}/>"Calendar"</NavLink>
+          <NavLink to="/books"><Icon name={icons.library_big}/>"Books"</NavLink>
           <NavLink to="/weeks"><Icon name={icons.gauge}/>"Your weeks"</NavLink>
           <NavLink to="/people"><Icon name={icons.users}/>"People"</NavLink>
         } else {
