@@ -59,3 +59,4 @@ The brief leaves these open. Each has the answer that the app gives today.
 - An author is mailed a link when the editor moves or cancels their book. The editor isn't mailed,
   and sees authors' changes under her calendar.
 - Disabling an author doesn't cancel their books.
+- A book keeps the second reading's share that it was booked with, even when it's moved.

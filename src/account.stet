@@ -1,5 +1,5 @@
 // Joining, signing in, and a user's own account.
-import calls
+import calls { Edit }
 import server/backend { Password, Session, User }
 import server/private_rows { Private }
 import ../share/joining { anyone_may_join }
@@ -9,10 +9,20 @@ import ./state { database, State }
 
 pub type UserName = state.UserName
 
-pub data Me { name: Text, is_editor: Bool }
+pub data Me { name: UserName, is_editor: Bool }
 
 export query me(user: User, db: State) -> Me {
-  Me { name: access.name_of(db, user, user.id), is_editor: access.is_editor(user) }
+  Me { name: own_name(db, user), is_editor: access.is_editor(user) }
+}
+
+export mutation rename(user: User, edit db: State, change: Edit<UserName>) -> UserName {
+  name = change.over(own_name(db, user))
+  db.names.put(user.id, Private(user.id, name))
+  name
+}
+
+fn own_name(db: State, user: User) -> UserName {
+  UserName.of(access.name_of(db, user, user.id)) else panic("every account is given a name")
 }
 
 // The page calls this twice: the first call mails a code, and the second brings it. Without that, a

@@ -1,7 +1,7 @@
 // The words that the editor can read in each coming week.
 import calls { Edit }
 import server/backend { Now, Staff, Tx }
-import ../share/plan { Words }
+import ../share/plan { Percent, Words }
 import ../share/weeks
 import ../share/weeks { Week, week_of, weeks_ahead }
 import ./state { Load, State }
@@ -61,6 +61,14 @@ export mutation fill(
   }
 
   filled
+}
+
+export query second_percent(_: Staff, db: State) -> Percent { db.second_percent }
+
+// A book that's already booked keeps the share that it was booked with.
+export mutation set_second_percent(_: Staff, edit db: State, change: Edit<Percent>) -> Percent {
+  db.second_percent = change.over(db.second_percent)
+  db.second_percent
 }
 
 fn check_in_reach(week: Week, this_week: Week) {

@@ -2,6 +2,8 @@ import test_tabs { css }
 import server/scenarios { TestClient, anonymous, wait }
 import ./account { joined, signed_in }
 import ./main { play, week }
+import ./moves { moved }
+import ./offers { asking, booked, offered }
 
 // Signs the editor in, and gives her this many words in each of the next 30 weeks.
 pub fn editor_reading(words: Words) -> TestClient {
@@ -29,6 +31,8 @@ test "only the editor sees or changes her weeks" with scenarios {
     expect ann.send(Server.capacity.coming_weeks()) fails e and e.kind is :forbidden
     expect ann.send(Server.capacity.set_week(week(1), change)) fails e and e.kind is :forbidden
     expect ann.send(Server.capacity.fill(week(1), week(2), 9, false)) fails e
+      and e.kind is :forbidden
+    expect ann.send(Server.capacity.set_second_percent(Edit.of(50, 10))) fails e
       and e.kind is :forbidden
     expect anonymous().send(Server.capacity.coming_weeks()) fails e and e.kind is :signed_out
   })
@@ -84,5 +88,33 @@ test "the editor fills her weeks, takes one off and clears another" with scenari
     tab.press("tab")
     expect entered(editor, 5) == [some(30_000), some(0), none, some(30_000), none]
     expect tab.texts(css(".tile small"))[..4] == ["All free", "Week off", "Not open", "All free"]
+  })
+}
+
+test "a new share is for new books, and an old one keeps its own" with scenarios, test_tabs {
+  play(() => {
+    (editor, ann) = (editor_reading(30_000), joined("ann"))
+    salt = booked(ann, "Salt", asking(20_000, 1, 1))
+    tab = editor.open_tab("/weeks")
+    tab.type("Share of the words, in percent", "100")
+    tab.click("Save share")
+    expect tab.is_visible("Enter a share from 10% to 90%.")
+    tab.type("Share of the words, in percent", "35")
+    tab.click("Save share")
+    expect tab.has_text(css("main"), "takes the room of 28,000.")
+    expect offered(ann, asking(20_000, 9, 1)).second.total() == 7_000
+    expect moved(ann, salt, asking(20_000, 9, 1)).second.total() == 10_000
+  })
+}
+
+test "a week that can't go lower says why" with scenarios, test_tabs {
+  play(() => {
+    editor = editor_reading(30_000)
+    _ = booked(joined("ann"), "Salt", asking(20_000, 1, 1))
+    tab = editor.open_tab("/weeks")
+    tab.type("Words in the week of Mar 8, 2027", "0")
+    tab.press("enter")
+    expect tab.has_text(css("main"), "You've promised 20,000 words in the week of March 8, 2027.")
+    expect entered(editor, 2)[1] == 30_000
   })
 }

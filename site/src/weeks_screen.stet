@@ -2,6 +2,7 @@
 import editing { Draft }
 import locale
 import widgets/toasts
+import ../../share/plan { Percent }
 import ../../share/weeks { Week, monday, weeks_ahead }
 import ../../src/capacity { WeekLoad }
 import ./layout { Field, Shell }
@@ -14,6 +15,7 @@ const months_at_first = 9
 
 view WeeksScreen() at "/weeks" in Shell {
   live coming = await Server.capacity.coming_weeks()
+  live percent = await Server.capacity.second_percent()
   live months = by_month(@coming)
   var shows_all = false
 
@@ -26,6 +28,7 @@ view WeeksScreen() at "/weeks" in Shell {
     <div class="with-sidebar">
       <div class="stack">
         if @coming.first() is some(first) { <FillForm this_week={first.week}/> }
+        <ShareForm percent={@percent}/>
       </div>
       <div class="stack months">
         for i, month in @months if @shows_all or i < months_at_first { <MonthRow month={month}/> }
@@ -76,6 +79,27 @@ view FillForm(this_week: Week) {
     </label>
     <label><input type="checkbox" name="only_blank" checked/> "Only weeks that are blank"</label>
     <button class="primary">"Fill these weeks"</button>
+  </form>
+}
+
+view ShareForm(percent: Percent) {
+  var draft = Draft.of(percent)
+
+  <form
+    class="card"
+    edits={edit @draft}
+    key={1}
+    on.submit={
+      await Server.capacity.set_second_percent(form)
+      toasts.show("New bookings will use that share.", kind: :success)
+    }
+  >
+    <h2>"The second reading"</h2>
+    <Field label="Share of the words, in percent" inputmode="numeric" value={edit @draft} required/>
+    <small class="muted">
+      "At {percent}%, a second reading of 80,000 words takes the room of {(800 * percent).with_commas()}. Books that are already booked keep their share."
+    </small>
+    <button>"Save share"</button>
   </form>
 }
 
