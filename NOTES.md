@@ -60,3 +60,4 @@ The brief leaves these open. Each has the answer that the app gives today.
   and sees authors' changes under her calendar.
 - Disabling an author doesn't cancel their books.
 - A book keeps the second reading's share that it was booked with, even when it's moved.
+- The calendar file that a book's page offers is a copy, and doesn't follow a later move.

@@ -203,3 +203,13 @@ test "an author renames a book, thinks better of canceling it, and then does" wi
     expect tab.texts(css(".list li")) == ["Tides Mar 8 – Mar 28, 2027 Canceled"]
   })
 }
+
+test "an author downloads their dates for another calendar" with test_tabs {
+  play(() => {
+    (_, ann) = (editor_reading(30_000), joined("ann"))
+    tab = ann.open_tab("/books/{booked(ann, "Salt", asking(30_000, 1, 1))}")
+    tab.click("More")
+    tab.click("Download for your calendar")
+    expect tab.downloads()[0].text().contains("20270329\r\nSUMMARY:Second reading: Salt\r\n")
+  })
+}

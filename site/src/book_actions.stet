@@ -1,10 +1,12 @@
-// The less common things to do with a book: renaming it and canceling it.
+// The less common things to do with a book: downloading its dates, renaming it and canceling it.
+import browser
 import calls
 import editing { Draft }
 import icons { Icon }
 import widgets/dialog
 import widgets/menus
 import widgets/toasts
+import ../../share/calendar_file
 import ../../src/books { Book }
 import ./layout { Field }
 
@@ -28,9 +30,17 @@ pub view BookMenu(book: Book) {
     toasts.show("The booking is canceled.")
   }
 
-  if book.allowed.has(:rename) or book.allowed.has(:cancel) {
+  fn download() {
+    text = calendar_file.write(book.id, book.details.title, book.plan, Clock.now())
+    Files.download(File([text], "two-passes.ics"))
+  }
+
+  if book.stage is not :canceled or book.allowed.has(:rename) {
     <menus.Menu aria-label="More" class="icon">
       view label() { <Icon name={icons.ellipsis}/> }
+      if book.stage is not :canceled {
+        <menus.MenuItem on.click={download()}>"Download for your calendar"</menus.MenuItem>
+      }
       if book.allowed.has(:rename) {
         <menus.MenuItem on.click={@is_editing = true}>"Edit the title or note"</menus.MenuItem>
       }
