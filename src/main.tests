@@ -2,8 +2,6 @@
 import server/scenarios
 import ../share/weeks { Week }
 
-// These are imported so that stet eval has them.
-
 // Counts from the week that every scene starts in, which begins on Monday, March 1, 2027.
 pub fn week(ahead: Int) -> Week { 2_982 + ahead }
 
