@@ -15,6 +15,8 @@
 }
 
 body { background: light-dark(#faf7f1, var(--background)) }
+h1, h2, hgroup p, .list div { overflow-wrap: anywhere }
+.stats { margin-block-end: .75rem }
 h1 { font-size: 2rem }
 h2 { font-family: var(--font-heading); font-size: 1.3rem }
 .card.stack > :is(p, ul, ol, dl) { margin-block: 0 }
@@ -33,7 +35,7 @@ h2 { font-family: var(--font-heading); font-size: 1.3rem }
 /* The foot of a card, where its dates are accepted. */
 .decision { padding-block-start: 1.25rem; border-block-start: 1px solid var(--border) }
 .decision footer { align-items: center; padding: 0; border: 0 }
-.decision footer small { margin-inline-end: auto }
+.decision footer small { flex: 1 1 16rem }
 
 /* A narrow column of controls beside what they change. */
 .with-sidebar { display: grid; gap: 2rem; align-items: start }

@@ -213,3 +213,17 @@ test "an author downloads their dates for another calendar" with test_tabs {
     expect tab.downloads()[0].text().contains("20270329\r\nSUMMARY:Second reading: Salt\r\n")
   })
 }
+
+test "a long title and a two-year plan fit on a phone" with test_tabs {
+  play(() => {
+    (editor, ann) = (signed_in("editor"), joined("ann"))
+    _ = editor.send(Server.capacity.fill(week(1), week(104), 15_000, false))
+    id = booked(ann, Title.of("W".repeat(200)) else never, asking(500_000, 1, 52))
+    for (person, address) in [(copy ann, "/"), (ann, "/books/{id}"), (editor, "/calendar")] {
+      tab = person.open_tab("/account")
+      tab.resize(360, 740)
+      tab.visit(address)
+      expect tab.is_visible(css(".track")) and not tab.overflows_horizontally(css("html"))
+    }
+  })
+}

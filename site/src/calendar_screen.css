@@ -1,4 +1,5 @@
 .line { display: grid; grid-template-columns: 12rem minmax(0, 1fr); column-gap: 1rem; align-items: end }
+.line:not(.book) > .name { align-self: center }
 .book { --track-height: 3rem; align-items: center; border-block-end: 1px solid var(--border) }
 .name > *, .name { display: block; overflow: hidden; text-overflow: ellipsis; white-space: nowrap }
 .name a { font: 600 1rem var(--font-heading); color: inherit; text-decoration: none }

@@ -7,4 +7,4 @@ article h2 a { color: inherit; text-decoration-color: var(--border) }
 .second { --ink: var(--second) }
 dt { font-size: .8rem; font-weight: normal; color: var(--muted-foreground) }
 dd { margin: 0; font-weight: 500 }
-article > header { display: flex; flex-wrap: wrap; align-items: start; justify-content: space-between; gap: .5rem }
+article > header { display: flex; flex-wrap: wrap; align-items: start; justify-content: space-between; gap: .5rem; margin: 0 }

@@ -30,13 +30,11 @@ pub view Months(span: Span) {
   </div>
 }
 
-// A month that's cut off is left out if its name wouldn't have room.
+// A name is left out if it wouldn't have room, so a long span only names every third month.
 fn is_labeled(week: Week, span: Span) -> Bool {
-  if week == span.from {
-    monday(week).day <= 14
-  } else {
-    monday(week).day <= 7 and week < span.through
-  }
+  day = monday(week)
+  if span.size() > 40 and day.month % 3 != 1 { return false }
+  if week == span.from { day.day <= 14 } else { day.day <= 7 and week < span.through }
 }
 
 pub view Columns(columns: List<Column>) {
