@@ -20,7 +20,11 @@ pub data Reading { start: Week, by_week: List<Words> }
 // The last week of the reading.
 pub fn Reading.end(self) -> Week { @start + @by_week.size - 1 }
 
-pub fn Reading.words_in(self, week: Week) -> Words { @by_week.get(week - @start) else 0 }
+pub fn Reading.words_in(self, week: Week) -> Words {
+  claim result == if @start <= week <= @end() { @by_week[week - @start] } else { 0 }
+
+  @by_week.get(week - @start) else 0
+}
 
 pub fn Reading.total(self) -> Int { @by_week.sum() }
 
@@ -43,11 +47,31 @@ pub fn is_sound(request: Request, percent: Percent, first: Reading, second: Read
     and second.start > first.end() + request.rewrite_weeks
 }
 
-pub fn Plan.words_in(self, week: Week) -> Int { @first.words_in(week) + @second.words_in(week) }
+pub fn Plan.words_in(self, week: Week) -> Int {
+  claim result == max(@first.words_in(week), @second.words_in(week))  // They never share a week.
+
+  @first.words_in(week) + @second.words_in(week)
+}
 
 // The whole weeks between the readings. That's more than were asked for if the editor is busy.
 pub fn Plan.gap(self) -> Int {
   claim result >= @request.rewrite_weeks
 
   @second.start - @first.end() - 1
+}
+
+// What an author relies on, for any plan at all. It's worded without `is_sound`, so that a slip
+// there would show.
+pub proof fn keeps_its_promises(plan: Plan, week: Week) {
+  claim plan.first.by_week.sum() == plan.request.words
+  claim plan.second.by_week.sum() * 100 >= plan.request.words * plan.percent
+  claim plan.second.by_week.sum() < plan.request.words
+  claim if week < plan.request.ready { plan.words_in(week) == 0 }
+
+  // After a week with any of the first reading, the second stays away for the whole rewrite.
+  claim every other: Week {
+    if plan.first.words_in(week) > 0 and plan.second.words_in(other) > 0 {
+      other - week > plan.request.rewrite_weeks
+    }
+  }
 }

@@ -1,12 +1,14 @@
-import calls { Seen }
+import calls { Edit, Seen }
 import server/access_test { Customer }
-import server/scenarios { anonymous }
+import server/request_search
+import server/scenarios { Reply, TestClient, anonymous }
 import server/two_worlds
+import ../share/plan { Plan }
 import ./account { joined, signed_in }
 import ./books { Details }
 import ./capacity { editor_reading }
 import ./main { play }
-import ./moves { moved }
+import ./moves { moved, plan_of, previewed }
 import ./offers { asking, booked, offered }
 import ./people { invited }
 import ./state
@@ -41,21 +43,38 @@ test "only the editor can tell an author's name or email address" with scenarios
   })
 }
 
-test "an author can't tell what another's book is called, or what its note says" with scenarios {
+test "an author can't tell who has booked, what the book is called, or what its note says"
+    with scenarios {
   set_time_limit(5m)
   two_worlds.run(play, worlds => {
     (_, ann, bo) = (editor_reading(30_000), joined("ann"), joined("bo"))
-    _ = booked(bo, "Moth", asking(40_000, 1, 2))
+    moth = booked(bo, "Moth", asking(40_000, 1, 2))
     shown = Seen.of(offered(ann, asking(40_000, 1, 2)))
     _ = worlds.secretly_either(
       owner: ann,
       outsiders: [bo, anonymous()],
-      () => ann.post_call(Server.offers.book(shown, Details { title: "Salt", note: "A saga" })),
-      () => ann.post_call(Server.offers.book(shown, Details { title: "Tides", note: "" })),
+      () => book_as(ann, "Ann Lee", shown, Details { title: "Salt", note: "A saga" }),
+      () => book_as(ann, "A. Nother", shown, Details { title: "Tides", note: "" }),
     )
 
+    // These only work with arguments that agree with one another, which the test can't make up.
+    hers = ann.send(Server.books.mine())[0].id
+    later = Seen.of(previewed(ann, hers, asking(40_000, 9, 2)))
+    _ = bo.post_call(Server.moves.accept(hers, later))
+    _ = bo.post_call(Server.books.cancel(hers, shown))
+    bo.send(Server.books.cancel(moth, Seen.of(moved(bo, moth, asking(40_000, 2, 2)))))
     _ = booked(bo, "Lamp", asking(40_000, 1, 2))
   })
+}
+
+fn book_as(ann: TestClient, name: state.UserName, shown: Seen<Plan>, details: Details) -> Reply {
+  _ = ann.send(Server.account.rename(Edit.of("ann", name)))
+  ann.post_call(Server.offers.book(shown, details))
+}
+
+test "no run of requests panics or breaks a rule" (seed: request_search.Seed) with scenarios {
+  set_time_limit(10m)
+  request_search.run(play, seed, set_up_users)
 }
 
 // This is called for each of two users, on one server. If the test can't make an export work, it
@@ -68,6 +87,8 @@ fn set_up_users(name: Str) -> Customer {
   // The book is small, so that the same dates can be booked again and again.
   id = booked(author, state.Title.of("The {name} book") else never, asking(1_000, 2, 3))
   _ = moved(author, id, asking(1_000, 3, 3))
+  dropped = booked(author, "Dropped", asking(1_000, 2, 3))
+  author.send(Server.books.cancel(dropped, Seen.of(plan_of(author, dropped))))
   Customer {
     people: [author],
     staff: [copy editor],

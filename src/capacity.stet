@@ -29,6 +29,8 @@ export mutation set_week(
   week: Week,
   change: Edit<Entry>,
 ) -> Entry {
+  claim identical(db.bookings, old db.bookings)
+
   check_in_reach(week, week_of(tx.now))
   entry = change.over(entry_for(db, week))
   set_capacity(edit db, week, entry.words else 0)
@@ -47,6 +49,8 @@ export mutation fill(
   words: Words,
   only_blank: Bool,
 ) -> Int {
+  claim identical(db.bookings, old db.bookings)
+
   check_in_reach(from, week_of(tx.now))
   check_in_reach(through, week_of(tx.now))
   if through < from {

@@ -184,3 +184,31 @@ test "a delay that the queue has already absorbed moves nothing" with test_tabs 
     expect tab.is_visible("Both readings stay where they are")
   })
 }
+
+test "a move is made once, whatever the network does" with test_tabs {
+  play(() => {
+    (_, ann) = (editor_reading(30_000), joined("ann"))
+    salt = booked(ann, "Salt", asking(30_000, 1, 2))
+    tab = ann.open_tab("/books/{salt}/move")
+    tab.type("Ready by Monday", "Mar 22, 2027")
+    tab.set_network(each(:lost_request(1), :lost_reply(1), :repeat(5s)))
+    tab.click("Take the new dates")
+    wait(45s)
+    expect tab.address() == "/books/{salt}" and tab.count(css("#history li")) == 2
+    expect plan_of(ann, salt).first.start == week(3)
+  })
+}
+
+test "if the preview changes under an author's eyes, their next press is stopped" with test_tabs {
+  play(() => {
+    (_, ann, bo) = (editor_reading(30_000), joined("ann"), joined("bo"))
+    salt = booked(ann, "Salt", asking(30_000, 1, 2))
+    tab = ann.open_tab("/books/{salt}/move")
+    tab.type("Ready by Monday", "Mar 22, 2027")
+    _ = booked(bo, "Moth", asking(30_000, 3, 9))
+    wait(5s)
+    expect tab.is_visible("Done by Apr 25, 2027, 3 weeks later")
+    tab.click("Take the new dates")
+    expect plan_of(ann, salt).first.start == week(1) and tab.has_text(css("body"), "changed")
+  })
+}
