@@ -116,6 +116,16 @@ test "an author sees dates around another's book, and books them" with test_tabs
   })
 }
 
+test "a gap that's longer than was asked for says by how much" with test_tabs {
+  play(() => {
+    _ = editor_reading(30_000).send(Server.capacity.fill(week(4), week(6), 0, false))
+    tab = joined("ann").open_tab("/plan")
+    ask(tab, "30000", "Mar 8, 2027", "2")
+    expect tab.has_text(css(".phases .rewrite"), "Mar 15 – Apr 18, 2027")
+    expect tab.is_visible("2 weeks, and 3 to spare")
+  })
+}
+
 test "an author is told when there's no room, or their length is wrong" with test_tabs {
   play(() => {
     tab = joined("ann").open_tab("/plan")

@@ -83,11 +83,31 @@ test "the timeline has each book in its weeks, and can be paged" with test_tabs 
     expect tab.texts(css(".months span")) == ["Apr", "May", "Jun", "Jul", "Aug", "Sep"]
     expect tab.attribute(css(".months span", text: "May"), "style")?.contains(": 7;") == true
 
+    expect tab.attribute(css(".season > :nth-child(3) .now"), "style")?.contains(": 1;") == true
+
+    tab.click("Earlier")
+    expect bars(tab, ".season > :nth-child(5)")[2]
+      == "Second reading: May 24 – May 30, 2027 @ 23 / 24"
+    expect tab.attribute(css(".season > :nth-child(3) .now"), "style")?.contains(": 14;") == true
+    tab.click("Today")
     tab.click("Later")
     expect tab.is_visible("Jun 21 – Dec 19, 2027")
     expect tab.is_visible("No books are booked in these months.")
     tab.visit("/weeks")
     expect tab.texts(css(".tile small"))[..3] == ["Full", "5,000 booked", "All free"]
+    meter = css(".month:first-child .tile:nth-child(2) .meter > div")
+    expect tab.attribute(meter, "style")?.contains("16%") == true
+  })
+}
+
+test "a book that runs past the half year is cut off at its edge" with test_tabs {
+  play(() => {
+    editor = editor_reading(30_000)
+    _ = booked(joined("ann"), "Salt", asking(30_000, 24, 4))
+    expect bars(editor.open_tab("/calendar"), ".book") == [
+      "First reading: Aug 16 – Aug 22, 2027 @ 25 / 26",
+      "Rewrite: Aug 23 – Sep 19, 2027 @ 26 / 27",
+    ]
   })
 }
 
