@@ -24,8 +24,8 @@ The brief leaves these open. Each has the answer that the app gives today.
    and never down.
 5. One author's booking, delay or cancellation never moves another's dates. Nor does a change to the
    editor's weeks.
-6. Authors never see each other's names, addresses, titles, notes or bookings. All that they learn
-   is how much room each week has left.
+6. Authors never see each other's names, addresses, titles, notes or bookings. Of the calendar, they
+   only learn how much room each week has left.
 7. A preview changes nothing. An author keeps their dates until they accept new ones, and then gets
    just the ones that they were shown, or else keeps the old ones.
 8. Nothing new is put in a week that has begun, and an author can't move a reading that has begun.
@@ -61,3 +61,5 @@ The brief leaves these open. Each has the answer that the app gives today.
 - Disabling an author doesn't cancel their books.
 - A book keeps the second reading's share that it was booked with, even when it's moved.
 - The calendar file that a book's page offers is a copy, and doesn't follow a later move.
+- The editor can book in her own name, as for a client who doesn't use the app.
+- A book's page lists its latest 50 changes.
