@@ -53,13 +53,29 @@ fn no_such_book() -> calls.CallError { calls.not_found("We can't find that book.
 
 pub type Action = delay_manuscript | extend_rewrite | cancel | rename
 
+// What NOTES.md lets someone do with a book that they may see. It goes by the dates and not by
+// stages, so that a slip in `timing_rules` or in `stage_of` would show.
+pub spec fn may(user: User, booking: Booking, action: Action, this_week: Week) -> Bool {
+  (plan, by_editor) = (booking.plan, user.role >= roles.Role.editor.rank())
+  match action {
+    :delay_manuscript => not booking.is_canceled and (by_editor or this_week < plan.first.start)
+    :extend_rewrite => not booking.is_canceled and (by_editor or this_week < plan.second.start)
+    :cancel => not booking.is_canceled and this_week <= plan.second.end()
+    :rename => booking.author_id == user.id
+  }
+}
+
 // For a booking that `user` may see. The page is sent these answers, so it only offers what the
 // server would allow.
 pub fn allowed(user: User, booking: Booking, this_week: Week) -> List<Action> {
+  claim every action: Action { result.has(action) == may(user, booking, action, this_week) }
+
   Action.all.filter(action => refusal(user, booking, action, this_week) is none)
 }
 
 pub fn permit(user: User, booking: Booking, action: Action, this_week: Week) {
+  claim succeeds == may(user, booking, action, this_week)
+
   if refusal(user, booking, action, this_week) is some(reason) { fail calls.forbidden(reason) }
 }
 

@@ -101,6 +101,21 @@ test "once a reading has begun, only the editor can move it" {
   })
 }
 
+test "an author can lengthen the rewrite in each of its weeks, up to the last" {
+  play(() => {
+    _ = editor_reading(30_000)
+    salt = booked(joined("ann"), "Salt", asking(30_000, 1, 2))
+    wait(168h * each(2, 3))
+    ann = signed_in("ann")
+    book = ann.send(Server.books.one(salt))
+    expect book.stage is :rewriting and book.allowed == [:extend_rewrite, :cancel, :rename]
+
+    longer = moved(ann, salt, asking(30_000, 1, 3))
+    expect longer.first == book.plan.first
+    expect longer.second == Reading { start: week(5), by_week: [15_000] }
+  })
+}
+
 test "another author can't preview or move a book" {
   play(() => {
     (_, ann, bo) = (editor_reading(30_000), joined("ann"), joined("bo"))
