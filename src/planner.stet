@@ -19,6 +19,15 @@ pub spec fn Room.holds(self, reading: Reading) -> Bool {
   every week: Week { reading.words_in(week) <= @spare(week) }
 }
 
+// Whether `reading` is one way to read `words` in this room, starting no sooner than `from`.
+spec fn Room.could_read(self, reading: Reading, words: Int, from: Int) -> Bool {
+  reading.total() == words and reading.start >= from and @holds(reading)
+}
+
+pub spec fn is_no_later(reading: Reading, other: Reading) -> Bool {
+  reading.start <= other.start and reading.end() <= other.end()
+}
+
 // Which reading there wasn't room for.
 pub type NoRoom = first | second
 
@@ -30,11 +39,27 @@ fn spread(words: Words, from: Int, room: Room) -> Reading? {
     reading.total() == words and reading.start >= max(from, room.start) and room.holds(reading)
   }
 
-  // No room is passed over, so no reading could end sooner.
+  // No room is passed over.
   claim if result is some(reading) {
     every week: Week {
       if from <= week < reading.end() { reading.words_in(week) == room.spare(week) }
     }
+  }
+
+  // If there's any way to read the words, this finds one, which starts and ends no later.
+  claim every other: Reading {
+    if room.could_read(other, words, from) {
+      result is some(reading) and is_no_later(reading, other)
+    }
+  }
+
+  prove every other: Reading {
+    if room.could_read(other, words, from) {
+      room.spare(other.start) > 0
+        and room.total_from(from) - room.total_from(other.end() + 1) >= words
+    }
+  } by {
+    needs_its_weeks(room, other, words, from)
   }
 
   var start = min(max(from, room.start), room.end())
@@ -51,6 +76,10 @@ fn spread(words: Words, from: Int, room: Room) -> Reading? {
       if from <= skipped < start { room.spare(skipped) == 0 }
     }
 
+    invariant every other: Reading {
+      if room.could_read(other, words, from) { other.end() >= week }
+    }
+
     share = min(left, room.spare(week))
     if share == 0 and by_week.is_empty() {
       start = week + 1
@@ -65,6 +94,36 @@ fn spread(words: Words, from: Int, room: Room) -> Reading? {
   none
 }
 
+// A reading starts in a week that has room, and can't end before there has been room for it all.
+proof fn needs_its_weeks(room: Room, reading: Reading, words: Int, from: Int) {
+  claim if room.could_read(reading, words, from) {
+    room.spare(reading.start) > 0
+      and room.total_from(from) - room.total_from(reading.end() + 1) >= words
+  }
+
+  if not room.could_read(reading, words, from) { return }
+  fits_its_weeks(room, reading, 0)
+  room_runs_down(room, from, reading.start)
+  prove reading.words_in(reading.start) > 0
+}
+
+// What's left of a reading after `done` weeks is within the room of the weeks that it has left.
+proof fn fits_its_weeks(room: Room, reading: Reading, done: Int) {
+  require room.holds(reading) and 0 <= done <= reading.by_week.size
+  decreases reading.by_week.size - done
+  claim reading.by_week[done..].sum()
+    <= room.total_from(reading.start + done) - room.total_from(reading.end() + 1)
+
+  if done == reading.by_week.size { return }
+  prove reading.words_in(reading.start + done) <= room.spare(reading.start + done)
+  fits_its_weeks(room, reading, done + 1)
+}
+
+proof fn room_runs_down(room: Room, sooner: Int, later: Int) {
+  require sooner <= later
+  claim room.total_from(sooner) >= room.total_from(later)
+}
+
 // Plans both readings, each as early as it can go.
 pub fn plan_both(request: Request, percent: Percent, room: Room) -> Plan fails NoRoom {
   claim never panics
@@ -72,10 +131,33 @@ pub fn plan_both(request: Request, percent: Percent, room: Room) -> Plan fails N
   claim if succeeds { room.holds(result.first) and room.holds(result.second) }
   claim if succeeds { result.first.start >= room.start }
 
+  // If any plan would fit, this finds one, and neither of its readings is later.
+  claim every other: Plan {
+    if other.request == request
+        and other.percent == percent
+        and room.holds(other.first)
+        and room.holds(other.second) {
+      succeeds
+        and is_no_later(result.first, other.first)
+        and is_no_later(result.second, other.second)
+    }
+  }
+
   first = spread(request.words, request.ready, room) else fail NoRoom.first
   second = spread(second_length(request.words, percent), after_rewrite(first, request), room)
     else fail NoRoom.second
   Plan { request, percent, first, second }
+}
+
+// What NOTES.md asks of a move, apart from being early.
+pub spec fn is_fair_move(current: Plan, moved: Plan, room: Room) -> Bool {
+  first_suits =
+    moved.request.words == current.request.words and moved.request.ready <= current.first.start
+  moved.percent == current.percent
+    and moved.first.start >= current.first.start
+    and moved.second.start >= current.second.start
+    and (if first_suits { moved.first == current.first } else { room.holds(moved.first) })
+    and (moved.second == current.second or room.holds(moved.second))
 }
 
 // Plans a book again for a later delivery, a longer rewrite or a new length. A reading that still
@@ -100,6 +182,21 @@ pub fn postpone(current: Plan, request: Request, room: Room) -> Plan fails NoRoo
       and request.words == current.request.words
       and request.ready <= current.first.start {
     result.first == current.first
+  }
+
+  claim if succeeds
+      and current.second.total() == second_length(request.words, current.percent)
+      and current.second.start > result.first.end() + request.rewrite_weeks {
+    result.second == current.second
+  }
+
+  // If any move would do, this finds one, and each reading that it moves is no later.
+  claim every other: Plan {
+    if other.request == request and is_fair_move(current, other, room) {
+      succeeds
+        and is_no_later(result.first, other.first)
+        and (result.second == current.second or is_no_later(result.second, other.second))
+    }
   }
 
   percent = current.percent
