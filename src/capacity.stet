@@ -30,6 +30,9 @@ export mutation set_week(
   change: Edit<Entry>,
 ) -> Entry {
   claim identical(db.bookings, old db.bookings)
+  claim if succeeds { db.loads.row(week)?.capacity == result.words }
+  claim db.loads.differs_only_at(old db.loads, week)
+  claim if succeeds { week_of(tx.now) <= week <= week_of(tx.now) + 104 }
 
   check_in_reach(week, week_of(tx.now))
   entry = change.over(entry_for(db, week))
@@ -51,6 +54,25 @@ export mutation fill(
 ) -> Int {
   claim identical(db.bookings, old db.bookings)
 
+  // It's only refused if a week is out of reach, or has more than `words` booked.
+  claim succeeds
+    == (week_of(tx.now) <= from <= through <= week_of(tx.now) + 104 and every week: Week {
+      if from <= week <= through and is_to_fill(old db, week, only_blank) {
+        (old db).load(week).booked <= words
+      }
+    })
+
+  claim if succeeds {
+    every week: Week {
+      db.loads.row(week)
+        == if from <= week <= through and is_to_fill(old db, week, only_blank) {
+          some(Load { ..(old db).load(week), capacity: words })
+        } else {
+          (old db).loads.row(week)
+        }
+    }
+  }
+
   check_in_reach(from, week_of(tx.now))
   check_in_reach(through, week_of(tx.now))
   if through < from {
@@ -59,12 +81,20 @@ export mutation fill(
 
   var filled = 0
   for week in from..=through {
+    invariant every later: Week {
+      if later >= week { db.loads.row(later) == (old db).loads.row(later) }
+    }
+
     if only_blank and db.loads.has(week) { continue }
     set_capacity(edit db, week, words)
     filled += 1
   }
 
   filled
+}
+
+spec fn is_to_fill(db: State, week: Week, only_blank: Bool) -> Bool {
+  not only_blank or db.loads.row(week) is none
 }
 
 export query second_percent(_: Staff, db: State) -> Percent { db.second_percent }
@@ -76,6 +106,8 @@ export mutation set_second_percent(_: Staff, edit db: State, change: Edit<Percen
 }
 
 fn check_in_reach(week: Week, this_week: Week) {
+  claim succeeds == (this_week <= week <= this_week + 104)
+
   if week < this_week {
     fail calls.invalid("You can't change {weeks.describe(week)}, which is over.")
   }

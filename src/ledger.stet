@@ -3,12 +3,24 @@ import ../share/weeks { Week, last_week, weeks_ahead }
 import ./planner { Room }
 import ./state { Booking, Load, State }
 
+// What can still be booked in a week: all that's spare, in each of the 104 weeks after this one.
+// The calendar stops short of `last_week`, which is in the year 9636.
+pub spec fn open_words(db: State, week: Week, this_week: Week, freeing: Booking?) -> Int {
+  if week <= this_week or week > this_week + 104 or week == last_week { return 0 }
+  load = db.loads.row(week) else Load { capacity: 0, booked: 0 }
+  load.capacity - load.booked + words_in(freeing, week)
+}
+
 // The spare room from next week on, since this one has begun. A book that's being moved passes
 // itself as `freeing`, so that it can use its own weeks again.
 pub fn room(db: State, this_week: Week, freeing: Booking? = none) -> Room {
   claim result.start > this_week or result.by_week.is_empty()
   claim every week: Week {
     result.spare(week) <= db.load(week).spare() + words_in(freeing, week)
+  }
+
+  claim every week: Week {
+    result.spare(week) == open_words(db, week, this_week, freeing)
   }
 
   start = min(this_week + 1, last_week)

@@ -77,6 +77,18 @@ test "an author is told which reading doesn't fit, or that their week has begun"
   })
 }
 
+test "the first and the last of the weeks that the editor can enter can both be booked" {
+  play(() => {
+    (editor, ann) = (signed_in("editor"), joined("ann"))
+    for ahead in [0, 1, 104] {
+      _ = editor.send(Server.capacity.fill(week(ahead), week(ahead), 1_000, false))
+    }
+
+    found = ann.send(Server.books.one(booked(ann, "Salt", asking(1_000, 1, 1)))).plan
+    expect (found.first.start, found.second.start) == (week(1), week(104))
+  })
+}
+
 test "of four authors who race for one week, just one gets it" {
   play(() => {
     editor = editor_reading(30_000)
