@@ -41,6 +41,8 @@ export mutation rename(
   id: Text,
   change: Edit<Details>,
 ) -> Details {
+  claim identical(db.bookings, old db.bookings)
+
   access.permit(user, access.booking(db, user, id), :rename, week_of(tx.now))
   details = change.over(details_of(db, user, id))
   db.manuscripts.put(id, Private(user.id, Manuscript { title: details.title, note: details.note }))
@@ -50,6 +52,21 @@ export mutation rename(
 // The book stays on record, but holds no words. Nobody else is moved into the room that it leaves.
 export mutation cancel(user: User, edit db: State, edit tx: Tx, id: Text, seen: Seen<Plan>) {
   claim db.bookings.differs_only_at(old db.bookings, id)
+  claim succeeds
+    == ((old db).bookings.row(id) is some(saved)
+      and (saved.author_id == user.id or access.is_editor(user))
+      and access.may(user, saved, :cancel, week_of(tx.now))
+      and saved.plan == seen.value)
+  claim if succeeds {
+    db.bookings.row(id) is some(saved) and saved.is_canceled and saved.plan == seen.value
+  }
+
+  // All of its words are given back, and no others.
+  claim if succeeds {
+    every week: Week {
+      db.load(week).booked == (old db).load(week).booked - seen.value.words_in(week)
+    }
+  }
 
   booking = access.booking(db, user, id)
   access.permit(user, booking, :cancel, week_of(tx.now))

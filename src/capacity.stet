@@ -101,6 +101,8 @@ export query second_percent(_: Staff, db: State) -> Percent { db.second_percent 
 
 // A book that's already booked keeps the share that it was booked with.
 export mutation set_second_percent(_: Staff, edit db: State, change: Edit<Percent>) -> Percent {
+  claim identical(db.bookings, old db.bookings)
+
   db.second_percent = change.over(db.second_percent)
   db.second_percent
 }

@@ -8,6 +8,7 @@ import ./history
 import ./ledger
 import ./offers
 import ./planner
+import ./planner { is_no_later }
 import ./state { Booking, State }
 
 // What's given up, and what's taken in its place.
@@ -15,7 +16,46 @@ pub data Move { from: Plan, to: Plan }
 
 pub type MoveOffer = dates(Move) | refused(Text)
 
+// Whether NOTES.md lets `user` give this book the plan `to`, as the calendar stands.
+spec fn could_move(db: State, user: User, booking: Booking, to: Plan, this_week: Week) -> Bool {
+  (was, asked) = (booking.plan.request, to.request)
+  is_new_delivery = asked.ready != was.ready or asked.words != was.words
+  access.may(
+    user,
+    booking,
+    if is_new_delivery { :delay_manuscript } else { :extend_rewrite },
+    this_week,
+  )
+    and asked != was
+    and asked.rewrite_weeks >= was.rewrite_weeks
+    and (asked.ready == was.ready or asked.ready > max(was.ready, this_week))
+    and planner.is_fair_move(booking.plan, to, ledger.room(db, this_week, freeing: booking))
+}
+
 export query preview(user: User, db: State, now: Now, id: Text, request: Request) -> MoveOffer {
+  claim succeeds
+    == (db.bookings.row(id) is some(saved)
+      and (saved.author_id == user.id or access.is_editor(user)))
+  claim if succeeds and result is :dates(move) {
+    db.bookings.row(id) is some(saved)
+      and move.from == saved.plan
+      and move.to.request == request
+      and could_move(db, user, saved, move.to, week_of(now))
+  }
+
+  // A move is only refused if no plan would do, and a reading that's moved is no later than need
+  // be.
+  claim every other: Plan {
+    if succeeds
+        and db.bookings.row(id) is some(saved)
+        and other.request == request
+        and could_move(db, user, saved, other, week_of(now)) {
+      result is :dates(move)
+        and is_no_later(move.to.first, other.first)
+        and (move.to.second == move.from.second or is_no_later(move.to.second, other.second))
+    }
+  }
+
   booking = access.booking(db, user, id)
   to = later_plan(db, user, booking, request, week_of(now)) catch refusal {
     return :refused(refusal.message)
@@ -28,6 +68,9 @@ export query preview(user: User, db: State, now: Now, id: Text, request: Request
 export mutation accept(user: User, edit db: State, edit tx: Tx, id: Text, seen: Seen<Move>) {
   claim db.bookings.differs_only_at(old db.bookings, id)
   claim if succeeds { db.bookings.row(id)?.plan == seen.value.to }
+  claim succeeds
+    == ((preview(user, old db, tx.now, id, seen.value.to.request) catch _ { :refused("") })
+      == :dates(seen.value))
 
   booking = access.booking(db, user, id)
   to = later_plan(db, user, booking, seen.value.to.request, week_of(tx.now))

@@ -9,7 +9,7 @@ import ./books { Details }
 import ./history
 import ./ledger
 import ./planner
-import ./planner { NoRoom, Room }
+import ./planner { NoRoom, Room, is_no_later }
 import ./state { Booking, Manuscript, State }
 
 pub type Offer = dates(Plan) | refused(Text)
@@ -22,21 +22,50 @@ export query availability(_: User, db: State, now: Now) -> Availability {
   Availability { this_week, room: ledger.room(db, this_week), second_percent: db.second_percent }
 }
 
+// Whether a new book could have this plan, as the calendar stands.
+spec fn could_book(db: State, plan: Plan, this_week: Week) -> Bool {
+  plan.request.ready > this_week and plan.percent == db.second_percent and every week: Week {
+    plan.words_in(week) <= ledger.open_words(db, week, this_week, none)
+  }
+}
+
 export query preview(_: User, db: State, now: Now, request: Request) -> Offer {
+  claim succeeds
+  claim if succeeds and result is :dates(found) {
+    found.request == request and could_book(db, found, week_of(now))
+  }
+
+  // An author is only refused if no plan would fit, and is never offered later dates than need be.
+  claim every other: Plan {
+    if other.request == request and could_book(db, other, week_of(now)) {
+      succeeds
+        and result is :dates(found)
+        and is_no_later(found.first, other.first)
+        and is_no_later(found.second, other.second)
+    }
+  }
+
   :dates(best_plan(db, request, week_of(now)) catch refusal { return :refused(refusal.message) })
 }
 
 // Returns the new book's id. `seen` comes from the browser, so the plan is worked out again, and
 // only saved if it's the one that the author was shown.
 export mutation book(
-  _: User,
+  user: User,
   edit db: State,
   edit tx: Tx,
   seen: Seen<Plan>,
   details: Details,
 ) -> Text {
+  claim succeeds == (preview(user, old db, tx.now, seen.value.request) == :dates(seen.value))
   claim if succeeds {
     db.bookings.row(result)?.plan == seen.value and not (old db).bookings.has(result)
+  }
+
+  claim if succeeds {
+    db.bookings.row(result) is some(saved)
+      and saved.author_id == tx.user_id
+      and not saved.is_canceled
   }
 
   claim if succeeds { db.bookings.differs_only_at(old db.bookings, result) }
