@@ -64,11 +64,11 @@ export mutation fill(
 
   claim if succeeds {
     every week: Week {
-      db.loads.row(week)
+      db.loads.row(week)?.capacity
         == if from <= week <= through and is_to_fill(old db, week, only_blank) {
-          some(Load { ..(old db).load(week), capacity: words })
+          some(words)
         } else {
-          (old db).loads.row(week)
+          (old db).loads.row(week)?.capacity
         }
     }
   }
@@ -125,5 +125,5 @@ fn set_capacity(edit db: State, week: Week, capacity: Words) {
     )
   }
 
-  db.loads.put(week, Load { capacity, booked })
+  db.loads.put(week, Load(capacity, booked))
 }

@@ -7,8 +7,8 @@ import ./state { Booking, Load, State }
 // The calendar stops short of `last_week`, which is in the year 9636.
 pub spec fn open_words(db: State, week: Week, this_week: Week, freeing: Booking?) -> Int {
   if week <= this_week or week > this_week + 104 or week == last_week { return 0 }
-  load = db.loads.row(week) else Load { capacity: 0, booked: 0 }
-  load.capacity - load.booked + words_in(freeing, week)
+  spare = if db.loads.row(week) is some(load) { load.capacity - load.booked } else { 0 }
+  spare + words_in(freeing, week)
 }
 
 // The spare room from next week on, since this one has begun. A book that's being moved passes
@@ -32,6 +32,8 @@ pub fn room(db: State, this_week: Week, freeing: Booking? = none) -> Room {
 }
 
 pub fn add(edit db: State, id: Str, take booking: Booking) {
+  proved require every week: Week { booking.words_in(week) <= db.load(week).spare() }
+
   shift_words(edit db, none, booking)
   db.bookings.insert(id, booking)
 }
@@ -39,11 +41,19 @@ pub fn add(edit db: State, id: Str, take booking: Booking) {
 // A book's old words are given back and its new ones taken in one change, so there's never a moment
 // when its author has no dates.
 pub fn replace(edit db: State, id: Str, take booking: Booking) {
+  proved require every week: Week {
+    booking.words_in(week) <= db.load(week).spare() + words_in(db.bookings.row(id), week)
+  }
+
   shift_words(edit db, db.bookings.get(id), booking)
   db.bookings.put(id, booking)
 }
 
 fn shift_words(edit db: State, previous: Booking?, booking: Booking) {
+  proved require every week: Week {
+    booking.words_in(week) <= db.load(week).spare() + words_in(previous, week)
+  }
+
   claim every week: Week {
     db.load(week).capacity == (old db).load(week).capacity
       and db.load(week).booked - (old db).load(week).booked
@@ -62,7 +72,7 @@ fn shift_words(edit db: State, previous: Booking?, booking: Booking) {
     change = booking.words_in(week) - words_in(previous, week)
     if change == 0 { continue }
     load = db.load(week)
-    db.loads.put(week, Load { ..load, booked: load.booked + change })
+    db.loads.put(week, Load(load.capacity, load.booked + change))
   }
 }
 

@@ -19,9 +19,18 @@ pub type Title = Text
 
 pub type Note = Text where it.char_count() <= 2_000, "Keep the note to 2,000 characters."
 
-// How many words the editor can read in one week, and how many of those are spoken for. An
-// overfilled week can't be made, so it can't be saved.
-pub data Load { capacity: Words = 0, booked: Int = 0 } where 0 <= booked <= capacity
+// How many words the editor can read in one week, and how many of those are spoken for.
+pub type Load { pub readonly capacity: Words = 0, pub readonly booked: Int = 0 }
+  where 0 <= booked <= capacity
+
+pub Load is store.Row
+
+// Other modules can only make a Load here, so each has to prove that it doesn't overfill the week.
+pub fn Load.new(capacity: Words, booked: Int) -> Load {
+  proved require booked <= capacity
+
+  Load { capacity, booked }
+}
 
 pub fn Load.spare(self) -> Words { @capacity - @booked }
 
