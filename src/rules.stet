@@ -28,18 +28,79 @@ fn may_become(was: Reading, now: Reading, this_week: Week, is_editor: Bool) -> B
   now == was or (now.start > this_week and (is_editor or was.start > this_week))
 }
 
+// Whether each week that a change has touched, by its row or by a booking, still has the right
+// total.
+pub fn totals_are_right(before: State, after: State) -> Bool {
+  // A start counts every row as new.
+  claim if result and is_start(before, after) { after.is_valid() }
+
+  are_right = after.loads.all_changes(
+    before.loads,
+    (week, _, _) => total_follows(before, after, week),
+  )
+    and after.bookings.all_changes(before.bookings, (_, was, now) => {
+      totals_follow(before, after, was) and totals_follow(before, after, now)
+    })
+
+  prove every week: Week {
+    if are_right and is_start(before, after) { after.load(week).booked == after.words_booked(week) }
+  } by {
+    starts_right(before, after, week)
+  }
+
+  are_right
+}
+
 // Whether a week's total has changed by just as much as the bookings' words in it.
-pub fn total_follows(before: State, after: State, week: Week) -> Bool {
+fn total_follows(before: State, after: State, week: Week) -> Bool {
+  claim if after.bookings.has_same_origin(before.bookings) {
+    result
+      == (after.words_booked(week) - before.words_booked(week)
+        == after.load(week).booked - before.load(week).booked)
+  }
+
   after.bookings.total_change(before.bookings, booking => booking.words_in(week))
     == i128(after.load(week).booked - before.load(week).booked)
 }
 
 // The same, for every week of one booking.
-pub fn totals_follow(before: State, after: State, touched: Booking?) -> Bool {
+fn totals_follow(before: State, after: State, touched: Booking?) -> Bool {
+  claim result == every week: Week {
+    if touched is some(it) and it.plan.first.start <= week <= it.plan.second.end() {
+      total_follows(before, after, week)
+    }
+  }
+
   booking = touched else return true
   for week in booking.plan.first.start..=booking.plan.second.end() {
     if not total_follows(before, after, week) { return false }
   }
 
   true
+}
+
+spec fn is_start(empty: State, stored: State) -> Bool {
+  empty.loads.contents().is_empty()
+    and stored.loads.has_same_origin(empty.loads)
+    and empty.bookings.contents().is_empty()
+    and stored.bookings.has_same_origin(empty.bookings)
+}
+
+// A start checks each week that has a row, and each week of each booking. That's enough, since no
+// other week has any words.
+proof fn starts_right(empty: State, stored: State, week: Week) {
+  spec was_checked = is_start(empty, stored)
+    and (stored.loads.row(week) is none or total_follows(empty, stored, week))
+    and every id: Text { totals_follow(empty, stored, stored.bookings.row(id)) }
+  claim if was_checked { stored.load(week).booked == stored.words_booked(week) }
+
+  if not was_checked { return }
+  entries = stored.bookings.contents().entry_list()
+  prove stored.words_booked(week) == entries.sum(entry => entry.value.words_in(week))
+  if entries.find_where(entry => entry.value.words_in(week) > 0) is some(at) {
+    prove totals_follow(empty, stored, stored.bookings.row(entries[at].key))
+    prove total_follows(empty, stored, week)
+  } else {
+    sum_same(entries, entry => entry.value.words_in(week), _ => 0)
+  }
 }

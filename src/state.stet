@@ -86,6 +86,28 @@ pub State is store.Tables
 // A week that the editor hasn't entered has no room.
 pub fn State.load(self, week: Week) -> Load { @loads.get(week) else Load {} }
 
+// What all the books add up to in one week.
+pub spec fn State.words_booked(self, week: Week) -> Int {
+  @bookings.sum(booking => booking.words_in(week))
+}
+
+// `invariants` proves that this is true at each start, and after each change.
+pub spec fn State.is_valid(self) -> Bool {
+  every week: Week { @load(week).booked == @words_booked(week) }
+}
+
+pub proof fn new_state_is_valid() { claim State {}.is_valid() }
+
+// What the editor relies on. It goes by the books themselves, and not by the saved totals.
+pub proof fn no_week_is_overfilled(db: State, week: Week) {
+  require db.is_valid()
+  claim db.bookings.sum(booking => if booking.is_canceled {
+    0
+  } else {
+    booking.plan.first.words_in(week) + booking.plan.second.words_in(week)
+  }) <= (db.loads.row(week)?.capacity else 0)
+}
+
 pub const database = saved_state.Database<State>.new()
 
 // Users sign in with an email address that they've shown is theirs. Their session is in a cookie.
@@ -151,15 +173,11 @@ pub State is saved_state.Stored {
 
   // A Load can't be over its capacity, so while its total is right, no week is overfilled.
   fn invariants(before: State, after: State, edit checks: saved_state.Checks) {
-    totals_are_right = after.loads.all_changes(
-      before.loads,
-      (week, _, _) => rules.total_follows(before, after, week),
-    )
-      and after.bookings.all_changes(before.bookings, (_, was, now) => {
-        rules.totals_follow(before, after, was) and rules.totals_follow(before, after, now)
-      })
-
+    totals_are_right = rules.totals_are_right(before, after)
     kept_totals = checks.keeps_rule("a week's total is the sum of its readings", totals_are_right)
     proved require kept_totals
+
+    prove if checks.have_passed() { totals_are_right }
+    proved require if before.is_valid() and checks.have_passed() { after.is_valid() }
   }
 }
