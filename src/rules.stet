@@ -16,6 +16,13 @@ pub fn keeps_rewrite(was: Booking?, now: Booking?) -> Bool {
   booking.plan.request.rewrite_weeks >= previous.plan.request.rewrite_weeks
 }
 
+pub fn is_no_sooner(was: Booking?, now: Booking?) -> Bool {
+  (some(previous), some(booking)) = (was, now) else return true
+  booking.plan.request.ready >= previous.plan.request.ready
+    and booking.plan.first.start >= previous.plan.first.start
+    and booking.plan.second.start >= previous.plan.second.start
+}
+
 pub fn respects_the_past(was: Booking?, now: Booking?, this_week: Week, is_editor: Bool) -> Bool {
   booking = now else return true
   previous = was else return booking.plan.first.start > this_week

@@ -131,17 +131,32 @@ pub State is saved_state.Stored {
     is_editor = roles.is_editor(tx.role)
 
     only_own_name = names.all_changes(before.names, (member_id, _, _) => member_id == tx.user_id)
-    tx.guard_rule("only the editor can set someone else's name", only_own_name or is_editor)
+    kept_names =
+      tx.keeps_rule("only the editor can set someone else's name", only_own_name or is_editor)
+    proved require kept_names
 
-    only_own_titles = manuscripts.all_changes(before.manuscripts, (id, was, now) => {
-      (was?.owner else tx.user_id) == tx.user_id
-        and now?.owner == tx.user_id
-        and bookings.get(id)?.author_id == tx.user_id
+    // A name's owner is who may read it.
+    owns_own_name = names.all_changes(
+      before.names,
+      (member_id, _, now) => (now?.owner else member_id) == member_id,
+    )
+    kept_name_owners = tx.keeps_rule("a name belongs to the person that it names", owns_own_name)
+    proved require kept_name_owners
+
+    only_own_titles = manuscripts.all_changes(before.manuscripts, (id, _, now) => {
+      now?.owner == tx.user_id and bookings.get(id)?.author_id == tx.user_id
     })
 
-    tx.guard_rule("only its author can name a book", only_own_titles)
+    kept_titles = tx.keeps_rule("only its author can name a book", only_own_titles)
+    proved require kept_titles
 
-    tx.guard_rule("the history is never changed", events.all_old_rows(before.events, _ => false))
+    // The rule above already makes each title its author's, but a proof starts from any rows.
+    was_own_title = manuscripts.all_old_rows(before.manuscripts, row => row.owner == tx.user_id)
+    tx.guard_rule("a title is never taken from its owner", was_own_title)
+
+    kept_history =
+      tx.keeps_rule("the history is never changed", events.all_old_rows(before.events, _ => false))
+    proved require kept_history
 
     same_terms = second_percent == before.second_percent
       and loads.all_changes(before.loads, (week, _, _) => {
@@ -162,6 +177,22 @@ pub State is saved_state.Stored {
       bookings.all_changes(before.bookings, (_, was, now) => rules.keeps_rewrite(was, now))
     kept_rewrites = tx.keeps_rule("a rewrite is never shortened", whole_rewrites)
     proved require kept_rewrites
+
+    only_later =
+      bookings.all_changes(before.bookings, (_, was, now) => rules.is_no_sooner(was, now))
+    kept_later = tx.keeps_rule("a move never makes anything sooner", only_later)
+    proved require kept_later
+
+    same_share = bookings.all_changes(before.bookings, (_, was, now) => {
+      now?.plan.percent == (was?.plan.percent else second_percent)
+    })
+
+    kept_share = tx.keeps_rule("a book keeps the share that it was booked with", same_share)
+    proved require kept_share
+
+    stays_canceled = bookings.all_old_rows(before.bookings, booking => not booking.is_canceled)
+    kept_canceled = tx.keeps_rule("a canceled book never changes again", stays_canceled)
+    proved require kept_canceled
 
     in_time = bookings.all_changes(before.bookings, (_, was, now) => {
       rules.respects_the_past(was, now, week_of(tx.now), is_editor)

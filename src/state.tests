@@ -40,8 +40,12 @@ fn sample_state() -> State {
 }
 
 // Returns whether the rules let `user_id` make this edit. Only "eve" is an editor.
-fn is_allowed(user_id: Str, this_week: Week = 5, make_edit: fn(edit State)) -> Bool {
-  before = sample_state()
+fn is_allowed(
+  user_id: Str,
+  this_week: Week = 5,
+  before: State = sample_state(),
+  make_edit: fn(edit State),
+) -> Bool {
   role: Role = if user_id == "eve" { :editor } else { :author }
   var after = copy before
   var tx = saved_state.fake_tx(user_id, monday(this_week).start_of_day(), role.rank())
@@ -51,13 +55,18 @@ fn is_allowed(user_id: Str, this_week: Week = 5, make_edit: fn(edit State)) -> B
 }
 
 fn may_save(user_id: Str, id: Str, booking: Booking, this_week: Week = 5) -> Bool {
-  is_allowed(user_id, this_week, current => ledger.replace(edit current, id, booking))
+  is_allowed(user_id, this_week: this_week, current => ledger.replace(edit current, id, booking))
 }
 
 test "only the editor can set someone else's name" {
   name = Private<UserName>.new("ann", "Ann")
   expect is_allowed(each("ann", "eve"), current => current.names.put("ann", name))
   expect not is_allowed("bo", current => current.names.put("ann", name))
+}
+
+test "a name belongs to the person that it names" {
+  anothers = Private<UserName>.new("bo", "Ann")
+  expect not is_allowed(each("ann", "eve"), current => current.names.put("ann", anothers))
 }
 
 test "only the editor says how much she reads" {
@@ -75,6 +84,12 @@ test "only its author can name a book" {
   expect is_allowed("ann", current => name_book(edit current, "ann"))
   expect not is_allowed("ann", current => name_book(edit current, "bo"))
   expect not is_allowed("bo", current => name_book(edit current, each("ann", "bo")))
+}
+
+test "a title is never taken from its owner" {
+  var before = sample_state()
+  name_book(edit before, "bo")
+  expect not is_allowed("ann", before: before, current => name_book(edit current, "ann"))
 }
 
 test "the history is never changed" {
@@ -95,10 +110,46 @@ test "a rewrite is never shortened, even by the editor" {
   expect not may_save(each("ann", "eve"), "anns", booking_for("ann", 10, 14, rewrite_weeks: 1))
 }
 
+test "a move never makes anything sooner, even if it's the editor's" {
+  plan = booking_for("ann", 10, 14).plan
+  ready_sooner = Plan { ..plan, request: Request { ..plan.request, ready: 9 } }
+  expect not may_save(each("ann", "eve"), "anns", Booking { author_id: "ann", plan: ready_sooner })
+  expect not may_save(each("ann", "eve"), "anns", booking_for("ann", 10, 13))
+
+  var waiting = sample_state()
+  ledger.replace(edit waiting, "anns", Booking { author_id: "ann", plan: ready_sooner })
+  first_sooner = Plan { ..ready_sooner, first: Reading { start: 9, by_week: [1_000] } }
+  expect not is_allowed("ann", before: waiting, current => {
+    ledger.replace(edit current, "anns", Booking { author_id: "ann", plan: first_sooner })
+  })
+}
+
+test "a book keeps the share that it was booked with" {
+  plan = Plan {
+    ..booking_for("ann", 10, 14).plan,
+    percent: 10,
+    second: Reading { start: 14, by_week: [100] },
+  }
+
+  expect not may_save("ann", each("anns", "new"), Booking { author_id: "ann", plan })
+}
+
+test "a canceled book never changes again" {
+  canceled = Booking { ..booking_for("ann", 10, 14), is_canceled: true }
+  expect may_save("ann", "anns", canceled)
+
+  var before = sample_state()
+  ledger.replace(edit before, "anns", canceled)
+  expect not is_allowed(each("ann", "eve"), before: before, current => {
+    ledger.replace(edit current, "anns", booking_for("ann", 10, 14))
+  })
+}
+
 test "a week that has begun isn't planned again" {
   expect may_save("bo", "new", booking_for("bo", 6, 15))
   expect not may_save("bo", "new", booking_for("bo", 5, 15))
   expect not may_save("eve", "anns", booking_for("ann", 5, 14))
+  expect not may_save("eve", "anns", booking_for("ann", 11, 14), this_week: 11)
   expect may_save("ann", "anns", booking_for("ann", 10, 15), this_week: 13)
   expect not may_save("ann", "anns", booking_for("ann", 11, 14), this_week: 10)
   expect not may_save("ann", "anns", booking_for("ann", 10, 15), this_week: 14)
