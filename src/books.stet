@@ -71,8 +71,9 @@ export mutation cancel(user: User, edit db: State, edit tx: Tx, id: Text, seen: 
   booking = access.booking(db, user, id)
   access.permit(user, booking, :cancel, week_of(tx.now))
   seen.check_unchanged(booking.plan, "This book's dates have just changed, so it wasn't canceled.")
-  ledger.replace(edit db, id, Booking { ..booking, is_canceled: true })
-  history.record(edit db, edit tx, id, :canceled)
+  canceled = Booking { ..booking, is_canceled: true }
+  ledger.replace(edit db, id, canceled)
+  history.record(edit db.events, edit tx, id, canceled, :canceled)
 }
 
 pub fn shown(db: State, user: User, id: Str, this_week: Week) -> Book {

@@ -40,7 +40,7 @@ pub data Desk { this_week: WeekTotal, books: List<Book>, next_opening: Week?, sp
 
 export query desk(staff: Staff, db: State, now: Now) -> Desk {
   this_week = week_of(now)
-  (current, room) = (books_from(db, staff, this_week, this_week), ledger.room(db, this_week))
+  (current, room) = (books_from(db, staff, this_week, this_week), ledger.room(db.loads, this_week))
   Desk {
     this_week: total(db, current, this_week),
     books: current,

@@ -3,7 +3,7 @@ import server/backend { Staff, Tx, User }
 import ../share/weeks { Week }
 import ./access
 import ./notices
-import ./state { Event, EventKind, State }
+import ./state { Booking, Event, EventKind, Events, State }
 
 // `ready` and `last_week` are the book's dates as the change left them.
 pub data Change {
@@ -17,9 +17,14 @@ pub data Change {
   last_week: Week,
 }
 
-// Call this after saving the booking.
-pub fn record(edit db: State, edit tx: Tx, booking_id: Str, kind: EventKind) {
-  booking = db.bookings.get(booking_id) else panic("it has just been saved")
+// `booking` is as the change left it.
+pub fn record(
+  edit events: Events,
+  edit tx: Tx,
+  booking_id: Str,
+  booking: Booking,
+  kind: EventKind,
+) {
   event = Event {
     booking_id,
     kind,
@@ -30,7 +35,7 @@ pub fn record(edit db: State, edit tx: Tx, booking_id: Str, kind: EventKind) {
   }
 
   if event.by_editor { notices.tell_author(edit tx, booking.author_id, booking_id) }
-  db.events.insert(tx.new_id(), event)
+  events.insert(tx.new_id(), event)
 }
 
 // Newest first.

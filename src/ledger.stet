@@ -1,31 +1,32 @@
-// Keeps each week's total in step with the bookings, and says what room that leaves.
+// Keeps each week's total in step with the bookings, and says what room that leaves. The
+// functions with loops are only given the weeks, so privacy.stet can tell that no title sways them.
 import ../share/weeks { Week, last_week, weeks_ahead }
 import ./planner { Room }
-import ./state { Booking, Load, State }
+import ./state { Booking, Load, Loads, State, load_in }
 
 // What can still be booked in a week: all that's spare, in each of the 104 weeks after this one.
 // The calendar stops short of `last_week`, which is in the year 9636.
-pub spec fn open_words(db: State, week: Week, this_week: Week, freeing: Booking?) -> Int {
+pub spec fn open_words(loads: Loads, week: Week, this_week: Week, freeing: Booking?) -> Int {
   if week <= this_week or week > this_week + 104 or week == last_week { return 0 }
-  spare = if db.loads.row(week) is some(load) { load.capacity - load.booked } else { 0 }
+  spare = if loads.row(week) is some(load) { load.capacity - load.booked } else { 0 }
   spare + words_in(freeing, week)
 }
 
 // The spare room from next week on, since this one has begun. A book that's being moved passes
 // itself as `freeing`, so that it can use its own weeks again.
-pub fn room(db: State, this_week: Week, freeing: Booking? = none) -> Room {
+pub fn room(loads: Loads, this_week: Week, freeing: Booking? = none) -> Room {
   claim result.start > this_week or result.by_week.is_empty()
   claim every week: Week {
-    result.spare(week) <= db.load(week).spare() + words_in(freeing, week)
+    result.spare(week) <= load_in(loads, week).spare() + words_in(freeing, week)
   }
 
   claim every week: Week {
-    result.spare(week) == open_words(db, week, this_week, freeing)
+    result.spare(week) == open_words(loads, week, this_week, freeing)
   }
 
   start = min(this_week + 1, last_week)
   by_week = List.filled_by(min(weeks_ahead, last_week - start), ahead => {
-    Size(db.load(start + ahead).spare() + words_in(freeing, start + ahead))
+    Size(load_in(loads, start + ahead).spare() + words_in(freeing, start + ahead))
   })
 
   Room { start, by_week }
@@ -34,7 +35,7 @@ pub fn room(db: State, this_week: Week, freeing: Booking? = none) -> Room {
 pub fn add(edit db: State, id: Str, take booking: Booking) {
   proved require every week: Week { booking.words_in(week) <= db.load(week).spare() }
 
-  shift_words(edit db, none, booking)
+  shift_words(edit db.loads, none, booking)
   db.bookings.insert(id, booking)
 }
 
@@ -45,18 +46,18 @@ pub fn replace(edit db: State, id: Str, take booking: Booking) {
     booking.words_in(week) <= db.load(week).spare() + words_in(db.bookings.row(id), week)
   }
 
-  shift_words(edit db, db.bookings.get(id), booking)
+  shift_words(edit db.loads, db.bookings.get(id), booking)
   db.bookings.put(id, booking)
 }
 
-fn shift_words(edit db: State, previous: Booking?, booking: Booking) {
+fn shift_words(edit loads: Loads, previous: Booking?, booking: Booking) {
   proved require every week: Week {
-    booking.words_in(week) <= db.load(week).spare() + words_in(previous, week)
+    booking.words_in(week) <= load_in(loads, week).spare() + words_in(previous, week)
   }
 
   claim every week: Week {
-    db.load(week).capacity == (old db).load(week).capacity
-      and db.load(week).booked - (old db).load(week).booked
+    load_in(loads, week).capacity == load_in(old loads, week).capacity
+      and load_in(loads, week).booked - load_in(old loads, week).booked
         == booking.words_in(week) - words_in(previous, week)
   }
 
@@ -64,15 +65,15 @@ fn shift_words(edit db: State, previous: Booking?, booking: Booking) {
   through = max(booking.plan.second.end(), previous?.plan.second.end() else 0)
   for week in from..=through {
     invariant every other: Week {
-      db.load(other).capacity == (old db).load(other).capacity
-        and db.load(other).booked - (old db).load(other).booked
+      load_in(loads, other).capacity == load_in(old loads, other).capacity
+        and load_in(loads, other).booked - load_in(old loads, other).booked
           == if other < week { booking.words_in(other) - words_in(previous, other) } else { 0 }
     }
 
     change = booking.words_in(week) - words_in(previous, week)
     if change == 0 { continue }
-    load = db.load(week)
-    db.loads.put(week, Load(load.capacity, load.booked + change))
+    load = load_in(loads, week)
+    loads.put(week, Load(load.capacity, load.booked + change))
   }
 }
 

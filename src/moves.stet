@@ -29,7 +29,7 @@ spec fn could_move(db: State, user: User, booking: Booking, to: Plan, this_week:
     and asked != was
     and asked.rewrite_weeks >= was.rewrite_weeks
     and (asked.ready == was.ready or asked.ready > max(was.ready, this_week))
-    and planner.is_fair_move(booking.plan, to, ledger.room(db, this_week, freeing: booking))
+    and planner.is_fair_move(booking.plan, to, ledger.room(db.loads, this_week, freeing: booking))
 }
 
 export query preview(user: User, db: State, now: Now, id: Text, request: Request) -> MoveOffer {
@@ -79,8 +79,9 @@ export mutation accept(user: User, edit db: State, edit tx: Tx, id: Text, seen: 
     "The calendar has just changed, so nothing was moved. Look over the dates again.",
   )
 
-  ledger.replace(edit db, id, Booking { ..booking, plan: to })
-  history.record(edit db, edit tx, id, :moved)
+  moved = Booking { ..booking, plan: to }
+  ledger.replace(edit db, id, moved)
+  history.record(edit db.events, edit tx, id, moved, :moved)
 }
 
 fn later_plan(db: State, user: User, booking: Booking, request: Request, this_week: Week) -> Plan {
@@ -101,7 +102,7 @@ fn later_plan(db: State, user: User, booking: Booking, request: Request, this_we
   planner.postpone(
     booking.plan,
     request,
-    ledger.room(db, this_week, freeing: booking),
+    ledger.room(db.loads, this_week, freeing: booking),
   ) catch shortage {
     fail calls.invalid(offers.explain(shortage))
   }

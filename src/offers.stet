@@ -19,13 +19,17 @@ pub data Availability { this_week: Week, room: Room, second_percent: Int }
 
 export query availability(_: User, db: State, now: Now) -> Availability {
   this_week = week_of(now)
-  Availability { this_week, room: ledger.room(db, this_week), second_percent: db.second_percent }
+  Availability {
+    this_week,
+    room: ledger.room(db.loads, this_week),
+    second_percent: db.second_percent,
+  }
 }
 
 // Whether a new book could have this plan, as the calendar stands.
 spec fn could_book(db: State, plan: Plan, this_week: Week) -> Bool {
   plan.request.ready > this_week and plan.percent == db.second_percent and every week: Week {
-    plan.words_in(week) <= ledger.open_words(db, week, this_week, none)
+    plan.words_in(week) <= ledger.open_words(db.loads, week, this_week, none)
   }
 }
 
@@ -77,8 +81,9 @@ export mutation book(
   )
 
   id = tx.new_id()
-  ledger.add(edit db, id, Booking { author_id: tx.user_id, plan: found })
-  history.record(edit db, edit tx, id, :booked)
+  booking = Booking { author_id: tx.user_id, plan: found }
+  ledger.add(edit db, id, booking)
+  history.record(edit db.events, edit tx, id, booking, :booked)
   db.manuscripts.insert(id, Private(tx.user_id, Manuscript {
     title: details.title,
     note: details.note,
@@ -93,7 +98,7 @@ fn best_plan(db: State, request: Request, this_week: Week) -> Plan {
   }
 
   check_ready(request.ready, this_week)
-  planner.plan_both(request, db.second_percent, ledger.room(db, this_week)) catch shortage {
+  planner.plan_both(request, db.second_percent, ledger.room(db.loads, this_week)) catch shortage {
     fail calls.invalid(explain(shortage))
   }
 }

@@ -83,8 +83,13 @@ pub type State {
 
 pub State is store.Tables
 
+pub type Loads = store.Table<Week, Load>
+pub type Events = store.Table<Text, Event, store.InMemory, EventIndexes>
+
 // A week that the editor hasn't entered has no room.
-pub fn State.load(self, week: Week) -> Load { @loads.get(week) else Load {} }
+pub fn load_in(loads: Loads, week: Week) -> Load { loads.get(week) else Load {} }
+
+pub fn State.load(self, week: Week) -> Load { load_in(@loads, week) }
 
 // What all the books add up to in one week.
 pub spec fn State.words_booked(self, week: Week) -> Int {

@@ -170,5 +170,5 @@ test "moving a book gives back its old words, and leaves a neighbor's" {
   var sample = sample_state()
   ledger.replace(edit sample, "bos", booking_for("bo", 10, 15))
   ledger.replace(edit sample, "anns", booking_for("ann", 11, 15))
-  expect ledger.room(sample, 9).by_week[..6] == [1_000, 1_000, 2_000, 2_000, 2_000, 1_000]
+  expect ledger.room(sample.loads, 9).by_week[..6] == [1_000, 1_000, 2_000, 2_000, 2_000, 1_000]
 }
