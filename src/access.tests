@@ -7,11 +7,12 @@ import ../share/plan { Plan }
 import ./account { joined, signed_in }
 import ./books { Details }
 import ./capacity { editor_reading }
-import ./main { play }
-import ./moves { moved, plan_of, previewed }
+import ./main { play, week }
+import ./moves { Move, moved, plan_of, previewed }
 import ./offers { asking, booked, offered }
 import ./people { invited }
 import ./state
+import ./reset
 
 // This fails if an author can see or change what's another's, or use what's only for the editor. It
 // finds each export by itself.
@@ -33,13 +34,16 @@ test "each route keeps users apart" with scenarios {
 test "only the editor can tell an author's name or email address" with scenarios {
   set_time_limit(5m)
   two_worlds.run(play, worlds => {
-    (editor, (bo, _)) = (signed_in("editor"), invited("bo"))
+    (editor, (bo, _)) = (editor_reading(30_000), invited("bo"))
+    moth = booked(bo, "Moth", asking(40_000, 1, 2))
     _ = worlds.secretly_either(
       owner: editor,
       outsiders: [bo, anonymous()],
       () => editor.post_call(Server.people.invite("Ann", "ann@example.com", :author)),
       () => editor.post_call(Server.people.invite("Amy", "amy@example.com", :author)),
     )
+
+    pry_around(bo, moth, booked(editor, "Salt", asking(30_000, 5, 2)), editor)
   })
 }
 
@@ -57,13 +61,62 @@ test "an author can't tell who has booked, what the book is called, or what its 
       () => book_as(ann, "A. Nother", shown, Details { title: "Tides", note: "" }),
     )
 
-    // These only work with arguments that agree with one another, which the test can't make up.
-    hers = ann.send(Server.books.mine())[0].id
-    later = Seen.of(previewed(ann, hers, asking(40_000, 9, 2)))
-    _ = bo.post_call(Server.moves.accept(hers, later))
-    _ = bo.post_call(Server.books.cancel(hers, shown))
-    bo.send(Server.books.cancel(moth, Seen.of(moved(bo, moth, asking(40_000, 2, 2)))))
-    _ = booked(bo, "Lamp", asking(40_000, 1, 2))
+    pry_around(bo, moth, ann.send(Server.books.mine())[0].id, ann)
+  })
+}
+
+// These calls only work with arguments that agree with one another, which the test can't make up.
+// Bo and a visitor go after the owner's book, and then Bo moves, cancels and books around it.
+fn pry_around(bo: TestClient, his: Str, hers: Str, owner: TestClient) {
+  later = previewed(owner, hers, asking(40_000, 9, 2))
+  pry(bo, hers, later)
+  pry(anonymous(), hers, later)
+  bo.send(Server.books.cancel(his, Seen.of(moved(bo, his, asking(40_000, 2, 2)))))
+  _ = booked(bo, "Lamp", asking(40_000, 1, 2))
+}
+
+fn pry(outsider: TestClient, id: Str, later: Move) {
+  dates = Seen.of(later.from)
+  replies = [
+    outsider.post_call(Server.moves.accept(id, Seen.of(later))),
+    outsider.post_call(Server.books.cancel(id, dates)),
+    outsider.post_call(Server.offers.book(dates, Details { title: "Salt", note: "A saga" })),
+    outsider.post_call(Server.capacity.fill(week(1), week(9), 0, false)),
+  ]
+
+  expect replies.all(reply => 400 <= reply.status() < 500)
+  for request in [dates.value.request, asking(500_000, 20, 2)] {
+    _ = outsider.post_call(Server.offers.preview(request))
+    _ = outsider.post_call(Server.moves.preview(id, request))
+  }
+}
+
+// Both worlds leave the same room in every week, and that's all that an author may learn.
+test "an author can't tell how many books took the room, or what became of them" with scenarios {
+  set_time_limit(5m)
+  two_worlds.run(play, worlds => {
+    (_, ann, bo) = (editor_reading(30_000), joined("ann"), joined("bo"))
+    moth = booked(bo, "Moth", asking(30_000, 1, 2))
+    (whole, half) = (offered(ann, asking(20_000, 5, 2)), offered(ann, asking(10_000, 5, 2)))
+    details = Details { title: "Salt", note: "" }
+    _ = worlds.secretly_either(
+      owner: ann,
+      outsiders: [bo, anonymous()],
+      () => ann.post_call(Server.offers.book(Seen.of(whole), details)),
+      () => {
+        gone = booked(ann, "Gone", asking(9_000, 2, 1))
+        ann.send(Server.books.cancel(gone, Seen.of(moved(ann, gone, asking(9_000, 12, 1)))))
+        _ = ann.send(Server.offers.book(Seen.of(half), details))
+        ann.post_call(Server.offers.book(Seen.of(half), details))
+      },
+    )
+
+    // His new dates have to go around hers.
+    around = previewed(bo, moth, asking(30_000, 5, 2))
+    pry(bo, "nothing", around)
+    pry(anonymous(), moth, around)
+    bo.send(Server.books.cancel(moth, Seen.of(moved(bo, moth, around.to.request))))
+    _ = booked(bo, "Lamp", asking(40_000, 5, 2))
   })
 }
 
