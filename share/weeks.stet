@@ -12,6 +12,10 @@ pub const weeks_ahead = 104
 
 // The week that a moment falls in, by UTC.
 pub fn week_of(moment: Moment) -> Week {
+  // In milliseconds, week 0 began 345,600,000 after the epoch, and a week lasts 604,800,000.
+  spec elapsed = moment.ms() - 345_600_000
+  claim if 0 <= elapsed < last_week * 604_800_000 { result == elapsed / 604_800_000 }
+
   (time.date(moment).day_number() - first_monday).floor_div(7).clamp(0, last_week)
 }
 

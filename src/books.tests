@@ -5,6 +5,7 @@ import ./capacity { editor_reading }
 import ./main { play, week }
 import ./moves { moved, plan_of, previewed }
 import ./offers { asking, booked, booked_words }
+import ./people { invited }
 
 with scenarios
 
@@ -47,6 +48,17 @@ test "a book isn't canceled from an old screen, or after it's finished" {
     wait(168h * 5)
     expect signed_in(each("ann", "editor")).send(Server.books.cancel(salt, current)) fails e
       and e.message == "Both readings are over, so there's nothing to cancel."
+  })
+}
+
+test "disabling an author leaves their books, and another editor shares the calendar" {
+  play(() => {
+    (editor, (ann, ann_id), (eve, _)) =
+      (editor_reading(30_000), invited("ann"), invited("eve", :editor))
+    salt = booked(ann, "Salt", asking(10_000, 1, 1))
+    editor.send(Server.people.set_disabled(ann_id, true))
+    expect eve.send(Server.books.one(salt)).stage is :waiting
+    expect booked_words(eve, 3) == [10_000, 0, 5_000]
   })
 }
 

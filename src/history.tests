@@ -33,3 +33,13 @@ test "each change is listed for the book's author and the editor" with scenarios
     expect bo.send(Server.history.latest()) fails e and e.kind is :forbidden
   })
 }
+
+test "a book lists its latest 50 changes" with scenarios {
+  play(() => {
+    (_, ann) = (editor_reading(30_000), joined("ann"))
+    salt = booked(ann, "Salt", asking(1_000, 1, 1))
+    for extra in 1..=50 { _ = moved(ann, salt, asking(1_000 + extra, 1, 1)) }
+    listed = ann.send(Server.history.of_book(salt))
+    expect listed.size == 50 and listed.all(change => change.kind is :moved)
+  })
+}

@@ -144,6 +144,28 @@ test "of two late authors who race for one week, the loser keeps their dates" {
   })
 }
 
+test "if an author's move races the editor's cancellation, just one of them is saved" {
+  play(() => {
+    (editor, ann) = (editor_reading(30_000), joined("ann"))
+    salt = booked(ann, "Salt", asking(30_000, 1, 1))
+    shown = previewed(ann, salt, asking(30_000, 2, 1))
+    simulate(only: [], () => {
+      won = tasks.map_index(2, i => {
+        reply = if i == 0 {
+          ann.post_call(Server.moves.accept(salt, Seen.of(shown)))
+        } else {
+          editor.post_call(Server.books.cancel(salt, Seen.of(shown.from)))
+        }
+
+        reply.status() == 200
+      })
+
+      expect won[0] != won[1] and (ann.send(Server.books.one(salt)).stage is :canceled) == won[1]
+      expect booked_words(editor, 4) == if won[0] { [0, 30_000, 0, 15_000] } else { [0, 0, 0, 0] }
+    })
+  })
+}
+
 // ## Through the page
 
 test "an author compares a later delivery, keeps their dates, and then takes it" with test_tabs {

@@ -102,6 +102,25 @@ test "of four authors who race for one week, just one gets it" {
   })
 }
 
+test "if a booking races the editor's lowering of its week, just one of them is saved" {
+  play(() => {
+    (editor, ann) = (editor_reading(30_000), joined("ann"))
+    shown = offered(ann, asking(20_000, 1, 1))
+    simulate(only: [], () => {
+      won = tasks.map_index(2, i => {
+        lowering = Server.capacity.fill(week(1), week(1), 19_999, false)
+        (if i == 0 { ann.post_call(booking(shown)) } else { editor.post_call(lowering) }).status()
+          == 200
+      })
+
+      load = editor.send(Server.capacity.coming_weeks())[1]
+      expect won[0] != won[1]
+      expect (load.booked, load.entry.words else 0)
+        == if won[0] { (20_000, 30_000) } else { (0, 19_999) }
+    })
+  })
+}
+
 test "a book is booked once, even if the server crashes or its disk fails" {
   play(() => {
     (editor, ann) = (editor_reading(30_000), joined("ann"))
