@@ -47,9 +47,11 @@ The brief leaves these open. Each has the answer that the app gives today.
   500,000 words.
 - A reading takes all the spare room of each week in turn. It skips a full week, and can share a
   week with other books.
-- A book is only booked, or moved, if both of its readings fit.
+- A book is only booked, or moved, if both of its readings fit. It's given the earliest dates that
+  do. Any spare room in the next 104 weeks can be booked, but none in this one.
 - A move can give a later ready week, a longer rewrite or a new length. A reading that still suits
   stays as it is, and neither ever starts sooner. To go sooner, an author cancels and books again.
+  A first reading that still suits stays even if laying it out afresh would make room for the second.
 - An author can change the ready week and the length until the first reading begins, and lengthen
   the rewrite until the second does. The editor can do both later too, since she knows whether the
   pages arrived. A reading that she moves then is planned again in full.

@@ -21,21 +21,32 @@ Open http://127.0.0.1:8081, sign in as the editor, and fill in Your weeks. Autho
 |-|-|
 | Each reading has all its words, the second has fewer, and nothing is read before the manuscript is ready | Proved of every plan |
 | The weeks that were asked for are left clear between the readings, and their number never goes down | Proved of every plan, and of every change |
-| No week is overfilled | It's proved that a booking or a move only takes spare room or the book's own, and that every change keeps a week's total in step with the readings. That the total is within the week's capacity is checked on every save |
-| A reading passes over no spare room, and is only turned down if the room that's left is too small | Proved of spreading one reading. That it's given all the open weeks, and the right one to start from, is only tested |
-| One author never changes another's dates | Proved of every change. It's also proved that booking, moving or canceling touches no other book, and that entering weeks touches none |
-| A booking or a move saves the plan that the page sent, or nothing | Proved. That the page sends the one that it showed is only tested |
-| A move never makes a reading start sooner | Proved of the planner, whose answer is what's saved |
-| Nothing new goes in a week that has begun, and an author can't move a reading that has begun | Proved of every change. Working out which week it is is only tested |
-| Only the editor changes a week's capacity, or the second reading's share | Proved of every change |
-| Authors never see each other's names, titles or notes | Those are private rows, and it's proved that only their owner or the editor can open one. That no reply gives one away is only tested, by comparing all that an outsider is sent with one secret and with another. So is the hiding of email addresses and dates |
+| The books in a week never add up to more than the editor entered for it | Proved of every change. A server won't start on saved rows that break it, and it's proved that this check is enough |
+| All the spare room in the 104 weeks after this one can be booked, and no other | Proved, as is that the editor can enter no later week. A run of weeks is proved to be saved as she gave it, unless one is out of reach or has more than that booked. That a single week is accepted is only tested |
+| A new book gets the earliest dates that fit, and is only turned down if none do or its ready week has begun | Proved of the preview. Which reading a refusal blames is only tested |
+| A move leaves a reading that still suits as it is, and gives any other the earliest dates that are no sooner than its old ones | Proved, as is that a move which the rules allow is only turned down if no such dates fit |
+| A booking or a move is accepted just when it's the one that a preview would now show, and then that plan is saved | Proved. That the page sends the one that it showed is only tested |
+| Who may move, lengthen or cancel a book, and until when | Proved both ways: each is refused when NOTES.md forbids it, and not otherwise, given room and an up-to-date screen |
+| Canceling gives back all of a book's words, and is final | Proved |
+| One author never changes another's dates | Proved of every change. It's also proved that booking, moving or canceling touches no other book, and that entering weeks, setting the share or renaming a book touches no dates |
+| A move never makes a delivery or a reading start sooner, and a book keeps its share | Proved of every change |
+| Nothing new goes in a week that has begun, and an author can't move a reading that has begun | Proved of every change, as is which week the server's clock is in |
+| Only the editor changes a week's capacity, the share or someone else's name. Only its author names a book, and the history is never rewritten | Proved of every change. That a title's row isn't taken from another owner is checked on every save |
+| Authors never see each other's names, titles or notes | It's proved that these make no difference to any reply or refusal that an author gets about books, dates, history or their own name. No such call by an author copies one to where another could see it. See below for where this stops |
+| Authors never see each other's addresses or bookings | It's proved that another's book can't be previewed, moved or canceled. The rest is only tested, by comparing all that an outsider is sent in two worlds that leave the same room |
 
-The proofs take Stet's store on trust. Nothing about the page, the editor's totals, the history, the mail or the calendar file is proved. Their tests read back figures, lists and bars, and include old screens, races, lost replies, crashes and weeks that have passed.
+Where the proofs stop:
+- They take Stet's store and its sign-in on trust. Those about a call say nothing of one that panics, which saves nothing. That a week's total never goes below zero is checked on every save, and a search for requests that panic is among the tests.
+- The proof of secrecy, in src/privacy.stet, covers the 12 calls that it lists, so a new call has to be added to it. Joining, signing in, passwords and what the editor's own calls save are only tested, in two worlds, and those tests can't use a mailed link to set a password. Neither covers timing, and an author's open page refreshes whenever anything is saved.
+- The proofs about weeks hold until the year 9636, where the calendar ends.
+- Nothing about the page, the editor's totals, what the history lists, the mail or the calendar file is proved. Their tests read back figures, lists and bars, and include old screens, races, lost replies, crashes and weeks that have passed.
+
+src/model.tests also compares the whole server with a slow model, on generated runs of bookings, moves, cancellations, new capacities, passing weeks and crashes.
 
 ## Where things are
 
 - share/plan.stet says what a plan is, and src/planner.stet makes one. Start there.
-- src/state.stet has the saved data and its rules, and src/access.stet says who may see and do what.
+- src/state.stet has the saved data and its rules, and src/access.stet says who may see and do what. src/privacy.stet is only proofs.
 - src/offers.stet books, and src/moves.stet moves. The other files in src/ export the rest of what the page calls.
 - site/src/ has a file for each screen. timeline.stet draws the charts, since Stet has no part for those here.
 
