@@ -12,7 +12,6 @@ import ./moves { Move, moved, plan_of, previewed }
 import ./offers { asking, booked, offered }
 import ./people { invited }
 import ./state
-import ./reset
 
 // This fails if an author can see or change what's another's, or use what's only for the editor. It
 // finds each export by itself.

@@ -43,6 +43,14 @@ export query preview(user: User, db: State, now: Now, id: Text, request: Request
       and could_move(db, user, saved, move.to, week_of(now))
   }
 
+  // A second reading that's the right length, and still leaves the whole rewrite, stays as it is.
+  claim if succeeds
+      and result is :dates(move)
+      and move.from.second.total() == move.to.second.total()
+      and move.from.second.start > move.to.first.end() + request.rewrite_weeks {
+    move.to.second == move.from.second
+  }
+
   // A move is only refused if no plan would do, and a reading that's moved is no later than need
   // be.
   claim every other: Plan {
