@@ -172,3 +172,15 @@ test "moving a book gives back its old words, and leaves a neighbor's" {
   ledger.replace(edit sample, "anns", booking_for("ann", 11, 15))
   expect ledger.room(sample.loads, 9).by_week[..6] == [1_000, 1_000, 2_000, 2_000, 2_000, 1_000]
 }
+
+// ## A start
+// After a release, a start runs the invariants with every row counted as new, while requests wait.
+// These tests rely on the usual limit of 30 seconds a run, so don't give them `set_time_limit`.
+
+test "a start isn't held up by 3,000 canceled books" {
+  expect is_allowed("eve", before: State {}, stored => {
+    for week in 6..110 { stored.loads.put(week, Load { capacity: 30_000 }) }
+    canceled = Booking { ..booking_for("eve", 6, 59, rewrite_weeks: 52), is_canceled: true }
+    for number in 0..3_000 { ledger.add(edit stored, "{number}", canceled) }
+  })
+}
