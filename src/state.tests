@@ -184,3 +184,35 @@ test "a start isn't held up by 3,000 canceled books" {
     for number in 0..3_000 { ledger.add(edit stored, "{number}", canceled) }
   })
 }
+
+// Fills `span` weeks with 5,000 books, of which some are canceled.
+fn fill_calendar(
+  edit stored: State,
+  span: Size,
+  rewrite_weeks: RewriteWeeks,
+  canceled_in_ten: Int,
+) {
+  for week in 6..span + 60 { stored.loads.put(week, Load { capacity: 500_000 }) }
+  for number in 0..5_000 {
+    first = 6 + number % span
+    booking = booking_for("eve", first, first + rewrite_weeks + 1, rewrite_weeks: rewrite_weeks)
+    is_canceled = number % 10 < canceled_in_ten
+    ledger.add(edit stored, "{number}", Booking { ..booking, is_canceled })
+  }
+}
+
+test "a start soon accepts any large calendar whose totals are right" {
+  expect is_allowed("eve", before: State {}, stored => {
+    fill_calendar(edit stored, each(50, 200), each(4, 52), each(0, 9))
+  })
+}
+
+test "a start soon refuses a large calendar in which one week is wrong" {
+  (week, is_missing) = (each(6, 60), each(true, false))
+  expect not is_allowed("eve", before: State {}, stored => {
+    fill_calendar(edit stored, 50, 4, 0)
+    load = stored.load(week)
+    stored.loads.put(week, Load(load.capacity, load.booked - 1))
+    if is_missing { stored.loads.remove(week) }
+  })
+}
