@@ -70,20 +70,26 @@ fn total_follows(before: State, after: State, week: Week) -> Bool {
     == i128(after.load(week).booked - before.load(week).booked)
 }
 
-// The same, for every week of one booking.
+// The same, for each week of one booking whose total hasn't changed. Any other is checked by its
+// row. At a start each check reads every booking, so it mustn't be repeated for each of those.
 fn totals_follow(before: State, after: State, touched: Booking?) -> Bool {
   claim result == every week: Week {
-    if touched is some(it) and it.plan.first.start <= week <= it.plan.second.end() {
+    if touched is some(it) and has_words_but_same_total(before, after, it, week) {
       total_follows(before, after, week)
     }
   }
 
   booking = touched else return true
   for week in booking.plan.first.start..=booking.plan.second.end() {
+    if not has_words_but_same_total(before, after, booking, week) { continue }
     if not total_follows(before, after, week) { return false }
   }
 
   true
+}
+
+fn has_words_but_same_total(before: State, after: State, booking: Booking, week: Week) -> Bool {
+  booking.words_in(week) > 0 and after.load(week).booked == before.load(week).booked
 }
 
 spec fn is_start(empty: State, stored: State) -> Bool {
@@ -93,8 +99,8 @@ spec fn is_start(empty: State, stored: State) -> Bool {
     and stored.bookings.has_same_origin(empty.bookings)
 }
 
-// A start checks each week that has a row, and each week of each booking. That's enough, since no
-// other week has any words.
+// A start checks each week that has a row, and any other in which a booking has words. That's
+// enough, since the rest have neither words nor a total.
 proof fn starts_right(empty: State, stored: State, week: Week) {
   spec was_checked = is_start(empty, stored)
     and (stored.loads.row(week) is none or total_follows(empty, stored, week))
