@@ -249,3 +249,35 @@ test "if the preview changes under an author's eyes, their next press is stopped
     expect plan_of(ann, salt).first.start == week(1) and tab.has_text(css("body"), "changed")
   })
 }
+
+// ## A screen that's left open as a week begins
+
+// Scenes start just after 09:00 on a Monday.
+pub fn wait_until_just_before(ahead: Int) { wait(168h * ahead - 9h - 2m) }
+
+test "an author who was too slow to delay can still lengthen the rewrite" with test_tabs {
+  play(() => {
+    _ = editor_reading(30_000)
+    salt = booked(joined("ann"), "Salt", asking(30_000, 1, 2))
+    wait_until_just_before(1)
+    tab = signed_in("ann").open_tab("/books/{salt}/move")
+    tab.type("Ready by Monday", "Mar 22, 2027")
+    wait(3m)
+    tab.type("Weeks to rewrite", "4")
+    expect tab.is_visible("Done by Apr 18, 2027, 2 weeks later")
+  })
+}
+
+test "a chosen week that has since begun is still shown" with test_tabs {
+  play(() => {
+    _ = editor_reading(30_000)
+    _ = booked(joined("bo"), "Moth", asking(60_000, 1, 9))
+    salt = booked(joined("ann"), "Salt", asking(30_000, 1, 1))
+    wait_until_just_before(2)
+    tab = signed_in("ann").open_tab("/books/{salt}/move")
+    tab.type("Ready by Monday", "Mar 15, 2027")
+    wait(3m)
+    expect tab.has_text(css(".alert"), "It's too late for the week of March 15, 2027.")
+    expect tab.value("Ready by Monday") == "{week(2)}"
+  })
+}
