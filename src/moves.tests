@@ -1,7 +1,7 @@
 import tasks
-import test_tabs { css }
+import test_tabs { BrowserTab, css }
 import server/scenarios { TestClient, wait }
-import ../share/plan { Reading }
+import ../share/plan { Length, Reading, RewriteWeeks }
 import ./account { joined, signed_in }
 import ./books { bars }
 import ./capacity { editor_reading }
@@ -279,5 +279,50 @@ test "a chosen week that has since begun is still shown" with test_tabs {
     wait(3m)
     expect tab.has_text(css(".alert"), "It's too late for the week of March 15, 2027.")
     expect tab.value("Ready by Monday") == "{week(2)}"
+  })
+}
+
+// What the move screen's fields show. Each has to show something.
+fn shown_request(tab: BrowserTab) -> Request? {
+  Request {
+    words: try Length.of(try tab.value("Length in words").replace(",", "").to_int()),
+    ready: try Week.of(try tab.value("Ready by Monday").to_int()),
+    rewrite_weeks: try RewriteWeeks.of(try tab.value("Weeks to rewrite").to_int()),
+  }
+}
+
+// Salt is ready in week 1, and is read in weeks 3 and 5.
+test "whatever was typed before a week began, the screen offers what its fields show"
+    with test_tabs {
+  play(() => {
+    editor = editor_reading(30_000)
+    _ = booked(joined("bo"), "Moth", asking(60_000, 1, 9))
+    salt = booked(joined("ann"), "Salt", asking(30_000, 1, 1))
+    (original, ahead) = (plan_of(editor, salt).request, each(2, 3, 4))
+    wait_until_just_before(ahead)
+    person = signed_in(each("ann", "editor"))
+    tab = person.open_tab("/books/{salt}/move")
+    (field, entry) = each(
+      ("Ready by Monday", "{week(ahead)}"),
+      ("Ready by Monday", "{week(9)}"),
+      ("Length in words", "20000"),
+      ("Length in words", "5"),
+    )
+
+    tab.type("Weeks to rewrite", "4")
+    if tab.is_enabled(field) { tab.type(field, entry) }
+    wait(3m)
+
+    // Nobody is left with an entry that they can't take back, and the rest of their typing stays.
+    expect tab.value("Weeks to rewrite") == "4" and tab.value("Ready by Monday") != ""
+    if tab.is_disabled(field) {
+      expect shown_request(tab) == Request { ..original, rewrite_weeks: 4 }
+    } else {
+      expect tab.value(field) == entry
+    }
+
+    is_offered = shown_request(tab) is some(request)
+      and person.send(Server.moves.preview(salt, request)) is :dates(_)
+    expect tab.is_visible("Take the new dates") == is_offered
   })
 }
