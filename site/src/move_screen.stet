@@ -39,6 +39,17 @@ view MovePlanner(book: Book) {
   var rewrite_weeks: RewriteWeeks? = book.plan.request.rewrite_weeks
   var words: Length? = book.plan.request.words
 
+  // The screen may be open as a week begins. A week that was chosen stays in the list then, and a
+  // field that's now locked goes back to what's booked.
+  live soonest = max(@current.ready, book.this_week) + 1
+  live first_choice = if @ready == @current.ready { @soonest } else { min(@ready, @soonest) }
+
+  task undo_locked_entries {
+    run while @is_locked
+
+    (@ready, @words) = (@current.ready, @current.words)
+  }
+
   <div class="with-sidebar">
     <div class="card stack">
       <h2>"What has changed?"</h2>
@@ -47,7 +58,7 @@ view MovePlanner(book: Book) {
         <select value={edit @ready} disabled={@is_locked}>
           <option value={@current.ready}>"{wording.full_date(@current.ready)} (as booked)"</option>
           <WeekOptions
-            from={max(@current.ready, book.this_week) + 1}
+            from={@first_choice}
             through={book.this_week + weeks_ahead}
           />
         </select>
