@@ -3,7 +3,7 @@ import server/scenarios { anonymous, wait }
 import ./account { joined, signed_in }
 import ./capacity { editor_reading }
 import ./main { play, week }
-import ./moves { moved, plan_of, previewed }
+import ./moves { moved, plan_of, previewed, wait_until_just_before }
 import ./offers { asking, booked, booked_words }
 import ./people { invited }
 
@@ -148,6 +148,18 @@ test "an author is told when there's no room, or their length is wrong" with tes
     tab.type("Length in words", "999")
     expect tab.has_text(css("main"), "Enter a length of 1,000 to 500,000 words")
     expect not tab.is_visible("Book these dates")
+  })
+}
+
+test "an author whose week has just begun isn't told to try an earlier one" with test_tabs {
+  play(() => {
+    _ = (editor_reading(30_000), joined("ann"))
+    wait_until_just_before(1)
+    tab = signed_in("ann").open_tab("/plan")
+    ask(tab, "30000", "Mar 8, 2027", "2")
+    wait(3m)
+    expect tab.has_text(css(".alert"), "It's too late for the week of March 8, 2027.")
+    expect not tab.has_text(css("main"), "An earlier week")
   })
 }
 
