@@ -163,6 +163,19 @@ test "an author whose week has just begun isn't told to try an earlier one" with
   })
 }
 
+test "an earlier week is suggested just when there's one to choose" with test_tabs {
+  play(() => {
+    _ = (editor_reading(1_000), joined("ann"))
+    wait_until_just_before(1)
+    (tab, ready) = (signed_in("ann").open_tab("/plan"), each(1, 2, 3, 104))
+    ask(tab, "90000", "{week(ready)}", "2")
+    this_week = each(0, 1)
+    wait(3m * this_week)
+    expect tab.is_visible("This doesn't fit yet")
+    expect tab.has_text(css("main"), "An earlier week") == (ready - 1 > this_week)
+  })
+}
+
 test "if the dates change under an author's eyes, their next press is stopped" with test_tabs {
   play(() => {
     (_, ann, bo) = (editor_reading(30_000), joined("ann"), joined("bo"))
