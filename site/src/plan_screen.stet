@@ -84,7 +84,11 @@ view Preview(availability: Availability, request: Request) {
       some(:refused(reason)) => {
         <h2>"This doesn't fit yet"</h2>
         <p class="alert warning" role="status">{reason}</p>
-        <p class="muted">"An earlier week may fit, or the editor may open more weeks."</p>
+        if request.ready > availability.this_week + 1 {
+          <p class="muted">"An earlier week may fit, or the editor may open more weeks."</p>
+        } else if request.ready > availability.this_week {
+          <p class="muted">"The editor may open more weeks."</p>
+        }
         <RoomChart availability={availability} plan={none}/>
       }
       none => <p class="muted">"Finding your dates…"</p>
