@@ -274,3 +274,27 @@ test "a long title and a two-year plan fit on a phone" with test_tabs {
     }
   })
 }
+
+// ## Without a mouse
+
+// Presses Tab until it reaches `target`, and then presses Enter.
+pub fn open_by_keyboard(tab: BrowserTab, target: Str) {
+  for _ in 0..40 {
+    if tab.is_focused(target) { break }
+    tab.press("tab")
+  }
+
+  expect tab.is_focused(target)
+  tab.press("enter")
+}
+
+test "an author can read a week's spare room with only a keyboard" with test_tabs {
+  play(() => {
+    _ = editor_reading(30_000)
+    _ = booked(joined("bo"), "Moth", asking(18_000, 1, 2))
+    tab = joined("ann").open_tab("/plan")
+    open_by_keyboard(tab, "Week by week")
+    expect tab.texts(css("details li"))[..2]
+      == ["Week of Mar 8: 12,000 words spare", "Week of Mar 15: 30,000 words spare"]
+  })
+}
