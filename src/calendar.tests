@@ -2,7 +2,7 @@ import calls { Seen }
 import test_tabs { css }
 import server/scenarios { TestClient, wait }
 import ./account { joined, signed_in }
-import ./books { bars }
+import ./books { bars, open_by_keyboard }
 import ./capacity { editor_reading }
 import ./main { play, week }
 import ./moves { plan_of }
@@ -135,5 +135,27 @@ test "the table has every book, and can be searched" with test_tabs {
     expect tab.count(css("tbody tr")) == 1
     tab.click("Moth")
     expect tab.is_visible("by bo · 50,000 words")
+  })
+}
+
+// A book's bars have tooltips too, but its own page gives those dates as text.
+test "every figure in a chart's tooltips can be read with only a keyboard" with test_tabs {
+  play(() => {
+    (address, words) = each(
+      ("/calendar", ""),
+      ("/calendar?quarters=-1", ""),
+      ("/plan", ""),
+      ("/plan", "40000"),
+      ("/plan", "500000"),
+    )
+
+    tab = busy_editor().open_tab(address)
+    if words != "" { tab.type("Length in words", words) }
+    tips = List.filled_by(tab.count(css(".week")), i => {
+      tab.attribute(css(".week:nth-child({i + 1})"), "data-tip") else ""
+    })
+
+    open_by_keyboard(tab, "Week by week")
+    expect tips.size >= 17 and tab.texts(css("details li")) == tips
   })
 }
