@@ -40,6 +40,7 @@ view CalendarScreen(quarters: i16 = 0) at "/calendar" in Shell {
       </div>
       <SeasonChart season={@season} this_week={@this_week}/>
       <timeline.Legend has_room/>
+      <timeline.WeekByWeek columns={@season.totals.map(column)}/>
     </div>
     <div class="columns">
       <desk.OnTheDesk desk={@today}/>

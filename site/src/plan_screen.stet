@@ -134,19 +134,19 @@ view RoomChart(availability: Availability, plan: Plan?) {
   }
 
   live span = Span { from: @room.start, through: max(@last, @room.start + 16) }
+  live columns =
+    @span.weeks().map(week => column(week, @room.by_week.get(week - @room.start) else 0, plan))
 
   if @open_weeks is none {
     <p class="empty">"The editor has no open weeks just now. Please look again soon."</p>
   } else {
     <div>
       <timeline.Months span={@span}/>
-      <timeline.Columns
-        columns={@span.weeks()
-          .map(week => column(week, @room.by_week.get(week - @room.start) else 0, plan))}
-      />
+      <timeline.Columns columns={@columns}/>
       if plan is some(it) { <timeline.Track plan={it} span={@span}/> }
     </div>
     if plan is not none { <timeline.Legend has_room/> }
+    <timeline.WeekByWeek columns={@columns}/>
   }
 }
 

@@ -22,6 +22,10 @@
 .rewrite { background: repeating-linear-gradient(135deg, var(--rewrite) 0 2px, transparent 2px 5px) }
 .waiting { background: linear-gradient(var(--muted-foreground), var(--muted-foreground)) center / 100% 1px no-repeat }
 
+.week-by-week { font-size: .875rem }
+.week-by-week ul { columns: 20rem; margin-block: .5rem 0; padding: 0; list-style: none; font-variant-numeric: tabular-nums }
+.week-by-week li { margin: 0; padding-block: .1rem; break-inside: avoid }
+
 .legend { display: flex; flex-wrap: wrap; gap: .25rem 1rem; padding: 0; list-style: none; font-size: .8rem; color: var(--muted-foreground) }
 .legend li { display: flex; align-items: center; gap: .4rem; margin: 0 }
 .legend span { width: .9rem; height: .7rem; border-radius: 2px }

@@ -52,6 +52,16 @@ pub view Columns(columns: List<Column>) {
   </div>
 }
 
+// The columns' tooltips as text, for someone who has no pointer to rest on them.
+pub view WeekByWeek(columns: List<Column>) {
+  <details class="week-by-week">
+    <summary>"Week by week"</summary>
+    <ul>
+      for column in columns { <li>{column.label}</li> }
+    </ul>
+  </details>
+}
+
 // Rounds up, so that even a few words show.
 fn percent(part: Int, whole: Int) -> Int { min(100, (part * 100).ceil_div(max(whole, 1))) }
 
