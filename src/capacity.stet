@@ -34,11 +34,24 @@ export mutation set_week(
   claim db.loads.differs_only_at(old db.loads, week)
   claim if succeeds { week_of(tx.now) <= week <= week_of(tx.now) + 104 }
 
+  // It's saved as she typed it, unless it's out of reach or has more than that booked.
+  spec typed = edited(change, Entry { words: (old db).loads.row(week)?.capacity })
+  claim if succeeds { typed == result }
+  claim succeeds
+    == (week_of(tx.now) <= week <= week_of(tx.now) + 104
+      and typed is some(it)
+      and (old db).load(week).booked <= (it.words else 0))
+
   check_in_reach(week, week_of(tx.now))
   entry = change.over(entry_for(db, week))
   set_capacity(edit db, week, entry.words else 0)
   if entry.words is none { db.loads.remove(week) }
   entry
+}
+
+// What was typed over `saved`, or none if that was on an old screen.
+spec fn edited<T: Owned + Copy + Equal>(change: Edit<T>, saved: T) -> T? {
+  some(change.over(saved) catch _ { return none })
 }
 
 // Gives a run of weeks the same capacity, and returns how many it set. If one of them has more than
@@ -102,6 +115,8 @@ export query second_percent(_: Staff, db: State) -> Percent { db.second_percent 
 // A book that's already booked keeps the share that it was booked with.
 export mutation set_second_percent(_: Staff, edit db: State, change: Edit<Percent>) -> Percent {
   claim identical(db.bookings, old db.bookings)
+  claim edited(change, old db.second_percent)
+    == if succeeds { some(db.second_percent) } else { none }
 
   db.second_percent = change.over(db.second_percent)
   db.second_percent

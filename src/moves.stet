@@ -75,7 +75,10 @@ export query preview(user: User, db: State, now: Now, id: Text, request: Request
 // The move is worked out again, and only made if it's the one that was shown.
 export mutation accept(user: User, edit db: State, edit tx: Tx, id: Text, seen: Seen<Move>) {
   claim db.bookings.differs_only_at(old db.bookings, id)
-  claim if succeeds { db.bookings.row(id)?.plan == seen.value.to }
+  claim if succeeds {
+    db.bookings.row(id) is some(saved) and saved.plan == seen.value.to and not saved.is_canceled
+  }
+
   claim succeeds
     == ((preview(user, old db, tx.now, id, seen.value.to.request) catch _ { :refused("") })
       == :dates(seen.value))

@@ -57,10 +57,7 @@ view MovePlanner(book: Book) {
         "Ready by Monday"
         <select value={edit @ready} disabled={@is_locked}>
           <option value={@current.ready}>"{wording.full_date(@current.ready)} (as booked)"</option>
-          <WeekOptions
-            from={@first_choice}
-            through={book.this_week + weeks_ahead}
-          />
+          <WeekOptions from={@first_choice} through={book.this_week + weeks_ahead}/>
         </select>
       </label>
       <Field
