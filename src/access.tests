@@ -1,10 +1,10 @@
 import calls { Edit, Seen }
 import server/access_test { Customer }
 import server/request_search
-import server/scenarios { Reply, TestClient, anonymous }
+import server/scenarios { Reply, TestClient, anonymous, checkpoint }
 import server/two_worlds
 import ../share/plan { Plan }
-import ./account { joined, signed_in }
+import ./account { joined, mailed_code, signed_in }
 import ./books { Details }
 import ./capacity { editor_reading }
 import ./main { play, week }
@@ -12,6 +12,7 @@ import ./moves { Move, moved, plan_of, previewed }
 import ./offers { asking, booked, offered }
 import ./people { invited }
 import ./state
+import ./reset
 
 // This fails if an author can see or change what's another's, or use what's only for the editor. It
 // finds each export by itself.
@@ -72,6 +73,15 @@ fn pry_around(bo: TestClient, his: Str, hers: Str, owner: TestClient) {
   pry(anonymous(), hers, later)
   bo.send(Server.books.cancel(his, Seen.of(moved(bo, his, asking(40_000, 2, 2)))))
   _ = booked(bo, "Lamp", asking(40_000, 1, 2))
+  use_a_mailed_link(bo)
+}
+
+// Bo resets the password of a second account, since doing so signs that account out.
+fn use_a_mailed_link(bo: TestClient) {
+  _ = joined("bo2")
+  since = checkpoint()
+  bo.send(Server.reset.send_link("bo2@example.com"))
+  bo.send(Server.reset.set_password(mailed_code("bo2", since), "another-password"))
 }
 
 fn pry(outsider: TestClient, id: Str, later: Move) {
@@ -81,6 +91,7 @@ fn pry(outsider: TestClient, id: Str, later: Move) {
     outsider.post_call(Server.books.cancel(id, dates)),
     outsider.post_call(Server.offers.book(dates, Details { title: "Salt", note: "A saga" })),
     outsider.post_call(Server.capacity.fill(week(1), week(9), 0, false)),
+    outsider.post_call(Server.reset.set_password("made-up", "a-password")),
   ]
 
   expect replies.all(reply => 400 <= reply.status() < 500)
@@ -116,6 +127,7 @@ test "an author can't tell how many books took the room, or what became of them"
     pry(anonymous(), moth, around)
     bo.send(Server.books.cancel(moth, Seen.of(moved(bo, moth, around.to.request))))
     _ = booked(bo, "Lamp", asking(40_000, 5, 2))
+    use_a_mailed_link(bo)
   })
 }
 
