@@ -1,3 +1,4 @@
+import tasks
 import test_tabs { css, open_tab }
 import server/scenarios { TestClient, anonymous, checkpoint }
 import ./account { mailed_code, signed_in }
@@ -57,5 +58,35 @@ test "an editor can disable another, even the first, but not themselves" with sc
     ann.send(Server.people.set_disabled(id_of(ann, "editor"), true))
     expect first.send(Server.people.list()) fails e and e.kind is :signed_out
     expect ann.send(Server.people.set_disabled(ann_id, true)) fails e and e.kind is :forbidden
+  })
+}
+
+test "withdrawing an invitation ends its link and frees its address, but can't remove an author"
+    with scenarios {
+  play(() => {
+    (editor, since) = (signed_in("editor"), checkpoint())
+    editor.send(Server.people.invite("Ann", "ann@example.com", :editor))
+    code = mailed_code("ann", since)
+    editor.send(Server.people.withdraw(id_of(editor, "ann")))
+    expect anonymous().send(Server.reset.set_password(code, "a-password")) fails _
+
+    (ann, ann_id) = invited("ann")
+    expect editor.send(Server.people.withdraw(ann_id)) fails e and e.code == "in_use"
+    expect ann.send(Server.account.me()).name == "ann"
+    expect editor.send(Server.people.list()).map(it => it.role) == [Role.editor, Role.author]
+  })
+}
+
+test "if two editors demote each other at once, one is left" with scenarios {
+  play(() => {
+    (ann, ann_id) = invited("ann", :editor)
+    (editors, other_ids) = ([signed_in("editor"), copy ann], [ann_id, id_of(ann, "editor")])
+    simulate(only: [], () => {
+      _ = tasks.map_index(
+        2,
+        i => editors[i].post_call(Server.people.set_role(other_ids[i], :author)),
+      )
+      expect editors.count(it => it.send(Server.account.me()).is_editor) == 1
+    })
   })
 }
