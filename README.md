@@ -20,9 +20,10 @@ Open http://127.0.0.1:8081, sign in as the editor, and fill in Your weeks. Autho
 | Rule | How it's held |
 |-|-|
 | Each reading has all its words, the second has fewer, and nothing is read before the manuscript is ready | Proved of every plan |
-| The weeks that were asked for are left clear between the readings, and their number never goes down | Proved of every plan, and of every change |
-| The books in a week never add up to more than the editor entered for it | Proved of every change. A server won't start on saved rows that break it, and it's proved that this check is enough |
-| All the spare room in the 104 weeks after this one can be booked, and no other | Proved, as is that the editor can enter no later week. A run of weeks is proved to be saved as she gave it, unless one is out of reach or has more than that booked. That a single week is accepted is only tested |
+| The weeks that were asked for are left clear between the readings, and their number never goes down | Proved of every plan, and of every change. Any extra weeks in a gap aren't protected |
+| The books in a week never add up to more than the editor entered for it | Proved of every change. A new release won't start on saved rows that break it, and it's proved that this check is enough. That the check is quick is only tested, on 5,000 books |
+| All the spare room in the 104 weeks after this one can be booked, and no other | Proved, as is that the editor can enter no later week |
+| The editor's weeks and the second reading's share are saved as she typed them | Proved. They're only refused from an old screen, for a run that ends before it starts, or if a week is over, is too far ahead or has more than that booked |
 | A new book gets the earliest dates that fit, and is only turned down if none do or its ready week has begun | Proved of the preview. Which reading a refusal blames is only tested |
 | A move leaves a reading that still suits as it is, and gives any other the earliest dates that are no sooner than its old ones | Proved, as is that a move which the rules allow is only turned down if no such dates fit |
 | A booking or a move is accepted just when it's the one that a preview would now show, and then that plan is saved | Proved. That the page sends the one that it showed is only tested |
@@ -33,13 +34,13 @@ Open http://127.0.0.1:8081, sign in as the editor, and fill in Your weeks. Autho
 | Nothing new goes in a week that has begun, and an author can't move a reading that has begun | Proved of every change, as is which week the server's clock is in |
 | Only the editor changes a week's capacity, the share or someone else's name. Only its author names a book, and the history is never rewritten | Proved of every change. That a title's row isn't taken from another owner is checked on every save |
 | Authors never see each other's names, titles or notes | It's proved that these make no difference to any reply or refusal that an author gets about books, dates, history or their own name. No such call by an author copies one to where another could see it. See below for where this stops |
-| Authors never see each other's addresses or bookings | It's proved that another's book can't be previewed, moved or canceled. The rest is only tested, by comparing all that an outsider is sent in two worlds that leave the same room |
+| Authors never see each other's addresses or bookings | It's proved that another's book can't be previewed, moved or canceled. The rest is only tested, by comparing all that an outsider is sent in two worlds that leave the same room. A change in that room can give away a book's length and dates |
 
 Where the proofs stop:
 - They take Stet's store and its sign-in on trust. Those about a call say nothing of one that panics, which saves nothing. That a week's total never goes below zero is checked on every save, and a search for requests that panic is among the tests.
-- The proof of secrecy, in src/privacy.stet, covers the 12 calls that it lists, so a new call has to be added to it. Joining, signing in, passwords and what the editor's own calls save are only tested, in two worlds, and those tests can't use a mailed link to set a password. Neither covers timing, and an author's open page refreshes whenever anything is saved.
+- The proof of secrecy, in src/privacy.stet, covers the 12 calls that it lists, so a new call has to be added to it. Joining, signing in, passwords and what the editor's own calls save are only tested, in two worlds. Neither covers timing.
 - The proofs about weeks hold until the year 9636, where the calendar ends.
-- Nothing about the page, the editor's totals, what the history lists, the mail or the calendar file is proved. Their tests read back figures, lists and bars, and include old screens, races, lost replies, crashes and weeks that have passed.
+- Nothing about the page, the editor's totals, what the history lists, the mail or the calendar file is proved. Their tests read back figures, lists and bars, and include old screens, races, lost replies, crashes, weeks that begin while a screen is open, and reading the charts with only a keyboard.
 
 src/model.tests also compares the whole server with a slow model, on generated runs of bookings, moves, cancellations, new capacities, passing weeks and crashes.
 
@@ -50,7 +51,7 @@ src/model.tests also compares the whole server with a slow model, on generated r
 - src/offers.stet books, and src/moves.stet moves. The other files in src/ export the rest of what the page calls.
 - site/src/ has a file for each screen. timeline.stet draws the charts, since Stet has no part for those here.
 
-The page uses Stet's look, data table, dialogs, menus, toasts, tooltips, avatars and icons. Two places don't use the data table. Your weeks is a calendar of small forms, grouped by month, and a reading's weeks are a short list with nothing to sort.
+The page uses Stet's look, data table, dialogs, menus, toasts, tooltips, avatars and icons. Three places don't use the data table. Your weeks is a calendar of small forms, grouped by month. A reading's weeks and a chart's Week by week are lists in date order, with nothing to sort.
 
 ## Putting it online
 Stet's pages are experimental, and `stet doc KNOWN.pages` lists their known bugs.
