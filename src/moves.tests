@@ -166,6 +166,24 @@ test "if an author's move races the editor's cancellation, just one of them is s
   })
 }
 
+// ## A rewritten draft's length
+
+// Salt is read in weeks 1 to 4, and again in weeks 11 and 12.
+fn booked_salt() -> Text {
+  _ = editor_reading(30_000)
+  booked(joined("ann"), "Salt", asking(95_000, 1, 6))
+}
+
+test "a new length doesn't book a finished first reading again" {
+  play(() => {
+    salt = booked_salt()
+    wait(168h * 8)
+    grown = moved(signed_in("editor"), salt, asking(98_000, 1, 6))
+    expect grown.first == Reading { start: week(1), by_week: [30_000, 30_000, 30_000, 5_000] }
+    expect grown.second == Reading { start: week(11), by_week: [30_000, 19_000] }
+  })
+}
+
 // ## Through the page
 
 test "an author compares a later delivery, keeps their dates, and then takes it" with test_tabs {
