@@ -35,6 +35,16 @@ fn may_become(was: Reading, now: Reading, this_week: Week, is_editor: Bool) -> B
   now == was or (now.start > this_week and (is_editor or was.start > this_week))
 }
 
+// Only a later ready week says that the pages never came. Without one, a first reading that's over
+// has been done, and a book that's finished has no more words to read.
+pub fn keeps_what_was_read(was: Booking?, now: Booking?, this_week: Week) -> Bool {
+  (some(previous), some(booking)) = (was, now) else return true
+  (from, to) = (previous.plan, booking.plan)
+  if to.request.ready > from.request.ready { return true }
+  (this_week <= from.first.end() or to.first == from.first)
+    and (this_week <= from.second.end() or to.second.total() == from.second.total())
+}
+
 // Whether each week that a change has touched, by its row or by a booking, still has the right
 // total.
 pub fn totals_are_right(before: State, after: State) -> Bool {

@@ -205,6 +205,13 @@ pub State is saved_state.Stored {
 
     kept_in_time = tx.keeps_rule("a week that has begun isn't planned again", in_time)
     proved require kept_in_time
+
+    stays_read = bookings.all_changes(before.bookings, (_, was, now) => {
+      rules.keeps_what_was_read(was, now, week_of(tx.now))
+    })
+
+    kept_read = tx.keeps_rule("what has been read stays read, unless it never came", stays_read)
+    proved require kept_read
   }
 
   // A Load can't be over its capacity, so while its total is right, no week is overfilled.

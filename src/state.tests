@@ -156,6 +156,18 @@ test "a week that has begun isn't planned again" {
   expect may_save("eve", "anns", booking_for("ann", 11, 14), this_week: 10)
 }
 
+test "what has been read stays read, unless it never came" {
+  plan = booking_for("ann", 10, 14).plan
+  read_again = Booking {
+    author_id: "ann",
+    plan: Plan { ..booking_for("ann", 16, 20).plan, request: plan.request },
+  }
+
+  expect may_save("eve", "anns", read_again, this_week: 10)
+  expect not may_save("eve", "anns", read_again, this_week: each(11, 14, 15))
+  expect may_save("eve", "anns", booking_for("ann", 16, 20), this_week: each(11, 14, 15))
+}
+
 test "a week's total is the sum of its readings" {
   expect not is_allowed("bo", current => current.bookings.put("new", booking_for("bo", 10, 14)))
   expect not is_allowed("ann", current => current.bookings.put("anns", booking_for("ann", 10, 15)))
