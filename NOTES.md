@@ -6,12 +6,10 @@
   that week: she has to make the delivery later or the rewrite longer, and neither can be undone. A
   reading that's half done is then booked again in full. The alternative is to move only the words
   that are left.
-- **What if the rewrite changes the book's length?** Only the editor can enter that, and it books the
-  first reading again, though she has done it. She can do that to a finished book too. The
-  alternative is a separate length for the second reading.
 
 ## Rules that always hold
-1. Each reading accounts for all its words, and the second has fewer than the first.
+1. Each reading accounts for all its words. The second has its whole share of the latest length, and
+   fewer words than the first.
 2. No week holds more words than the editor entered for it.
 3. A first reading never starts before the manuscript is ready.
 4. The weeks that an author asked for are left whole between the readings. Their number can go up,
@@ -23,6 +21,7 @@
 7. A preview changes nothing. A book keeps its dates until its author or the editor accepts new ones,
    and then gets just the ones that were shown, or else keeps the old ones.
 8. Nothing new is put in a week that has begun, and an author can't move a reading that has begun.
+9. A rewritten draft's length never changes the first reading, or anyone else's dates.
 
 ### Who may do what
 | | A visitor | An author | The editor |
@@ -58,9 +57,21 @@
 - A move can give a later ready week, a longer rewrite or a new length. A reading that still suits
   stays as it is, and neither ever starts sooner. To go sooner, an author cancels and books again.
   A first reading that still suits stays even if laying it out afresh would make room for the second.
-- An author can change the ready week and the length until the first reading begins, and lengthen
-  the rewrite until the second does. The editor can do both later too, since she knows whether the
-  pages arrived. A reading that she moves then is planned again in full.
+- An author can change the ready week and the manuscript's length until the first reading begins, and
+  lengthen the rewrite until the second does. The editor can change that length until the first
+  reading is over, and the ready week or the rewrite at any time. A reading that she moves after it
+  has begun is planned again in full.
+- Once the first reading's last week is over, a new length is the rewritten draft's, from 1,000 to
+  500,000 words. The author can enter it until the second reading begins, and the editor until that's
+  over. It's previewed, laid out, listed and mailed as any move is.
+- A rewritten length can be entered again, or with a longer rewrite, and a longer rewrite afterward
+  keeps it. It's refused if the second reading would have as many words as the first, and the refusal
+  gives the longest length that wouldn't.
+- Where the two lengths differ, the preview, the book's page and its card in Your books show both.
+  The editor's Books lists the manuscript's.
+- If the editor gives a later ready week, the pages never came, even for a finished book. The length
+  in that move is the manuscript's, and any rewritten one is dropped. So her length field goes back to
+  the manuscript's, unless she has typed another.
 - A book can be canceled until its second reading is over. It stays on record, but holds no words in
   any week, past ones included. That can't be undone.
 - Only its author can change a book's title or note.

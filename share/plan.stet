@@ -36,15 +36,42 @@ pub fn second_length(words: Length, percent: Percent) -> Words {
   (words * percent).ceil_div(100)
 }
 
-// `percent` is the second reading's share, as it was when the book was booked.
-pub data Plan { request: Request, percent: Percent, first: Reading, second: Reading }
-  where is_sound(request, percent, first, second)
+// The longest rewritten draft whose second reading has fewer words than a first reading of `words`.
+pub fn longest_rewritten(words: Length, percent: Percent) -> Int {
+  claim every length: Length {
+    (length <= result) == (second_length(length, percent) < words)
+  }
 
-pub fn is_sound(request: Request, percent: Percent, first: Reading, second: Reading) -> Bool {
+  (words - 1) * 100 / percent
+}
+
+// `percent` is the second reading's share, as it was when the book was booked. `rewritten_words` is
+// the rewritten draft's length, if that isn't the manuscript's.
+pub data Plan {
+  request: Request,
+  percent: Percent,
+  first: Reading,
+  second: Reading,
+  rewritten_words: Length? = none,
+} where is_sound(request, percent, first, second, rewritten_words else request.words)
+
+pub fn is_sound(
+  request: Request,
+  percent: Percent,
+  first: Reading,
+  second: Reading,
+  latest_words: Length,
+) -> Bool {
   first.total() == request.words
-    and second.total() == second_length(request.words, percent)
+    and second.total() == second_length(latest_words, percent)
+    and second.total() < first.total()
     and first.start >= request.ready
     and second.start > first.end() + request.rewrite_weeks
+}
+
+// What was last asked for, which has the rewritten draft's length if there is one.
+pub fn Plan.latest_request(self) -> Request {
+  Request { ..@request, words: @rewritten_words else @request.words }
 }
 
 pub fn Plan.words_in(self, week: Week) -> Int {
@@ -64,7 +91,8 @@ pub fn Plan.gap(self) -> Int {
 // there would show.
 pub proof fn keeps_its_promises(plan: Plan, week: Week) {
   claim plan.first.by_week.sum() == plan.request.words
-  claim plan.second.by_week.sum() * 100 >= plan.request.words * plan.percent
+  claim plan.second.by_week.sum() * 100
+    >= (plan.rewritten_words else plan.request.words) * plan.percent
   claim plan.second.by_week.sum() < plan.request.words
   claim if week < plan.request.ready { plan.words_in(week) == 0 }
 

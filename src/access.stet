@@ -51,7 +51,7 @@ pub fn manuscript(db: State, user: User, id: Str) -> Manuscript {
 
 fn no_such_book() -> calls.CallError { calls.not_found("We can't find that book.") }
 
-pub type Action = delay_manuscript | extend_rewrite | cancel | rename
+pub type Action = delay_manuscript | extend_rewrite | resize_draft | cancel | rename
 
 // What NOTES.md lets someone do with a book that they may see. It goes by the dates and not by
 // stages, so that a slip in `timing_rules` or in `stage_of` would show.
@@ -60,6 +60,9 @@ pub spec fn may(user: User, booking: Booking, action: Action, this_week: Week) -
   match action {
     :delay_manuscript => not booking.is_canceled and (by_editor or this_week < plan.first.start)
     :extend_rewrite => not booking.is_canceled and (by_editor or this_week < plan.second.start)
+    :resize_draft => not booking.is_canceled
+      and this_week > plan.first.end()
+      and (if by_editor { this_week <= plan.second.end() } else { this_week < plan.second.start })
     :cancel => not booking.is_canceled and this_week <= plan.second.end()
     :rename => booking.author_id == user.id
   }
@@ -93,9 +96,12 @@ table timing_rules(action: Action, stage: Stage, by_editor: Bool) -> Str? {
   _                 | :canceled                    | _    => "This book has been canceled."
   :cancel           | :finished                    | _    => "Both readings are over, so there's nothing to cancel."
   :cancel           | _                            | _    => none
+  :resize_draft     | :finished                    | _    => "Both readings are over, so it's too late for a new length."
+  :resize_draft     | :waiting or :first_reading   | _    => "There's no rewritten draft until the first reading is over."
   _                 | _                            | true => none
   _                 | :waiting                     | _    => none
   :delay_manuscript | _                            | _    => "The first reading has begun, so only the editor can move it."
   :extend_rewrite   | :first_reading or :rewriting | _    => none
-  :extend_rewrite   | _                            | _    => "The second reading has begun, so only the editor can move it."
+  :resize_draft     | :rewriting                   | _    => none
+  _                 | _                            | _    => "The second reading has begun, so only the editor can move it."
 }

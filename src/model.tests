@@ -14,6 +14,7 @@ import ./capacity
 // of the week in which each of its pages is read.
 data Wish { pages: Int, ready: Int, rewrite: Int }
 
+// `wish` has the latest length, which is the rewritten draft's if it isn't the size of `first`.
 data Novel {
   author: Person,
   wish: Wish,
@@ -60,17 +61,24 @@ fn Model.move(self, person: Person, at: Int, wish: Wish) -> Novel? {
   was = novel.wish
   if novel.is_canceled or wish == was or wish.rewrite < was.rewrite { return none }
   if wish.ready != was.ready and wish.ready <= max(was.ready, @today) { return none }
+  (is_late, is_resized) = (wish.ready != was.ready, wish.pages != was.pages)
+  was_read = not is_late and novel.first.all(when => when < @today)
+  if was_read and is_resized and novel.second.all(when => when < @today) { return none }
+  if was_read and wish.pages * novel.percent / 100 >= novel.first.size { return none }
   if person != :editor {
     if person != novel.author or novel.second[0] <= @today { return none }
-    if novel.first[0] <= @today and (wish.ready, wish.pages) != (was.ready, was.pages) {
-      return none
-    }
+    if novel.first[0] <= @today and not was_read and (is_late or is_resized) { return none }
   }
 
   var others = copy self
   others.novels.remove(at)
-  first = try others.place_again(novel.first, wish.pages, wish.ready)
-  after_rewrite = first[wish.pages - 1] + wish.rewrite + 1
+  first = if was_read {
+    novel.first
+  } else {
+    try others.place_again(novel.first, wish.pages, wish.ready)
+  }
+
+  after_rewrite = first[first.size - 1] + wish.rewrite + 1
   second = try others.place_again(novel.second, wish.pages * novel.percent / 100, after_rewrite)
   Novel { ..novel, wish, first, second }
 }
@@ -197,7 +205,9 @@ fn places_of(reading: Reading) -> List<Int> {
 fn Run.compare(self) {
   for at, novel in @model.novels {
     book = @people[Int(novel.author)].send(Server.books.one(@ids[at]))
-    expect book.plan.request == request_for(novel.wish)
+    expect book.plan.request == request_for(Wish { ..novel.wish, pages: novel.first.size })
+    expect (book.plan.rewritten_words else book.plan.request.words) == novel.wish.pages * 100
+    expect (book.plan.rewritten_words is none) == (novel.wish.pages == novel.first.size)
     expect (places_of(book.plan.first), places_of(book.plan.second)) == (novel.first, novel.second)
     expect (book.stage is :canceled) == novel.is_canceled
   }
@@ -243,6 +253,8 @@ test "it agrees on each kind of change, by each person, in each week" with scena
     List.filled(each(0..8), Step.pass_weeks(0)) + [
       :move(person, 0, none, 0, 1),
       :move(person, 0, 1, 0, 0),
+      :move(person, 0, none, 0, 1),
+      :move(person, 1, 3, 0, 0),
       :move(person, 0, none, 3, 0),
       :cancel(person, 0),
     ]

@@ -1,9 +1,10 @@
-// Previewing a later delivery, and giving up a book's dates for the new ones.
+// Previewing a later delivery or a new length, and giving up a book's dates for the new ones.
 import calls { Seen }
 import server/backend { Now, Tx, User }
-import ../share/plan { Plan, Request }
+import ../share/plan { Length, Percent, Plan, Request, longest_rewritten }
 import ../share/weeks { Week, week_of }
 import ./access
+import ./access { Action }
 import ./history
 import ./ledger
 import ./offers
@@ -18,20 +19,31 @@ pub type MoveOffer = dates(Move) | refused(Text)
 
 // Whether NOTES.md lets `user` give this book the plan `to`, as the calendar stands.
 spec fn could_move(db: State, user: User, booking: Booking, to: Plan, this_week: Week) -> Bool {
-  (was, asked) = (booking.plan.request, to.request)
-  is_new_delivery = asked.ready != was.ready or asked.words != was.words
-  access.may(
-    user,
-    booking,
-    if is_new_delivery { :delay_manuscript } else { :extend_rewrite },
-    this_week,
-  )
+  (was, asked) = (booking.plan.latest_request(), to.latest_request())
+  action: Action = if asked.ready != was.ready {
+    :delay_manuscript
+  } else if asked.words == was.words {
+    :extend_rewrite
+  } else if this_week > booking.plan.first.end() {
+    :resize_draft
+  } else {
+    :delay_manuscript
+  }
+
+  access.may(user, booking, action, this_week)
+    and (if action is :delay_manuscript {
+      to.rewritten_words is none
+    } else {
+      to.request.words == booking.plan.request.words
+    })
+    and to.rewritten_words != to.request.words
     and asked != was
     and asked.rewrite_weeks >= was.rewrite_weeks
     and (asked.ready == was.ready or asked.ready > max(was.ready, this_week))
     and planner.is_fair_move(booking.plan, to, ledger.room(db.loads, this_week, freeing: booking))
 }
 
+// `request` has the book's latest length, or else a new one.
 export query preview(user: User, db: State, now: Now, id: Text, request: Request) -> MoveOffer {
   claim succeeds
     == (db.bookings.row(id) is some(saved)
@@ -39,8 +51,16 @@ export query preview(user: User, db: State, now: Now, id: Text, request: Request
   claim if succeeds and result is :dates(move) {
     db.bookings.row(id) is some(saved)
       and move.from == saved.plan
-      and move.to.request == request
+      and move.to.latest_request() == request
       and could_move(db, user, saved, move.to, week_of(now))
+  }
+
+  // Whatever length is entered, the second reading has room for its whole share. If that's a
+  // rewritten draft's, the first reading is untouched.
+  claim if succeeds and result is :dates(move) {
+    move.to.second.total() * 100 >= request.words * move.from.percent
+      and (move.to.first.total() == request.words or move.to.first == move.from.first)
+      and (move.to.rewritten_words is none or move.to.first == move.from.first)
   }
 
   // A second reading that's the right length, and still leaves the whole rewrite, stays as it is.
@@ -56,7 +76,7 @@ export query preview(user: User, db: State, now: Now, id: Text, request: Request
   claim every other: Plan {
     if succeeds
         and db.bookings.row(id) is some(saved)
-        and other.request == request
+        and other.latest_request() == request
         and could_move(db, user, saved, other, week_of(now)) {
       result is :dates(move)
         and is_no_later(move.to.first, other.first)
@@ -80,11 +100,11 @@ export mutation accept(user: User, edit db: State, edit tx: Tx, id: Text, seen: 
   }
 
   claim succeeds
-    == ((preview(user, old db, tx.now, id, seen.value.to.request) catch _ { :refused("") })
+    == ((preview(user, old db, tx.now, id, seen.value.to.latest_request()) catch _ { :refused("") })
       == :dates(seen.value))
 
   booking = access.booking(db, user, id)
-  to = later_plan(db, user, booking, seen.value.to.request, week_of(tx.now))
+  to = later_plan(db, user, booking, seen.value.to.latest_request(), week_of(tx.now))
   seen.check_unchanged(
     Move { from: booking.plan, to },
     "The calendar has just changed, so nothing was moved. Look over the dates again.",
@@ -103,19 +123,37 @@ fn later_plan(db: State, user: User, booking: Booking, request: Request, this_we
     }
   }
 
-  current = booking.plan.request
+  booked = booking.plan
+  action = action_for(booked, request, this_week)
   access.permit(user, booking, :extend_rewrite, this_week)
-  if request.ready != current.ready or request.words != current.words {
-    access.permit(user, booking, :delay_manuscript, this_week)
-  }
+  access.permit(user, booking, action, this_week)
+  check_is_later(booked.latest_request(), request, this_week)
 
-  check_is_later(current, request, this_week)
+  manuscript_words = if action is :delay_manuscript { request.words } else { booked.request.words }
+  check_second_is_shorter(manuscript_words, request.words, booked.percent)
   planner.postpone(
-    booking.plan,
-    request,
+    booked,
+    Request { ..request, words: manuscript_words },
     ledger.room(db.loads, this_week, freeing: booking),
+    rewritten_words: if request.words == manuscript_words { none } else { request.words },
   ) catch shortage {
     fail calls.invalid(offers.explain(shortage))
+  }
+}
+
+// A later ready week means that the pages never came, so any length with it is the manuscript's.
+fn action_for(booked: Plan, request: Request, this_week: Week) -> Action {
+  if request.ready != booked.request.ready { return :delay_manuscript }
+  if request.words == booked.latest_request().words { return :extend_rewrite }
+  if this_week > booked.first.end() { :resize_draft } else { :delay_manuscript }
+}
+
+fn check_second_is_shorter(manuscript_words: Length, latest_words: Length, percent: Percent) {
+  longest = longest_rewritten(manuscript_words, percent)
+  if latest_words > longest {
+    fail calls.invalid(
+      "The second reading has to be shorter than the first, so the rewritten draft can have at most {longest.with_commas()} words."
+    )
   }
 }
 

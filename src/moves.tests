@@ -108,7 +108,8 @@ test "an author can lengthen the rewrite in each of its weeks, up to the last" {
     wait(168h * each(2, 3))
     ann = signed_in("ann")
     book = ann.send(Server.books.one(salt))
-    expect book.stage is :rewriting and book.allowed == [:extend_rewrite, :cancel, :rename]
+    expect book.stage is :rewriting
+      and book.allowed == [:extend_rewrite, :resize_draft, :cancel, :rename]
 
     longer = moved(ann, salt, asking(30_000, 1, 3))
     expect longer.first == book.plan.first
@@ -181,6 +182,107 @@ test "a new length doesn't book a finished first reading again" {
     grown = moved(signed_in("editor"), salt, asking(98_000, 1, 6))
     expect grown.first == Reading { start: week(1), by_week: [30_000, 30_000, 30_000, 5_000] }
     expect grown.second == Reading { start: week(11), by_week: [30_000, 19_000] }
+  })
+}
+
+test "an author can enter a new length once the first reading's last week is over" {
+  play(() => {
+    salt = booked_salt()
+    wait_until_just_before(5)
+    ann = signed_in("ann")
+    original = plan_of(ann, salt)
+    expect refusal(ann, salt, asking(98_000, 1, 6))
+      == "The first reading has begun, so only the editor can move it."
+
+    wait(3m)
+    second = Reading { start: week(11), by_week: [30_000, 19_000] }
+    expect moved(ann, salt, asking(98_000, 1, 6))
+      == Plan { ..original, second, rewritten_words: 98_000 }
+    expect refusal(ann, salt, asking(98_000, 1, 6)) == "That's the plan that this book already has."
+    expect moved(ann, salt, asking(95_000, 1, 6)) == original
+  })
+}
+
+test "a manuscript's length that was previewed in time isn't accepted once it has been read" {
+  play(() => {
+    salt = booked_salt()
+    wait_until_just_before(5)
+    editor = signed_in("editor")
+    shown = previewed(editor, salt, asking(98_000, 1, 6))
+    expect shown.to.first.start == week(5) and shown.to.rewritten_words is none
+    wait(3m)
+    expect editor.send(Server.moves.accept(salt, Seen.of(shown))) fails e
+      and e.code == "changed_elsewhere"
+  })
+}
+
+test "a rewritten draft goes around another's book, and can be entered again" {
+  play(() => {
+    salt = booked_salt()
+    tide = booked(joined("bo"), "Tide", asking(42_500, 12, 4))
+    wait(168h * 8)
+    (ann, editor) = (signed_in("ann"), signed_in("editor"))
+    bos = plan_of(editor, tide)
+    expect bos.first == Reading { start: week(12), by_week: [12_500, 30_000] }
+    expect bos.second == Reading { start: week(18), by_week: [21_250] }
+
+    expect moved(ann, salt, asking(98_000, 1, 6)).second
+      == Reading { start: week(11), by_week: [30_000, 17_500, 0, 1_500] }
+    expect plan_of(editor, tide) == bos
+    expect moved(ann, salt, asking(50_000, 1, 6)).second
+      == Reading { start: week(11), by_week: [25_000] }
+    expect plan_of(editor, tide) == bos
+    expect booked_words(editor, 6) == [0, 0, 25_000, 12_500, 30_000, 0]
+  })
+}
+
+test "a draft that's too long for a shorter second reading is told the longest that isn't" {
+  play(() => {
+    salt = booked_salt()
+    wait(168h * 8)
+    ann = signed_in("ann")
+    expect refusal(ann, salt, asking(each(189_999, 500_000), 1, 6))
+      == "The second reading has to be shorter than the first, so the rewritten draft can have at most 189,998 words."
+    expect moved(ann, salt, asking(189_998, 1, 6)).second
+      == Reading { start: week(11), by_week: [30_000, 30_000, 30_000, 4_999] }
+  })
+}
+
+test "a longer rewrite keeps the rewritten length, and a later ready week drops it" {
+  play(() => {
+    salt = booked_salt()
+    wait(168h * 8)
+    (ann, is_together) = (signed_in("ann"), each(true, false))
+    if not is_together { _ = moved(ann, salt, asking(98_000, 1, 6)) }
+    longer = moved(ann, salt, asking(98_000, 1, 8))
+    expect longer.request == asking(95_000, 1, 8) and longer.rewritten_words == 98_000
+    expect longer.second == Reading { start: week(13), by_week: [30_000, 19_000] }
+
+    late = moved(signed_in("editor"), salt, asking(95_000, 9, 8))
+    expect late.first == Reading { start: week(9), by_week: [30_000, 30_000, 30_000, 5_000] }
+    expect late.second == Reading { start: week(21), by_week: [30_000, 17_500] }
+    expect late.rewritten_words is none
+  })
+}
+
+test "only the editor can enter a length during the second reading, and nobody after it" {
+  play(() => {
+    salt = booked_salt()
+    wait(168h * 11)
+    expect refusal(signed_in("ann"), salt, asking(98_000, 1, 6))
+      == "The second reading has begun, so only the editor can move it."
+    shown = previewed(signed_in("editor"), salt, asking(98_000, 1, 6))
+    expect shown.to.first == shown.from.first
+    expect shown.to.second == Reading { start: week(12), by_week: [30_000, 19_000] }
+
+    wait(168h * 2)
+    editor = signed_in("editor")
+    expect refusal(editor, salt, asking(98_000, 1, each(6, 12)))
+      == "Both readings are over, so it's too late for a new length."
+    expect plan_of(editor, salt) == shown.from
+
+    late = moved(editor, salt, asking(98_000, 14, 6))
+    expect late.first == Reading { start: week(14), by_week: [30_000, 30_000, 30_000, 8_000] }
   })
 }
 

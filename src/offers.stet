@@ -28,9 +28,12 @@ export query availability(_: User, db: State, now: Now) -> Availability {
 
 // Whether a new book could have this plan, as the calendar stands.
 spec fn could_book(db: State, plan: Plan, this_week: Week) -> Bool {
-  plan.request.ready > this_week and plan.percent == db.second_percent and every week: Week {
-    plan.words_in(week) <= ledger.open_words(db.loads, week, this_week, none)
-  }
+  plan.request.ready > this_week
+    and plan.percent == db.second_percent
+    and plan.rewritten_words is none
+    and every week: Week {
+      plan.words_in(week) <= ledger.open_words(db.loads, week, this_week, none)
+    }
 }
 
 export query preview(_: User, db: State, now: Now, request: Request) -> Offer {

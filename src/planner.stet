@@ -1,6 +1,6 @@
 // Fits a book's readings into the editor's spare room. These functions only see numbers, so they
 // can neither move another book nor give away whose it is.
-import ../share/plan { Percent, Plan, Reading, Request, Words, second_length }
+import ../share/plan { Length, Percent, Plan, Reading, Request, Words, second_length }
 import ../share/weeks { Week, last_week }
 
 // The words that are still free in each week from `start` on. Any other week has none.
@@ -135,6 +135,7 @@ pub fn plan_both(request: Request, percent: Percent, room: Room) -> Plan fails N
   claim every other: Plan {
     if other.request == request
         and other.percent == percent
+        and other.rewritten_words is none
         and room.holds(other.first)
         and room.holds(other.second) {
       succeeds
@@ -163,10 +164,18 @@ pub spec fn is_fair_move(current: Plan, moved: Plan, room: Room) -> Bool {
 // Plans a book again for a later delivery, a longer rewrite or a new length. A reading that still
 // suits stays just as it is. Neither comes sooner, even if room has opened up, since an author who
 // asks for more time mustn't be given less.
-pub fn postpone(current: Plan, request: Request, room: Room) -> Plan fails NoRoom {
+pub fn postpone(
+  current: Plan,
+  request: Request,
+  room: Room,
+  rewritten_words: Length? = none,
+) -> Plan fails NoRoom {
+  proved require second_length(rewritten_words else request.words, current.percent) < request.words
   claim never panics
   claim if succeeds {
-    result.request == request and result.percent == current.percent
+    result.request == request
+      and result.rewritten_words == rewritten_words
+      and result.percent == current.percent
   }
 
   claim if succeeds {
@@ -185,14 +194,17 @@ pub fn postpone(current: Plan, request: Request, room: Room) -> Plan fails NoRoo
   }
 
   claim if succeeds
-      and current.second.total() == second_length(request.words, current.percent)
+      and current.second.total()
+        == second_length(rewritten_words else request.words, current.percent)
       and current.second.start > result.first.end() + request.rewrite_weeks {
     result.second == current.second
   }
 
   // If any move would do, this finds one, and each reading that it moves is no later.
   claim every other: Plan {
-    if other.request == request and is_fair_move(current, other, room) {
+    if other.request == request
+        and other.rewritten_words == rewritten_words
+        and is_fair_move(current, other, room) {
       succeeds
         and is_no_later(result.first, other.first)
         and (result.second == current.second or is_no_later(result.second, other.second))
@@ -201,10 +213,10 @@ pub fn postpone(current: Plan, request: Request, room: Room) -> Plan fails NoRoo
 
   percent = current.percent
   first = keep_or_spread(current.first, request.words, request.ready, room) else fail NoRoom.first
-  words = second_length(request.words, percent)
+  words = second_length(rewritten_words else request.words, percent)
   second = keep_or_spread(current.second, words, after_rewrite(first, request), room)
     else fail NoRoom.second
-  Plan { request, percent, first, second }
+  Plan { request, percent, first, second, rewritten_words }
 }
 
 fn keep_or_spread(current: Reading, words: Words, from: Int, room: Room) -> Reading? {

@@ -166,6 +166,14 @@ test "what has been read stays read, unless it never came" {
   expect may_save("eve", "anns", read_again, this_week: 10)
   expect not may_save("eve", "anns", read_again, this_week: each(11, 14, 15))
   expect may_save("eve", "anns", booking_for("ann", 16, 20), this_week: each(11, 14, 15))
+
+  grown = Booking {
+    author_id: "ann",
+    plan: Plan { ..plan, rewritten_words: 1_200, second: Reading { start: 16, by_week: [600] } },
+  }
+
+  expect may_save("eve", "anns", grown, this_week: 14)
+  expect not may_save("eve", "anns", grown, this_week: 15)
 }
 
 test "a week's total is the sum of its readings" {
