@@ -1,6 +1,6 @@
 import tasks
 import test_tabs { BrowserTab, css }
-import server/scenarios { TestClient, wait }
+import server/scenarios { TestClient, kill, start, wait }
 import ../share/plan { Length, Reading, RewriteWeeks }
 import ./account { joined, signed_in }
 import ./books { bars }
@@ -332,6 +332,59 @@ test "during the first reading, the page only offers a longer rewrite" with test
   })
 }
 
+test "an author enters a rewritten length, and sees both, even after a restart" with test_tabs {
+  play(() => {
+    salt = booked_salt()
+    wait(168h * 5)
+    tab = signed_in("ann").open_tab("/books/{salt}/move")
+    expect tab.is_disabled("Ready by Monday")
+    expect tab.has_text(css("main"), "this length is the rewritten draft's")
+    tab.type("Length in words", "189,999")
+    expect tab.has_text(css(".alert"), "at most 189,998 words")
+    tab.type("Length in words", "97,000")
+    tab.type("Length in words", "98,000")
+    expect tab.is_visible("95,000 words, rewritten to 98,000")
+    expect tab.texts(css(".phases dd"))
+      == ["30,000", "30,000", "30,000", "5,000", "30,000", "19,000"]
+    tab.click("Take the new dates")
+
+    kill()
+    start([])
+    tab.reload()
+    expect tab.is_visible("by ann · 95,000 words, rewritten to 98,000")
+    tab.click("Your books")
+    expect tab.is_visible("95,000 words, rewritten to 98,000")
+
+    tab.click("Preview later dates for Salt")
+    tab.type("Weeks to rewrite", "8")
+    tab.click("Take the new dates")
+    expect tab.is_visible("by ann · 95,000 words, rewritten to 98,000")
+    expect tab.texts(css(".phases .second dl > div"))
+      == ["Week of May 31 30,000", "Week of Jun 7 19,000"]
+  })
+}
+
+test "a later week brings back the manuscript's length, unless the editor has typed another"
+    with test_tabs {
+  play(() => {
+    salt = booked_salt()
+    wait(168h * 8)
+    _ = moved(signed_in("ann"), salt, asking(98_000, 1, 6))
+    wait(168h * each(0, 5))
+    tab = signed_in("editor").open_tab("/books/{salt}/move")
+    for request in [asking(95_000, 14, 6), asking(98_000, 1, 6)] {
+      tab.type("Ready by Monday", "{request.ready}")
+      expect shown_request(tab) == request
+    }
+
+    tab.type("Length in words", "90,000")
+    tab.type("Ready by Monday", "{week(14)}")
+    expect tab.has_text(css("main"), "this length is the manuscript's")
+    tab.click("Take the new dates")
+    expect tab.texts(css("hgroup p"))[0].ends_with(" · 90,000 words")
+  })
+}
+
 test "a delay that the queue has already absorbed moves nothing" with test_tabs {
   play(() => {
     (_, ann) = (editor_reading(30_000), joined("ann"))
@@ -430,12 +483,13 @@ test "whatever was typed before a week began, the screen offers what its fields 
     )
 
     tab.type("Weeks to rewrite", "4")
-    if tab.is_enabled(field) { tab.type(field, entry) }
+    could_type = tab.is_enabled(field)
+    if could_type { tab.type(field, entry) }
     wait(3m)
 
     // Nobody is left with an entry that they can't take back, and the rest of their typing stays.
     expect tab.value("Weeks to rewrite") == "4" and tab.value("Ready by Monday") != ""
-    if tab.is_disabled(field) {
+    if tab.is_disabled(field) or not could_type {
       expect shown_request(tab) == Request { ..original, rewrite_weeks: 4 }
     } else {
       expect tab.value(field) == entry

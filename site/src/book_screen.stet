@@ -19,7 +19,7 @@ view BookScreen(id: Text) at "/books/{id}" in Shell {
     <header>
       <hgroup>
         <h1>{@book.details.title}</h1>
-        <p>"by {@book.author} · {wording.words(@book.plan.request.words)}"</p>
+        <p>"by {@book.author} · {wording.length(@book.plan)}"</p>
       </hgroup>
       <MoveLink book={@book}/>
       <BookMenu book={@book}/>

@@ -62,7 +62,7 @@ view BookCard(book: Book) {
     <header>
       <hgroup>
         <h2><a href="/books/{book.id}">{book.details.title}</a></h2>
-        <p>{wording.words(book.plan.request.words)}</p>
+        <p>{wording.length(book.plan)}</p>
       </hgroup>
       <MoveLink book={book}/>
     </header>

@@ -23,7 +23,7 @@ view MoveScreen(id: Text) at "/books/{id}/move" in Shell {
       <p>"This is only a preview. The book keeps its dates until you give them up."</p>
     </hgroup>
     if @book.allowed.has(:extend_rewrite) {
-      <MovePlanner key={@book.plan.request} book={@book}/>
+      <MovePlanner key={@book.plan.latest_request()} book={@book}/>
     } else if @book.stage.is_over() {
       <p class="empty">"This book has no readings left to move."</p>
     } else {
@@ -33,21 +33,38 @@ view MoveScreen(id: Text) at "/books/{id}/move" in Shell {
 }
 
 view MovePlanner(book: Book) {
-  live current = book.plan.request
-  live is_locked = not book.allowed.has(:delay_manuscript)
+  live current = book.plan.latest_request()
+  live is_week_locked = not book.allowed.has(:delay_manuscript)
+  live is_length_locked = @is_week_locked and not book.allowed.has(:resize_draft)
   var ready: Week = book.plan.request.ready
   var rewrite_weeks: RewriteWeeks? = book.plan.request.rewrite_weeks
-  var words: Length? = book.plan.request.words
+  var words: Length? = book.plan.latest_request().words
+  live is_late = @ready != @current.ready
 
   // The screen may be open as a week begins. A week that was chosen stays in the list then, and a
   // field that's now locked goes back to what's booked.
   live soonest = max(@current.ready, book.this_week) + 1
   live first_choice = if @ready == @current.ready { @soonest } else { min(@ready, @soonest) }
 
-  task undo_locked_entries {
-    run while @is_locked
+  task undo_locked_week {
+    run while @is_week_locked
 
-    (@ready, @words) = (@current.ready, @current.words)
+    @ready = @current.ready
+  }
+
+  task undo_locked_length {
+    run while @is_length_locked
+
+    @words = @current.words
+  }
+
+  // A later week drops the rewritten length, so the field doesn't pass it off as the manuscript's.
+  task swap_booked_lengths {
+    restart on @is_late
+
+    (manuscript, latest) = (book.plan.request.words, @current.words)
+    if @is_late and @words == latest { @words = manuscript }
+    if not @is_late and @words == manuscript { @words = latest }
   }
 
   <div class="with-sidebar">
@@ -55,7 +72,7 @@ view MovePlanner(book: Book) {
       <h2>"What has changed?"</h2>
       <label>
         "Ready by Monday"
-        <select value={edit @ready} disabled={@is_locked}>
+        <select value={edit @ready} disabled={@is_week_locked}>
           <option value={@current.ready}>"{wording.full_date(@current.ready)} (as booked)"</option>
           <WeekOptions from={@first_choice} through={book.this_week + weeks_ahead}/>
         </select>
@@ -67,9 +84,20 @@ view MovePlanner(book: Book) {
         max="52"
         value={edit @rewrite_weeks}
       />
-      <Field label="Length in words" inputmode="numeric" disabled={@is_locked} value={edit @words}/>
+      <Field
+        label="Length in words"
+        inputmode="numeric"
+        disabled={@is_length_locked}
+        value={edit @words}
+      />
       <small class="muted">
-        if @is_locked { "The first reading has begun, so it stays as it is. " }
+        if @is_late and book.this_week > book.plan.first.end() {
+          "A later week means that the pages never came, so this length is the manuscript's, and the first reading is booked again. "
+        } else if book.allowed.has(:resize_draft) {
+          "The first reading is over, so it stays as it is, and this length is the rewritten draft's. "
+        } else if @is_week_locked {
+          "The first reading has begun, so it stays as it is. "
+        }
         "Nobody else's dates will move."
       </small>
     </div>
@@ -78,7 +106,11 @@ view MovePlanner(book: Book) {
       if request == @current {
         <Unmoved book={book}>
           <p class="muted">
-            "Choose a later week or a longer rewrite, and the new dates appear here."
+            if book.allowed.has(:resize_draft) {
+              "Enter a new length or a longer rewrite, and the new dates appear here."
+            } else {
+              "Choose a later week or a longer rewrite, and the new dates appear here."
+            }
           </p>
         </Unmoved>
       } else {
@@ -111,9 +143,15 @@ view Preview(book: Book, request: Request) {
     some(:dates(move)) => {
       <div class="card stack" aria-busy={@offer.is_stale}>
         <h2 role="status">{headline(move)}</h2>
+        if move.to.rewritten_words is not none { <p>{wording.length(move.to)}</p> }
         <Comparison move={move}/>
         <Phases plan={move.to} was={move.from}/>
-        <Decision key={move.to.request} id={book.id} move={move} is_stale={@offer.is_stale}/>
+        <Decision
+          key={move.to.latest_request()}
+          id={book.id}
+          move={move}
+          is_stale={@offer.is_stale}
+        />
       </div>
     }
     some(:refused(reason)) => {

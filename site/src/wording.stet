@@ -29,6 +29,12 @@ pub fn words(count: Int) -> Text {
   if count == 1 { "1 word" } else { "{count.with_commas()} words" }
 }
 
+// "95,000 words, rewritten to 98,000"
+pub fn length(plan: Plan) -> Text {
+  rewritten = plan.rewritten_words else return words(plan.request.words)
+  "{words(plan.request.words)}, rewritten to {rewritten.with_commas()}"
+}
+
 // "6 weeks"
 pub fn weeks(count: Int) -> Text { count.with_noun("week", "weeks") }
 
