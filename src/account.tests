@@ -90,3 +90,14 @@ test "an author changes their name" with scenarios, test_tabs {
     expect ann.send(Server.account.me()).name == "A. N. Other"
   })
 }
+
+test "a name of only a direction mark is refused as blank" with scenarios, test_tabs {
+  play(() => {
+    ann = joined("ann")
+    tab = ann.open_tab("/account")
+    tab.type("Name or pen name", "\u{200e}")
+    tab.click("Save name")
+    expect ann.send(Server.account.me()).name == "ann"
+    expect tab.is_visible("Enter a name of up to 100 characters.")
+  })
+}

@@ -73,6 +73,14 @@ test "only its author can rename a book" {
   })
 }
 
+test "a title of only direction marks is refused as blank" {
+  play(() => {
+    (_, ann) = (editor_reading(30_000), joined("ann"))
+    expect booked(ann, "\u{200f} \u{200e}", asking(10_000, 1, 1)) fails e
+      and e.message == "Enter a title of up to 200 characters."
+  })
+}
+
 // ## Through the page
 
 fn ask(tab: BrowserTab, words: Str, ready: Str, rewrite_weeks: Str) {
