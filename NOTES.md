@@ -75,6 +75,9 @@
 - A book can be canceled until its second reading is over. It stays on record, but holds no words in
   any week, past ones included. That can't be undone.
 - Only its author can change a book's title or note.
+- A new title or name is refused as blank if it has nothing but spaces and invisible characters, such
+  as direction marks, soft hyphens and controls. One that's already saved stays, and its book can
+  still be moved, canceled or given a new note.
 - An author is mailed a link when the editor moves or cancels their book, unless they're disabled.
 - When someone who isn't an editor books, moves or cancels a book, each editor who can sign in is
   mailed. That leaves out one who is disabled or hasn't accepted her invitation, and one who is

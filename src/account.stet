@@ -5,6 +5,7 @@ import server/private_rows { Private }
 import ../share/joining { anyone_may_join }
 import ./access
 import ./account_mail
+import ./blanks
 import ./state { database, State }
 
 pub type UserName = state.UserName
@@ -17,6 +18,7 @@ export query me(user: User, db: State) -> Me {
 
 export mutation rename(user: User, edit db: State, change: Edit<UserName>) -> UserName {
   name = change.over(own_name(db, user))
+  blanks.check_name(name)
   db.names.put(user.id, Private(user.id, name))
   name
 }
@@ -39,6 +41,7 @@ export mutation join(
   safe to repeat
 
   if not anyone_may_join { fail calls.forbidden("You need an invitation to join.") }
+  blanks.check_name(name)
   account_mail.check_can_send()
   backend.sign_up_with_code(edit session, email, password, code, database, (draft, user) => {
     draft.state.names.insert(user.id, Private(user.id, name))

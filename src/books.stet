@@ -7,6 +7,7 @@ import ../share/stage { Stage }
 import ../share/weeks { Week, week_of }
 import ./access
 import ./access { Action }
+import ./blanks
 import ./history
 import ./ledger
 import ./state { Booking, Manuscript, Note, State, Title }
@@ -44,7 +45,9 @@ export mutation rename(
   claim identical(db.bookings, old db.bookings)
 
   access.permit(user, access.booking(db, user, id), :rename, week_of(tx.now))
-  details = change.over(details_of(db, user, id))
+  saved = details_of(db, user, id)
+  details = change.over(saved)
+  if details.title != saved.title { blanks.check_title(details.title) }
   db.manuscripts.put(id, Private(user.id, Manuscript { title: details.title, note: details.note }))
   details
 }

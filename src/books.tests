@@ -259,6 +259,25 @@ test "an author renames a book, thinks better of canceling it, and then does" wi
   })
 }
 
+test "an invisible title is refused at its field, in booking and in renaming" with test_tabs {
+  play(() => {
+    (_, tab) = (editor_reading(30_000), joined("ann").open_tab("/plan"))
+    ask(tab, "30000", "Mar 8, 2027", "2")
+    tab.type("Title", "\u{200f} \u{200e}")
+    tab.click("Book these dates")
+    expect tab.is_visible("Enter a title of up to 200 characters.") and tab.is_focused("Title")
+    tab.type("Title", "\u{200f}מלח")
+    tab.click("Book these dates")
+
+    tab.click("More")
+    tab.click("Edit the title or note")
+    expect tab.value("Title") == "\u{200f}מלח"
+    tab.type("Title", "\u{200f} \u{200e}")
+    tab.click("Save")
+    expect tab.is_visible("Enter a title of up to 200 characters.") and tab.is_focused("Title")
+  })
+}
+
 test "an author downloads their dates for another calendar" with test_tabs {
   play(() => {
     (_, ann) = (editor_reading(30_000), joined("ann"))

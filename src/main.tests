@@ -6,7 +6,7 @@ import ../share/weeks { Week }
 pub fn week(ahead: Int) -> Week { 2_982 + ahead }
 
 // Starts the server and runs a scene. Put any settings that the server needs here, as in "LIMIT=5".
-pub fn play(scene: fn()) {
+pub fn play(files: [(Str, [u8])] = [], scene: fn()) {
   settings: [Str] = [
     "ADMIN_EMAIL=editor@example.com",
     "ADMIN_PASSWORD=a-password",
@@ -15,5 +15,5 @@ pub fn play(scene: fn()) {
     "SITE_URL=https://app.example",
   ]
 
-  scenarios.run(main, settings: settings, scene)
+  scenarios.run(main, settings: settings, files: files, scene)
 }

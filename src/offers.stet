@@ -5,6 +5,7 @@ import server/private_rows { Private }
 import ../share/plan { Plan, Request }
 import ../share/weeks
 import ../share/weeks { Week, week_of }
+import ./blanks
 import ./books { Details }
 import ./history
 import ./ledger
@@ -64,7 +65,9 @@ export mutation book(
   seen: Seen<Plan>,
   details: Details,
 ) -> Text {
-  claim succeeds == (preview(user, old db, tx.now, seen.value.request) == :dates(seen.value))
+  claim succeeds
+    == (preview(user, old db, tx.now, seen.value.request) == :dates(seen.value)
+      and blanks.is_visible(details.title))
   claim if succeeds {
     db.bookings.row(result)?.plan == seen.value and not (old db).bookings.has(result)
   }
@@ -77,6 +80,7 @@ export mutation book(
 
   claim if succeeds { db.bookings.differs_only_at(old db.bookings, result) }
 
+  blanks.check_title(details.title)
   found = best_plan(db, seen.value.request, week_of(tx.now))
   seen.check_unchanged(
     found,

@@ -6,6 +6,7 @@ import server/backend { Now, Tx, User }
 import server/private_rows { Private }
 import ../share/plan { Plan, Request }
 import ./account
+import ./blanks
 import ./books
 import ./books { Details }
 import ./history
@@ -114,6 +115,7 @@ pub fn booking_tells_nothing(
 ) -> ProofOnly<Bool> fails nothing {
   proved require are_alike(one, other, caller, viewer)
   proved require caller.id != viewer.id or identical(details, other_details)
+  proved require blanks.is_visible(details.title) == blanks.is_visible(other_details.title)
   claim result
   claim differ_in_secrets(one.db, other.db, viewer)
 

@@ -1,0 +1,62 @@
+// Starts the server on a store that an earlier release saved, before plans had a rewritten length.
+// In week 0, Ann and Bo joined by themselves. She booked Salt, and he gave U+200E as both his name
+// and his book's title.
+import calls { Edit, Seen }
+import test_tabs
+import server/scenarios { wait }
+import ../share/plan { Plan, Reading }
+import ./account { signed_in }
+import ./books { Details }
+import ./main { play, week }
+import ./moves { moved }
+import ./offers { asking }
+
+with scenarios
+
+const start: [u8] = embed "../test/old_store/state.0"
+const log: [u8] = embed "../test/old_store/state.1"
+
+// A scene begins in week 5. By then the store has forgotten its idempotency keys, which a scene
+// would otherwise use again.
+fn play_on_old_store(scene: fn()) {
+  play(files: [("data/state.0", start), ("data/state.1", log)], () => {
+    wait(168h * 5)
+    scene()
+  })
+}
+
+test "a book that was saved earlier has the same dates, and takes a rewritten length" {
+  play_on_old_store(() => {
+    ann = signed_in("ann")
+    salt = copy ann.send(Server.books.mine())[0]
+    expect salt.plan == Plan {
+      request: asking(95_000, 1, 6),
+      percent: 50,
+      first: Reading { start: week(1), by_week: [30_000, 30_000, 30_000, 5_000] },
+      second: Reading { start: week(11), by_week: [30_000, 17_500] },
+    }
+
+    expect moved(ann, salt.id, asking(98_000, 1, 6)).second.by_week == [30_000, 17_500, 0, 1_500]
+  })
+}
+
+test "a book with an invisible title still opens, and can be moved and canceled" with test_tabs {
+  play_on_old_store(() => {
+    bo = signed_in("bo")
+    id = copy bo.send(Server.books.mine())[0].id
+    bo.send(Server.books.cancel(id, Seen.of(moved(bo, id, asking(42_500, 14, 4)))))
+    expect bo.open_tab("/books/{id}").is_visible("These dates are no longer held.")
+  })
+}
+
+test "an invisible title or name can be replaced, or left while the note is changed" {
+  play_on_old_store(() => {
+    bo = signed_in("bo")
+    book = copy bo.send(Server.books.mine())[0]
+    noted = Details { title: "\u{200e}", note: "It's a ghost story." }
+    named = Details { ..noted, title: "Tide" }
+    expect bo.send(Server.books.rename(book.id, Edit.of(book.details, noted))) == noted
+    expect bo.send(Server.books.rename(book.id, Edit.of(noted, named))) == named
+    expect bo.send(Server.account.rename(Edit.of("\u{200e}", "Bo"))) == "Bo"
+  })
+}
