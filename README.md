@@ -11,7 +11,7 @@ NOTES.md has the rules, and the questions that the brief left open.
 
     ADMIN_EMAIL=you@example.com ADMIN_PASSWORD=… stet run --watch
 
-Open http://127.0.0.1:8081, sign in as the editor, and fill in Your weeks. Authors join with a code that's mailed to them, and `stet run` prints the mail. The server also starts with no settings, but then has no editor, so nothing can be booked. Any editor can make, demote or disable another.
+Open http://127.0.0.1:8081, sign in as the editor, and fill in Your weeks. Nobody can join by themselves, so invite each author from People. They're mailed a link to choose a password, and `stet run` prints the mail. An invited author has no limit on how much they can book. The server also starts with no settings, but then has no editor, so nothing can be booked. Any editor can make, demote or disable another.
 
 `stet prove --thorough` proves the claims, and `stet test --thorough --scripts` runs the tests, which need Node 22.15 or later and Chromium.
 

@@ -1,10 +1,11 @@
 // Scenes get their users from `joined`, `signed_in` and `join_by_form`, and from people.tests.
 import test_tabs { BrowserTab, open_tab }
 import server/scenarios {
-  Checkpoint, Reply, TestClient, anonymous, as_user, becomes_true, checkpoint, last_as_reply,
+  Checkpoint, Reply, TestClient, anonymous, as_user, becomes_true, checkpoint, last_as_reply, wait,
 }
 import ./main { play }
 import ./people { invited }
+import ./reset
 
 // `Server.FILE.NAME(…)` makes the call that the page would. A client's `send` sends it and returns
 // the result, or fails as it would on the page. `post_call` returns the whole reply.
@@ -70,14 +71,18 @@ test "signing in takes the right password, which its owner can change" with scen
   })
 }
 
-test "nobody joins without the code that was mailed to their address" with scenarios {
+test "nobody joins without an invitation, even by a direct call" with scenarios, test_tabs {
   play(() => {
-    since = checkpoint()
-    _ = post_join("ann", none)
-    code = if anyone_may_join { mailed_code("ann", since) } else { "" }
-    refusal = if anyone_may_join { "That code is wrong" } else { "You need an invitation" }
-    expect post_join("bo", code).contains(refusal)
-    expect anonymous().send(Server.account.sign_in("bo@example.com", "a-password")) fails _
+    (tab, since) = (open_tab("/"), checkpoint())
+    expect tab.is_visible("New here? Ask the editor for an invitation.")
+    expect not tab.is_visible("Create an account")
+
+    reply = post_join("eve", each(none, some("123456")))
+    expect reply.status() == 403 and reply.contains("You need an invitation to join.")
+    anonymous().send(Server.reset.send_link("eve@example.com"))
+    wait(1h)
+    expect since.outgoing_calls("MAIL").is_empty()
+    expect anonymous().send(Server.account.sign_in("eve@example.com", "a-password")) fails _
   })
 }
 

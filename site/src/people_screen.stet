@@ -22,7 +22,7 @@ view PeopleScreen() at "/people" in Shell {
   <main class="flow">
     <hgroup>
       <h1>"People"</h1>
-      <p>"Authors can join by themselves, or you can invite them."</p>
+      <p>"Nobody can join without an editor's invitation."</p>
     </hgroup>
     <div class="with-sidebar">
       <InvitationForm/>
