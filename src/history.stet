@@ -3,6 +3,7 @@ import server/backend { Staff, Tx, User }
 import ../share/weeks { Week }
 import ./access
 import ./notices
+import ./roles
 import ./state { Booking, Event, EventKind, Events, State }
 
 // `ready` and `last_week` are the book's dates as the change left them.
@@ -35,7 +36,9 @@ pub fn record(
   }
 
   if event.by_editor { notices.tell_author(edit tx, booking.author_id, booking_id) }
-  events.insert(tx.new_id(), event)
+  id = tx.new_id()
+  events.insert(id, event)
+  if not roles.is_editor(tx.role) { notices.tell_editors(edit tx, id) }
 }
 
 // Newest first.

@@ -1,11 +1,14 @@
-import calls { Seen }
-import server/scenarios { checkpoint, last_as_reply, wait }
+import calls { Edit, Seen }
+import tasks
+import test_tabs
+import server/scenarios { Checkpoint, checkpoint, kill, last_as_reply, set_peer, start, wait }
 import ./account { joined }
-import ./books
+import ./books { Details }
 import ./capacity { editor_reading }
 import ./main { play }
-import ./moves { moved }
+import ./moves { moved, plan_of, previewed }
 import ./offers { asking, booked }
+import ./people { invited }
 
 test "an author is mailed for each change by the editor, and not for their own" with scenarios {
   play(() => {
@@ -23,5 +26,105 @@ test "an author is mailed for each change by the editor, and not for their own" 
     expect sent.size == 2 and since.outgoing_calls("MAIL bo@example.com").is_empty()
     expect last_as_reply(sent).contains("https://app.example/books/{salt}")
     expect not last_as_reply(sent).contains("Salt")
+  })
+}
+
+// ## The editors
+
+// Each mail's address and text, sorted.
+fn mail_since(since: Checkpoint) -> List<Text> {
+  since.outgoing_calls("MAIL").map(sent => "{sent.text.words().list()[1]}: {sent.body}").sorted()
+}
+
+fn notice(name: Str, verb: Str, id: Str) -> Text {
+  "{name}@example.com: A book was {verb}. See where it stands:\n\nhttps://app.example/books/{id}\n"
+}
+
+test "the editor is told what an author has done, but no name, title or note" with scenarios {
+  play(() => {
+    (_, ann, since) = (editor_reading(30_000), joined("annika"), checkpoint())
+    salt = booked(ann, "Salt", asking(30_000, 1, 1))
+    ann.send(Server.books.cancel(salt, Seen.of(moved(ann, salt, asking(30_000, 2, 1)))))
+    wait(1m)
+    expect mail_since(since)
+      == ["booked", "canceled", "moved"].map(verb => notice("editor", verb, salt))
+    expect since.places_reached(each("Salt", "annika")).all(place => place is not :mail(_))
+  })
+}
+
+test "a cancellation that's sent twice is mailed once to each editor who can sign in"
+    with scenarios, test_tabs {
+  play(() => {
+    (editor, ann) = (editor_reading(30_000), joined("ann"))
+    salt = booked(ann, "Salt", asking(95_000, 1, 6))
+    _ = (joined("bo"), invited("cy", :editor))
+    editor.send(Server.people.set_disabled(invited("di", :editor).1, true))
+    editor.send(Server.people.invite("Flo", "flo@example.com", :editor))
+    wait(1m)
+
+    (since, later) = (checkpoint(), previewed(ann, salt, asking(95_000, 2, 6)))
+    renaming = Edit.of(Details { title: "Salt", note: "" }, Details { title: "Brine", note: "" })
+    _ = ann.send(Server.books.rename(salt, renaming))
+    expect ann.send(Server.books.cancel(salt, Seen.of(later.to))) fails _
+
+    tab = ann.open_tab("/books/{salt}")
+    tab.click("More")
+    tab.click("Cancel this booking…")
+    tab.set_network(each(:lost_reply(1), :repeat(5s)))
+    tab.click("Cancel the booking")
+    wait(1h)
+    expect mail_since(since) == ["cy", "editor"].map(name => notice(name, "canceled", salt))
+  })
+}
+
+test "editors aren't told what an editor does with her own book or an author's" with scenarios {
+  play(() => {
+    (_, (cy, _)) = (editor_reading(30_000), invited("cy", :editor))
+    salt = booked(joined("ann"), "Salt", asking(30_000, 1, 1))
+    wait(1m)
+    since = checkpoint()
+    for id in [salt, booked(cy, "Moth", asking(30_000, 1, 1))] {
+      cy.send(Server.books.cancel(id, Seen.of(moved(cy, id, asking(30_000, 9, 1)))))
+    }
+
+    wait(1m)
+    expect mail_since(since).map(sent => Text(sent.cut('@').0)) == ["ann", "ann"]
+  })
+}
+
+test "a change is saved while mail is down, and those who are still editors hear later"
+    with scenarios {
+  play(() => {
+    (editor, ann, (_, cy_id)) = (editor_reading(30_000), joined("ann"), invited("cy", :editor))
+    set_peer("smtp", :down)
+    salt = booked(ann, "Salt", asking(30_000, 1, 1))
+    editor.send(
+      each(Server.people.set_disabled(cy_id, true), Server.people.set_role(cy_id, :author))
+    )
+    wait(1h)
+    kill()
+    start([])
+
+    since = checkpoint()
+    set_peer("smtp", :ok)
+    wait(1h)
+    expect mail_since(since) == [notice("editor", "booked", salt)]
+  })
+}
+
+test "if two authors cancel at once, the editor hears of both" with scenarios {
+  play(() => {
+    (_, authors) = (editor_reading(30_000), [joined("ann"), joined("bo")])
+    ids = authors.map(author => booked(author, "Salt", asking(30_000, 1, 1)))
+    wait(1m)
+    since = checkpoint()
+    simulate(only: [], () => {
+      _ = tasks.map_index(2, i => {
+        authors[i].post_call(Server.books.cancel(ids[i], Seen.of(plan_of(authors[i], ids[i]))))
+      })
+    })
+
+    wait(1m)
+    expect mail_since(since) == ids.map(id => notice("editor", "canceled", id))
   })
 }
