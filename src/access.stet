@@ -1,7 +1,8 @@
 // Who may see and do what. Queries and mutations get their rows from these functions, and don't
 // test the user themselves. An export that takes `Staff` is only for the editor.
 import calls
-import server/backend { User }
+import server/backend { Staff, User }
+import server/members { Members }
 import server/private_rows { Private }
 import ../share/stage { Stage }
 import ../share/weeks { Week }
@@ -25,6 +26,12 @@ pub fn open<T>(user: User, stored: Private<T>) -> read T? {
 pub fn name_of(db: State, user: User, person_id: Str) -> Text {
   stored = db.names.get(person_id) else return ""
   open(user, stored) else ""
+}
+
+// Only an editor is shown an address.
+pub fn author_email(_: Staff, db: State, accounts: Members, booking_id: Str) -> Text {
+  found = db.bookings.get(booking_id) else fail no_such_book()
+  accounts.get(found.author_id)?.name else panic("only an unused invitation is ever removed")
 }
 
 pub fn own_booking_ids(db: State, user: User) -> List<Text> {

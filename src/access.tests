@@ -6,7 +6,9 @@ import server/two_worlds
 import ../share/plan { Plan }
 import ./account { joined, mailed_code, signed_in }
 import ./books { Details }
+import ./calendar
 import ./capacity { editor_reading }
+import ./history
 import ./main { play, week }
 import ./moves { Move, moved, plan_of, previewed }
 import ./offers { asking, booked, offered }
@@ -44,6 +46,24 @@ test "only the editor can tell an author's name or email address" with scenarios
     )
 
     pry_around(bo, moth, booked(editor, "Salt", asking(30_000, 5, 2)), editor)
+  })
+}
+
+test "an author can't tell which address another's book belongs to" with scenarios {
+  set_time_limit(5m)
+  two_worlds.run(play, worlds => {
+    (editor, ann, amy, bo) = (editor_reading(30_000), joined("ann"), joined("amy"), joined("bo"))
+    moth = booked(bo, "Moth", asking(40_000, 1, 2))
+    shown = Seen.of(offered(ann, asking(40_000, 1, 2)))
+    booking = Server.offers.book(shown, Details { title: "Salt", note: "" })
+    _ = worlds.secretly_either(
+      owner: editor,
+      outsiders: [bo, anonymous()],
+      () => ann.post_call(booking),
+      () => amy.post_call(booking),
+    )
+
+    pry_around(bo, moth, editor.send(Server.history.latest())[0].book_id, editor)
   })
 }
 
@@ -90,6 +110,7 @@ fn pry(outsider: TestClient, id: Str, later: Move) {
     outsider.post_call(Server.moves.accept(id, Seen.of(later))),
     outsider.post_call(Server.books.cancel(id, dates)),
     outsider.post_call(Server.offers.book(dates, Details { title: "Salt", note: "A saga" })),
+    outsider.post_call(Server.calendar.author_email(id)),
     outsider.post_call(Server.capacity.fill(week(1), week(9), 0, false)),
     outsider.post_call(Server.reset.set_password("made-up", "a-password")),
   ]

@@ -2,12 +2,14 @@
 import fields
 import time
 import server/backend { Now, Staff, User }
+import server/http
 import ../share/stage { Stage }
 import ../share/weeks { Week, last_week, monday, sunday, week_of }
+import ./access
 import ./books
 import ./books { Book }
 import ./ledger
-import ./state { State }
+import ./state { database, State }
 
 pub data WeekTotal { week: Week, capacity: Int, first: Int, second: Int }
 
@@ -55,6 +57,7 @@ pub data BookRow {
   id: Text,
   title: Text,
   author: Text,
+  email: Text,
   stage: Stage,
   words: Int,
   ready: time.Date,
@@ -65,15 +68,25 @@ pub data BookRow {
 
 pub BookRow is fields.Fields
 
-export query all_books(staff: Staff, db: State, now: Now) -> List<BookRow> {
-  db.bookings.all().keys().map(id => row(books.shown(db, User.of_staff(staff), id, week_of(now))))
+export query all_books(staff: Staff, request: http.Request, now: Now) -> List<BookRow> {
+  accounts = database.members()
+  database.read(request, db => db.bookings.all().keys().map(id => {
+    book = books.shown(db, User.of_staff(staff), id, week_of(now))
+    row(book, access.author_email(staff, db, accounts, id))
+  }))
 }
 
-fn row(book: Book) -> BookRow {
+// This is kept out of `Book`, which authors are sent too.
+export query author_email(staff: Staff, id: Text) -> Text {
+  access.author_email(staff, database.state(), database.members(), id)
+}
+
+fn row(book: Book, email: Str) -> BookRow {
   BookRow {
     id: book.id,
     title: book.details.title,
     author: book.author,
+    email,
     stage: book.stage,
     words: book.plan.request.words,
     ready: monday(book.plan.request.ready),

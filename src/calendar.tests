@@ -1,12 +1,14 @@
-import calls { Seen }
+import calls { Edit, Seen }
 import test_tabs { css }
-import server/scenarios { TestClient, wait }
-import ./account { joined, signed_in }
+import server/scenarios { TestClient, anonymous, checkpoint, wait }
+import ./account { joined, mailed_code, signed_in }
 import ./books { bars, open_by_keyboard }
 import ./capacity { editor_reading }
 import ./main { play, week }
 import ./moves { plan_of }
 import ./offers { asking, booked }
+import ./people
+import ./reset
 
 with scenarios
 
@@ -124,17 +126,44 @@ test "the table has every book, and can be searched" with test_tabs {
   play(() => {
     tab = busy_editor().open_tab("/books")
     expect tab.texts(css("tbody tr")) == [
-      "Lamp ann Booked 20,000 May 3, 2027 May 3, 2027 May 24, 2027 May 30, 2027",
-      "Moth bo First reading 50,000 Mar 8, 2027 Mar 15, 2027 Apr 19, 2027 Apr 25, 2027",
-      "Gone bo Canceled 9,000 Apr 5, 2027 Apr 5, 2027 Apr 19, 2027 Apr 25, 2027",
-      "Salt ann Second reading 30,000 Mar 8, 2027 Mar 8, 2027 Mar 22, 2027 Mar 28, 2027",
+      "Lamp ann ann@example.com Booked 20,000 May 3, 2027 May 3, 2027 May 24, 2027 May 30, 2027",
+      "Moth bo bo@example.com First reading 50,000 Mar 8, 2027 Mar 15, 2027 Apr 19, 2027 Apr 25, 2027",
+      "Gone bo bo@example.com Canceled 9,000 Apr 5, 2027 Apr 5, 2027 Apr 19, 2027 Apr 25, 2027",
+      "Salt ann ann@example.com Second reading 30,000 Mar 8, 2027 Mar 8, 2027 Mar 22, 2027 Mar 28, 2027",
     ]
 
     tab.type("Search", "moth")
     wait(1s)
     expect tab.count(css("tbody tr")) == 1
     tab.click("Moth")
-    expect tab.is_visible("by bo · 50,000 words")
+    expect tab.is_visible("by bo (bo@example.com) · 50,000 words")
+  })
+}
+
+test "the editor can tell two Anns apart by their addresses, and neither Ann can" with test_tabs {
+  play(() => {
+    (editor, ann, since) = (editor_reading(30_000), joined("ann"), checkpoint())
+    _ = ann.send(Server.account.rename(Edit.of("ann", "Ann")))
+    salt = booked(ann, "Salt", asking(95_000, 1, 6))
+    editor.send(Server.people.invite("Ann", "eve@example.com", :author))
+    anonymous().send(Server.reset.set_password(mailed_code("eve", since), "a-password"))
+    eve = signed_in("eve")
+    moth = booked(eve, "Moth", asking(1_000, 1, 1))
+
+    tab = editor.open_tab("/books")
+    expect tab.texts(css("tbody tr")).map(text => Text(text.cut_text(" Booked").0))
+      == ["Salt Ann ann@example.com", "Moth Ann eve@example.com"]
+    tab.type("Search", "ann@")
+    wait(1s)
+    expect tab.count(css("tbody tr")) == 1
+    tab.click("Salt")
+    expect tab.is_visible("by Ann (ann@example.com) · 95,000 words")
+    tab.visit("/books/{moth}")
+    expect tab.is_visible("by Ann (eve@example.com) · 1,000 words")
+
+    expect eve.open_tab("/books/{moth}").is_visible("by Ann · 1,000 words")
+    expect eve.send(Server.calendar.author_email(salt)) fails e and e.kind is :forbidden
+    expect ann.send(Server.calendar.author_email(moth)) fails e and e.kind is :forbidden
   })
 }
 

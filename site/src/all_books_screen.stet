@@ -11,7 +11,7 @@ view AllBooksScreen() at "/books" in Shell {
   live stages = Stage.all.map(stage => FilterOption { value: stage.name, label: stage.label })
   live columns = [
     data_table.column("title", "Title", cell_class: "wrap"),
-    data_table.column("author", "Author", filter: true),
+    data_table.column("author", "Author", filter: true, also_shows: ["email"]),
     data_table.column("stage", "Stage", options: @stages),
     data_table.column("words", "Words"),
     data_table.column("ready", "Ready"),
@@ -32,6 +32,7 @@ view AllBooksScreen() at "/books" in Shell {
       view cell(row, field) {
         match field {
           "title" => <a class="row-link" href="/books/{row.id}">{row.title}</a>
+          "author" => <div><div>{row.author}</div><small class="muted">{row.email}</small></div>
           "stage" => <StageBadge stage={row.stage}/>
           "words" => "{row.words.with_commas()}"
           "ready" => "{locale.date(row.ready)}"

@@ -1,7 +1,9 @@
 // One book, for its author or the editor.
 import icons { Icon }
 import ../../share/stage { Stage }
+import ../../src/account
 import ../../src/books { Book }
+import ../../src/calendar
 import ../../src/history
 import ./book_actions { BookMenu }
 import ./changes { BookHistory }
@@ -11,6 +13,7 @@ import ./timeline { Span }
 import ./wording
 
 view BookScreen(id: Text) at "/books/{id}" in Shell {
+  live me = await Server.account.me()
   live book = await Server.books.one(id)
   live changes = await Server.history.of_book(id)
 
@@ -19,7 +22,12 @@ view BookScreen(id: Text) at "/books/{id}" in Shell {
     <header>
       <hgroup>
         <h1>{@book.details.title}</h1>
-        <p>"by {@book.author} · {wording.length(@book.plan)}"</p>
+        <p>
+          // A name can hold direction marks, which mustn't reorder the address.
+          "by " <bdi>{@book.author}</bdi>
+          if @me.is_editor { <AuthorEmail book_id={id}/> }
+          " · {wording.length(@book.plan)}"
+        </p>
       </hgroup>
       <MoveLink book={@book}/>
       <BookMenu book={@book}/>
@@ -41,6 +49,12 @@ view BookScreen(id: Text) at "/books/{id}" in Shell {
       </section>
     </div>
   </main>
+}
+
+view AuthorEmail(book_id: Text) {
+  live email = Server.calendar.author_email(book_id)
+
+  if @email is some(email) { " (" <a href="mailto:{email}">{email}</a> ")" }
 }
 
 pub view MoveLink(book: Book) {
