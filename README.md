@@ -2,10 +2,10 @@
 
 A fiction editor's calendar, which reserves both readings of a novel and protects the author's rewriting time between them.
 
-- **The editor** enters how many words she can read in each week. She sees every book on one timeline, with what's on her desk and what's coming in.
-- **An author** gives a length, a week and the weeks that they need to rewrite, sees dates for both readings, and books them. If they run late, they can compare new dates with the old before giving those up.
+- **The editor** enters how many words she can read in each week. She sees every book on one timeline, with what's on her desk and what's coming in. She's mailed when an author books, moves or cancels.
+- **An author** gives a length, a week and the weeks that they need to rewrite, sees dates for both readings, and books them. If they run late, they can compare new dates with the old before giving those up. If the rewrite changes the book's length, they enter that, and only the second reading is laid out again.
 
-NOTES.md has the rules, and the questions that the brief left open.
+NOTES.md has the rules, and the one question that's still open.
 
 ## Starting it
 
@@ -19,15 +19,17 @@ Open http://127.0.0.1:8081, sign in as the editor, and fill in Your weeks. Nobod
 
 | Rule | How it's held |
 |-|-|
-| Each reading has all its words, the second has fewer, and nothing is read before the manuscript is ready | Proved of every plan |
+| The first reading has all the manuscript's words. The second has its whole share of the latest length, and fewer words than the first. Nothing is read before the manuscript is ready | Proved of every plan |
+| A rewritten draft's length never changes the first reading | Proved of every move. It's proved of every change that, without a later ready week, a first reading that's over stays as it was, and a second that's over keeps its number of words |
+| A rewritten draft is refused as too long just when its second reading wouldn't be the shorter | Proved, as is the longest length that passes. That the refusal prints that number is only tested |
 | The weeks that were asked for are left clear between the readings, and their number never goes down | Proved of every plan, and of every change. Any extra weeks in a gap aren't protected |
 | The books in a week never add up to more than the editor entered for it | Proved of every change. A new release won't start on saved rows that break it, and it's proved that this check is enough. That the check is quick is only tested, on 5,000 books |
 | All the spare room in the 104 weeks after this one can be booked, and no other | Proved, as is that the editor can enter no later week |
 | The editor's weeks and the second reading's share are saved as she typed them | Proved. They're only refused from an old screen, for a run that ends before it starts, or if a week is over, is too far ahead or has more than that booked |
 | A new book gets the earliest dates that fit, and is only turned down if none do or its ready week has begun | Proved of the preview. Which reading a refusal blames is only tested |
 | A move leaves a reading that still suits as it is, and gives any other the earliest dates that are no sooner than its old ones | Proved, as is that a move which the rules allow is only turned down if no such dates fit |
-| A booking or a move is accepted just when it's the one that a preview would now show, and then that plan is saved | Proved. That the page sends the one that it showed is only tested |
-| Who may move, lengthen or cancel a book, and until when | Proved both ways: each is refused when NOTES.md forbids it, and not otherwise, given room and an up-to-date screen |
+| A booking or a move is accepted just when it's the one that a preview would now show, and a new book's title isn't blank. That plan is then saved | Proved. That the page sends the one that it showed is only tested |
+| Who may move or cancel a book, lengthen its rewrite or give it a new length, and until when | Proved both ways: each is refused when NOTES.md forbids it, and not otherwise, given room and an up-to-date screen |
 | Canceling gives back all of a book's words, and is final | Proved |
 | One author never changes another's dates | Proved of every change. It's also proved that booking, moving or canceling touches no other book, and that entering weeks, setting the share or renaming a book touches no dates |
 | A move never makes a delivery or a reading start sooner, and a book keeps its share | Proved of every change |
@@ -38,8 +40,9 @@ Open http://127.0.0.1:8081, sign in as the editor, and fill in Your weeks. Nobod
 
 Where the proofs stop:
 - They take Stet's store and its sign-in on trust. Those about a call say nothing of one that panics, which saves nothing. That a week's total never goes below zero is checked on every save, and a search for requests that panic is among the tests.
-- The proof of secrecy, in src/privacy.stet, covers the 12 calls that it lists, so a new call has to be added to it. Joining, signing in, passwords and what the editor's own calls save are only tested, in two worlds. Neither covers timing.
+- The proof of secrecy, in src/privacy.stet, covers the 12 calls that it lists, so a new call has to be added to it. Invitations, signing in, passwords and what the editor's own calls save are only tested, in two worlds. Neither covers timing.
 - The proofs about weeks hold until the year 9636, where the calendar ends.
+- Which titles and names count as blank is only tested, as is that nobody joins uninvited. So is opening an earlier release's data, on the store in test/old_store.
 - Nothing about the page, the editor's totals, what the history lists, the mail or the calendar file is proved. Their tests read back figures, lists and bars, and include old screens, races, lost replies, crashes, weeks that begin while a screen is open, and reading the charts with only a keyboard.
 
 src/model.tests also compares the whole server with a slow model, on generated runs of bookings, moves, cancellations, new capacities, passing weeks and crashes.
@@ -59,6 +62,6 @@ Stet's pages are experimental, and `stet doc KNOWN.pages` lists their known bugs
 For a hosting service, run `stet release --verify --target x86_64-linux-gnu` and then `stet deploy docker`, which adds a Dockerfile and out/backup. Ship everything in out/, and give it these settings. `stet doc DEPLOY BACKUPS` has the rest.
 - HOST=0.0.0.0 serves other machines, and PORT is 8080 by default. HOSTS lists the names that people call it by, separated by commas, such as books.example.com or a router's nas.lan or nas.fritz.box. The server refuses any other, apart from an address or a local name such as localhost.
 - STET_BEHIND_PROXY=https says that a proxy in front of it handles TLS. With no proxy, as on a local network, set it to `none`. Passwords and cookies then travel unencrypted.
-- DATA is the folder that it saves in, which has to be on a disk that lasts. After the first start, set DATA_THERE=1, so that it won't start empty if that disk is missing. Back it up with `out/backup --from FOLDER --to NEW_FOLDER`, and never with cp.
+- DATA is the folder that it saves in, which has to be on a disk that lasts. After the first start, set DATA_THERE=1, so that it won't start empty if that disk is missing. Back it up with `out/backup --from FOLDER --to NEW_FOLDER`, and never with cp. Once a rewritten length has been saved, a release that doesn't know of those won't start on that folder.
 - ADMIN_EMAIL and ADMIN_PASSWORD add the editor's account. Use an address that's yours, since its mail can reset the password. If no editor can sign in, a new address adds another.
-- SMTP is the mail relay's HOST:PORT, and SMTP_LOGIN is user:password@HOST if it needs a login. MAIL_FROM is the sender's address, and SITE_URL is where a mail's links lead.
+- SMTP is the mail relay's HOST:PORT, and SMTP_LOGIN is user:password@HOST if it needs a login. MAIL_FROM is the sender's address, and SITE_URL is where a mail's links lead. Nobody can be invited without them. If the relay is down, a mail about a book is tried again for three days.
