@@ -1,11 +1,7 @@
 # Notes
 
 ## Open questions
-- **What if the editor can't work a week that's booked?** The app never moves anyone to make room.
-  She moves or cancels those books one at a time, and can then lower the week. A move can't skip just
-  that week: she has to make the delivery later or the rewrite longer, and neither can be undone. A
-  reading that's half done is then booked again in full. The alternative is to move only the words
-  that are left.
+None.
 
 ## Rules that always hold
 1. Each reading accounts for all its words. The second has its whole share of the latest length, and
@@ -14,14 +10,17 @@
 3. A first reading never starts before the manuscript is ready.
 4. The weeks that an author asked for are left whole between the readings. Their number can go up,
    and never down.
-5. One author's booking, delay or cancellation never moves another's dates. Nor does a change to the
-   editor's weeks.
+5. One author's booking, delay or cancellation never moves another's dates. Nor does entering a week
+   or filling a run. Only the editor's time off moves several books at once.
 6. No author is shown or mailed another's name, address, title, note or booking. Of the calendar,
-   they only learn how much room each week has left.
+   they only learn how much room each week has left, and how time off has moved their own books.
 7. A preview changes nothing. A book keeps its dates until its author or the editor accepts new ones,
    and then gets just the ones that were shown, or else keeps the old ones.
 8. Nothing new is put in a week that has begun, and an author can't move a reading that has begun.
 9. A rewritten draft's length never changes the first reading, or anyone else's dates.
+10. Time off never changes a week that's over, and never has a word read sooner than it was booked
+    for. A book keeps its ready week, rewrite, lengths and share.
+11. Time off changes the weeks and all the books together, just as previewed, or changes nothing.
 
 ### Who may do what
 | | A visitor | An author | The editor |
@@ -31,6 +30,7 @@
 | See the room that's left, preview dates, and book in their own name | no | yes | yes |
 | See, move or cancel a book | no | their own | any |
 | Enter her weeks, and set the second reading's share | no | no | yes |
+| Preview or take time off | no | no | yes |
 | See the whole calendar and authors' addresses, and invite or disable people | no | no | yes |
 
 ## Other rules that a user would notice
@@ -59,8 +59,8 @@
   A first reading that still suits stays even if laying it out afresh would make room for the second.
 - An author can change the ready week and the manuscript's length until the first reading begins, and
   lengthen the rewrite until the second does. The editor can change that length until the first
-  reading is over, and the ready week or the rewrite at any time. A reading that she moves after it
-  has begun is planned again in full.
+  reading is over, and the ready week or the rewrite at any time. A reading that she moves in that
+  way after it has begun is planned again in full.
 - Once the first reading's last week is over, a new length is the rewritten draft's, from 1,000 to
   500,000 words. The author can enter it until the second reading begins, and the editor until that's
   over. It's previewed, laid out, listed and mailed as any move is.
@@ -93,3 +93,31 @@
 - The calendar file that a book's page offers is a copy, and doesn't follow a later move.
 - The editor can book in her own name, as for a client who doesn't use the app.
 - A book's page lists its latest 50 changes.
+- While someone can enter a rewritten length, the book's page tells them so, and links to the field.
+- Every timeline shows the weeks within a reading in which none of it is read as a pause, whether
+  they're off, blank or full of other books. The calendar file still has one entry for each reading.
+
+### Time off
+- From Your weeks, an editor gives a first and a last week, from this week to 104 ahead, and the most
+  words that she can read in each, from 0 (the default) to 500,000. Each week of that run with more
+  entered is lowered to it. Lower and blank weeks stay.
+- Weeks before the run never change. From its first week on, each week in turn is filled, up to its
+  capacity, with the words still to be placed that were booked for it or an earlier week. What doesn't
+  fit is carried to the next, so a book with no words in the run can slide too.
+- Words booked for the earliest week go first. Ties go to the reading that was to start sooner, and
+  then to the book that was booked first. Canceled books take no part.
+- A second reading waits until its first has ended and the weeks asked for the rewrite have passed.
+  Other words pass it meanwhile. Weeks to spare in a gap aren't protected.
+- If any words find no room by 104 weeks ahead, it's all refused. The refusal names those books and
+  their authors, and tells her to enter more weeks.
+- The preview shows the weeks to be lowered. For each book whose words move, even within the same
+  dates, it shows the title, the author, both readings' old and new dates, and how much later it's
+  done. It says so if no book moves, and warns that raising the weeks again moves nobody back.
+- One press accepts it all. If the weeks to be lowered, or any moved book's old or new plan, would now
+  differ, nothing changes and she's shown a new preview. A new title or name doesn't stop her.
+- Each moved book's history says "Moved for the editor's time off". Its author is mailed as for any
+  move by the editor, so once for each book, and not if they took the time off themselves.
+- What an author may change follows from the new dates. So if all of a reading slides out of this
+  week, it counts as not having begun.
+- Entering a week, or filling a run, is refused if it has more words booked, and the refusal points to
+  time off.
