@@ -28,6 +28,23 @@ pub fn Reading.words_in(self, week: Week) -> Words {
 
 pub fn Reading.total(self) -> Int { @by_week.sum() }
 
+// Some weeks in a row. Either each has words of the reading, or they're a pause and none does.
+pub data Stretch { key from: Week, through: Week, is_pause: Bool }
+
+pub fn Reading.stretches(self) -> List<Stretch> {
+  var found = List<Stretch>()
+  for week in @start..=@end() {
+    is_pause = @words_in(week) == 0
+    if found.last()?.is_pause == is_pause {
+      found[found.size - 1].through = week
+    } else {
+      found.push(Stretch { from: week, through: week, is_pause })
+    }
+  }
+
+  found
+}
+
 // How many words the second reading counts as.
 pub fn second_length(words: Length, percent: Percent) -> Words {
   claim 0 < result < words

@@ -1,7 +1,7 @@
 import test_tabs { BrowserTab, becomes_true, css }
 import server/scenarios { anonymous, wait }
 import ./account { joined, signed_in }
-import ./capacity { editor_reading }
+import ./capacity { editor_reading, Entry }
 import ./main { play, week }
 import ./moves { moved, plan_of, previewed, wait_until_just_before }
 import ./offers { asking, booked, booked_words }
@@ -91,12 +91,16 @@ fn ask(tab: BrowserTab, words: Str, ready: Str, rewrite_weeks: Str) {
 
 // Each bar's label, and the grid lines that it runs between.
 pub fn bars(tab: BrowserTab, within: Str) -> List<Text> {
-  ["waiting", "first", "rewrite", "second"].filter_map(kind => {
-    bar = css("{within} .bar.{kind}")
+  List.filled_by(tab.count(css("{within} .track > *")), i => i + 1).filter_map(place => {
+    bar = css("{within} .bar:nth-child({place})")
     if tab.count(bar) == 0 { return none }
     lines = try (try tab.attribute(bar, "style")).cut(':').1
     "{tab.name_of(bar)} @ {lines.replace(";", "").trim()}"
   })
+}
+
+pub fn bar_labels(tab: BrowserTab, within: Str) -> List<Text> {
+  bars(tab, within).map(bar => Text(bar.cut_text(" @").0))
 }
 
 test "an author sees dates around another's book, and books them" with test_tabs {
@@ -143,6 +147,50 @@ test "a gap that's longer than was asked for says by how much" with test_tabs {
     ask(tab, "30000", "Mar 8, 2027", "2")
     expect tab.has_text(css(".phases .rewrite"), "Mar 15 – Apr 18, 2027")
     expect tab.is_visible("2 weeks, and 3 to spare")
+  })
+}
+
+// Salt's readings go around two weeks off, a blank week, and one that Moth has filled.
+test "every timeline shows the weeks in which none of a reading is read as a pause" with test_tabs {
+  play(() => {
+    (editor, ann) = (editor_reading(30_000), joined("ann"))
+    _ = editor.send(Server.capacity.fill(week(2), week(3), 0, false))
+    _ = editor.send(
+      Server.capacity.set_week(week(9), Edit.of(Entry { words: 30_000 }, Entry { words: none }))
+    )
+    _ = booked(joined("bo"), "Moth", asking(30_000, 5, 9))
+    expected: List<Text> = [
+      "First reading: Mar 8 – Mar 14, 2027",
+      "First reading paused: Mar 15 – Mar 28, 2027",
+      "First reading: Mar 29 – Apr 4, 2027",
+      "First reading paused: Apr 5 – Apr 11, 2027",
+      "First reading: Apr 12 – Apr 18, 2027",
+      "Rewrite: Apr 19 – Apr 25, 2027",
+      "Second reading: Apr 26 – May 2, 2027",
+      "Second reading paused: May 3 – May 9, 2027",
+      "Second reading: May 10 – May 16, 2027",
+    ]
+
+    tab = ann.open_tab("/plan")
+    ask(tab, "90000", "Mar 8, 2027", "1")
+    expect bar_labels(tab, "main") == expected and tab.count(css(".bar.pause")) == 3
+    expect bars(tab, "main")[1].ends_with("@ 2 / 4")
+    expect tab.texts(css(".paused")) == [
+      "Paused Mar 15 – Mar 28, 2027",
+      "Paused Apr 5 – Apr 11, 2027",
+      "Paused May 3 – May 9, 2027",
+    ]
+
+    salt = booked(ann, "Salt", asking(90_000, 1, 1))
+    for address in ["/", "/books/{salt}", "/books/{salt}/move"] {
+      tab.visit(address)
+      expect bar_labels(tab, "main") == expected
+    }
+
+    tab.type("Weeks to rewrite", "4")
+    expect bar_labels(tab, ".booked") == expected
+      and bar_labels(tab, ".preview")[..5] == expected[..5]
+    expect bar_labels(editor.open_tab("/calendar"), ".season > :nth-child(3)") == expected
   })
 }
 

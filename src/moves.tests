@@ -302,7 +302,8 @@ test "an author compares a later delivery, keeps their dates, and then takes it"
     expect tab.texts(css(".was"))
       == ["Was Mar 8 – Mar 21, 2027", "Was Mar 22 – Apr 4, 2027", "Was Apr 5 – Apr 11, 2027"]
     expect bars(tab, ".booked")[2] == "Second reading: Apr 5 – Apr 11, 2027 @ 5 / 6"
-    expect bars(tab, ".preview")[2] == "Second reading: Apr 19 – Apr 25, 2027 @ 7 / 8"
+    expect bars(tab, ".preview")[1] == "First reading paused: Mar 22 – Mar 28, 2027 @ 3 / 4"
+    expect bars(tab, ".preview")[4] == "Second reading: Apr 19 – Apr 25, 2027 @ 7 / 8"
 
     tab.click("Keep the booked dates")
     expect plan_of(ann, salt) == original

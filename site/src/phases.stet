@@ -38,6 +38,9 @@ view ReadingPhase(name: Str, reading: Reading, was: Reading?, ...li) {
       <Was dates={wording.reading_dates(previous)} now={wording.reading_dates(reading)}/>
     }
     <p class="muted">"{wording.words(reading.total())} in {wording.weeks(reading.by_week.size)}"</p>
+    for stretch in reading.stretches() if stretch.is_pause {
+      <p class="paused muted">"Paused {wording.dates(stretch.from, stretch.through)}"</p>
+    }
     <dl>
       for i, words in reading.by_week if words > 0 key i {
         <div>

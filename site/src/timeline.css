@@ -20,6 +20,7 @@
 .first { background: var(--first) }
 .second { background: var(--second) }
 .rewrite { background: repeating-linear-gradient(135deg, var(--rewrite) 0 2px, transparent 2px 5px) }
+.pause { box-sizing: border-box; border: 1px dashed var(--muted-foreground) }
 .waiting { background: linear-gradient(var(--muted-foreground), var(--muted-foreground)) center / 100% 1px no-repeat }
 
 .week-by-week { font-size: .875rem }

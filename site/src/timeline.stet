@@ -1,7 +1,7 @@
 // The parts of a timeline. Each is a row with a column for every week of a span, so they line up
 // when they're stacked.
 import locale
-import ../../share/plan { Plan }
+import ../../share/plan { Plan, Reading }
 import ../../share/weeks { Week, monday }
 import ./wording
 
@@ -78,13 +78,7 @@ pub view Track(plan: Plan, span: Span, this_week: Week? = none) {
       from={plan.request.ready}
       through={plan.first.start - 1}
     />
-    <Bar
-      class="first"
-      label="First reading"
-      span={span}
-      from={plan.first.start}
-      through={plan.first.end()}
-    />
+    <ReadingBars class="first" label="First reading" span={span} reading={plan.first}/>
     <Bar
       class="rewrite"
       label="Rewrite"
@@ -92,14 +86,20 @@ pub view Track(plan: Plan, span: Span, this_week: Week? = none) {
       from={plan.first.end() + 1}
       through={plan.second.start - 1}
     />
-    <Bar
-      class="second"
-      label="Second reading"
-      span={span}
-      from={plan.second.start}
-      through={plan.second.end()}
-    />
+    <ReadingBars class="second" label="Second reading" span={span} reading={plan.second}/>
   </div>
+}
+
+view ReadingBars(class: Literal, label: Str, span: Span, reading: Reading) {
+  for stretch in reading.stretches() {
+    <Bar
+      class={if stretch.is_pause { "pause" } else { class }}
+      label={if stretch.is_pause { "{label} paused" } else { label }}
+      span={span}
+      from={stretch.from}
+      through={stretch.through}
+    />
+  }
 }
 
 view Bar(label: Str, span: Span, from: Int, through: Int, ...div) {
@@ -132,6 +132,7 @@ pub view Legend(has_room: Bool = false) {
     <li><span class="first"></span>"First reading"</li>
     <li><span class="rewrite"></span>"Rewrite"</li>
     <li><span class="second"></span>"Second reading"</li>
+    <li><span class="pause"></span>"Pause"</li>
     if has_room { <li><span class="room"></span>"Spare room"</li> }
   </ul>
 }
