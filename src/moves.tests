@@ -365,6 +365,21 @@ test "an author enters a rewritten length, and sees both, even after a restart" 
   })
 }
 
+test "a book's page offers a rewritten length just while one can be entered" with test_tabs {
+  play(() => {
+    salt = booked_salt()
+    (name, last_chance) = each(("ann", 10), ("editor", 12))
+    ahead = each(4, 5, last_chance, last_chance + 1)
+    wait(168h * ahead)
+    tab = signed_in(name).open_tab("/books/{salt}")
+    expect tab.is_visible("enter the rewritten length") == (5 <= ahead <= last_chance)
+    if 5 <= ahead <= last_chance {
+      tab.click("enter the rewritten length")
+      expect tab.is_enabled("Length in words")
+    }
+  })
+}
+
 test "a later week brings back the manuscript's length, unless the editor has typed another"
     with test_tabs {
   play(() => {

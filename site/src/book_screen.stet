@@ -34,6 +34,12 @@ view BookScreen(id: Text) at "/books/{id}" in Shell {
     </header>
     <div class="card stack" class.canceled={@book.stage is :canceled}>
       <NextStep book={@book}/>
+      if @book.allowed.has(:resize_draft) {
+        <p class="muted">
+          "Has the rewrite changed the book's length? You can "
+          <a href="/books/{id}/move">"enter the rewritten length"</a> "."
+        </p>
+      }
       <BookTimeline book={@book}/>
       <Phases plan={@book.plan}/>
     </div>
