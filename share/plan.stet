@@ -28,6 +28,11 @@ pub fn Reading.words_in(self, week: Week) -> Words {
 
 pub fn Reading.total(self) -> Int { @by_week.sum() }
 
+// The words that have been read by the end of `week`.
+pub fn Reading.read_by(self, week: Int) -> Int {
+  @by_week[..(week - @start + 1).clamp(0, @by_week.size)].sum()
+}
+
 // Some weeks in a row. Either each has words of the reading, or they're a pause and none does.
 pub data Stretch { key from: Week, through: Week, is_pause: Bool }
 

@@ -8,7 +8,7 @@ pub data Room { start: Week, by_week: List<Size> } where start + by_week.size <=
 
 pub fn Room.spare(self, week: Int) -> Size { @by_week.get(week - @start) else 0 }
 
-fn Room.end(self) -> Week { @start + @by_week.size }
+pub fn Room.end(self) -> Week { @start + @by_week.size }
 
 // All the words that are free from `from` on.
 pub spec fn Room.total_from(self, from: Int) -> Int {
