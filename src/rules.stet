@@ -30,9 +30,21 @@ pub fn respects_the_past(was: Booking?, now: Booking?, this_week: Week, is_edito
     and may_become(previous.plan.second, booking.plan.second, this_week, is_editor)
 }
 
-// The editor can move a reading whose week has come, since she knows if the pages never arrived.
+// The editor can move a reading whose week has come, since she knows if the pages never arrived. Or
+// she can put off the rest of it, by taking time off.
 fn may_become(was: Reading, now: Reading, this_week: Week, is_editor: Bool) -> Bool {
-  now == was or (now.start > this_week and (is_editor or was.start > this_week))
+  now == was
+    or (now.start > this_week and (is_editor or was.start > this_week))
+    or (is_editor and keeps_its_past(was, now, this_week))
+}
+
+// It has the same words in each week that's over, no more in this one, and as many in all.
+fn keeps_its_past(was: Reading, now: Reading, this_week: Week) -> Bool {
+  for week in min(was.start, now.start)..this_week {
+    if now.words_in(week) != was.words_in(week) { return false }
+  }
+
+  now.words_in(this_week) <= was.words_in(this_week) and now.total() == was.total()
 }
 
 // Only a later ready week says that the pages never came. Without one, a first reading that's over

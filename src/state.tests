@@ -1,6 +1,6 @@
 // These tests break each rule in `State.rules` on purpose. The mutations never do, so nothing else
 // would notice if a rule were weakened or removed.
-import ../share/plan { Reading, Request, RewriteWeeks }
+import ../share/plan { Length, Reading, Request, RewriteWeeks }
 import ../share/weeks { monday }
 import ./ledger
 
@@ -154,6 +154,35 @@ test "a week that has begun isn't planned again" {
   expect not may_save("ann", "anns", booking_for("ann", 11, 14), this_week: 10)
   expect not may_save("ann", "anns", booking_for("ann", 10, 15), this_week: 14)
   expect may_save("eve", "anns", booking_for("ann", 11, 14), this_week: 10)
+}
+
+// Returns whether `user_id` may change how a first reading of 600 and 400 words is spread.
+fn may_spread(user_id: Str, by_week: List<Words>, this_week: Week) -> Bool {
+  plan = booking_for("ann", 10, 20).plan
+  was = Plan { ..plan, first: Reading { start: 10, by_week: [600, 400] } }
+  var before = sample_state()
+  ledger.replace(edit before, "anns", Booking { author_id: "ann", plan: was })
+
+  words = Length(by_week.sum())
+  now = Plan {
+    ..plan,
+    request: Request { ..plan.request, words },
+    first: Reading { start: 10, by_week },
+    second: Reading { start: 20, by_week: [Words(words / 2)] },
+  }
+
+  is_allowed(user_id, this_week: this_week, before: before, current => {
+    ledger.replace(edit current, "anns", Booking { author_id: "ann", plan: now })
+  })
+}
+
+test "only the editor can put off the rest of a reading, and its past stays as it was" {
+  expect may_spread("eve", [600, 100, 300], this_week: each(10, 11))
+  expect not may_spread("ann", [600, 100, 300], this_week: each(10, 11))
+  expect may_spread("eve", [500, 400, 100], this_week: 10)
+  expect not may_spread("eve", [500, 400, 100], this_week: 11)
+  expect not may_spread("eve", [700, 300], this_week: 10)
+  expect not may_spread("eve", [600, 400, 200], this_week: 11)
 }
 
 test "what has been read stays read, unless it never came" {
