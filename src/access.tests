@@ -179,6 +179,7 @@ fn set_up_users(name: Str) -> Customer {
     staff: [copy editor],
     staff_only: [
       "/_calls/people/*", "/_calls/capacity/*", "/_calls/calendar/*", "/_calls/history/latest",
+      "/_calls/time_off/*",
     ],
     refused: [(signed_out, "/_calls/account/me")],
     leavers: [(leaver, editor.new_call(Server.people.set_disabled(leaver_id, true)))],

@@ -86,12 +86,7 @@ export mutation fill(
     }
   }
 
-  check_in_reach(from, week_of(tx.now))
-  check_in_reach(through, week_of(tx.now))
-  if through < from {
-    fail calls.invalid("The last week can't come before the first.", field: "through")
-  }
-
+  check_run(from, through, week_of(tx.now))
   var filled = 0
   for week in from..=through {
     invariant every later: Week {
@@ -120,6 +115,16 @@ export mutation set_second_percent(_: Staff, edit db: State, change: Edit<Percen
 
   db.second_percent = change.over(db.second_percent)
   db.second_percent
+}
+
+pub fn check_run(from: Week, through: Week, this_week: Week) {
+  claim succeeds == (this_week <= from <= through <= this_week + 104)
+
+  check_in_reach(from, this_week)
+  check_in_reach(through, this_week)
+  if through < from {
+    fail calls.invalid("The last week can't come before the first.", field: "through")
+  }
 }
 
 fn check_in_reach(week: Week, this_week: Week) {

@@ -13,7 +13,7 @@ pub fn editor_reading(words: Words) -> TestClient {
 }
 
 // The words that she has entered for this week and the next few.
-fn entered(editor: TestClient, count: Size) -> List<Words?> {
+pub fn entered(editor: TestClient, count: Size) -> List<Words?> {
   editor.send(Server.capacity.coming_weeks())[..count].map(load => load.entry.words)
 }
 
