@@ -1,5 +1,6 @@
 // Keeps each week's total in step with the bookings, and says what room that leaves. The
 // functions with loops are only given the weeks, so privacy.stet can tell that no title sways them.
+import ../share/plan { Plan, Words }
 import ../share/weeks { Week, last_week, weeks_ahead }
 import ./planner { Room }
 import ./state { Booking, Load, Loads, State, load_in }
@@ -48,6 +49,25 @@ pub fn replace(edit db: State, id: Str, take booking: Booking) {
 
   shift_words(edit db.loads, db.bookings.get(id), booking)
   db.bookings.put(id, booking)
+}
+
+// A book whose words are moved by time off.
+pub data Slid { key id: Text, from: Plan, to: Plan }
+
+// Gives the books their new plans, and each week of `lowered` its new capacity. The totals change
+// once for all the books, since moving one at a time could overfill a week on the way.
+pub fn slide(edit db: State, books: [Slid], lowered: Room) {
+  for book in books {
+    saved = db.bookings.get(book.id) else panic("a booking is never removed")
+    db.bookings.put(book.id, Booking { ..saved, plan: book.to })
+  }
+
+  for week in lowered.start..lowered.end() {
+    (load, capacity) = (db.load(week), Words(lowered.spare(week)))
+    booked = load.booked + books.sum(book => book.to.words_in(week) - book.from.words_in(week))
+    if booked > capacity { panic("the queue only slides into room that's there") }
+    if Load(capacity, booked) != load { db.loads.put(week, Load(capacity, booked)) }
+  }
 }
 
 fn shift_words(edit loads: Loads, previous: Booking?, booking: Booking) {

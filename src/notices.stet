@@ -80,7 +80,7 @@ fn send_to_editor(mailer: Mailer, site_url: Href, job: jobs.Job<EditorNotice>) {
 
 table what_happened(kind: EventKind) -> Str {
   :booked   => "A book was booked"
-  :moved    => "A book was moved"
+  :moved or :slid => "A book was moved"
   :canceled => "A book was canceled"
 }
 

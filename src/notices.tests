@@ -32,7 +32,7 @@ test "an author is mailed for each change by the editor, and not for their own" 
 // ## The editors
 
 // Each mail's address and text, sorted.
-fn mail_since(since: Checkpoint) -> List<Text> {
+pub fn mail_since(since: Checkpoint) -> List<Text> {
   since.outgoing_calls("MAIL").map(sent => "{sent.text.words().list()[1]}: {sent.body}").sorted()
 }
 

@@ -54,7 +54,8 @@ pub BookingIndexes is store.Indexes<Text, Booking> {
 
 pub data Manuscript { title: Title, note: Note }
 
-pub type EventKind = booked | moved | canceled
+// A book has slid when it was moved for the editor's time off.
+pub type EventKind = booked | moved | canceled | slid
 
 // One line of a book's history, with its dates as they were afterward.
 pub data Event {

@@ -1,10 +1,13 @@
 // The editor's time off, which lowers a run of her weeks and lets the books slide to make room.
-import calls
-import server/backend { Now, Staff, User }
-import ../share/plan { Plan, Words }
+import calls { Seen }
+import server/backend { Now, Staff, Tx, User }
+import ../share/plan { Words }
 import ../share/weeks { Week, last_week, week_of, weeks_ahead }
 import ./access
 import ./capacity
+import ./history
+import ./ledger
+import ./ledger { Slid }
 import ./planner { Room }
 import ./queue
 import ./state { State, load_in, Loads }
@@ -13,9 +16,6 @@ import ./state { State, load_in, Loads }
 pub data Run { from: Week, through: Week, words: Words }
 
 pub data Lowered { key week: Week, was: Words }
-
-// A book whose words move.
-pub data Slid { key id: Text, from: Plan, to: Plan }
 
 // All that a run would change. It has no titles or names, which can change harmlessly.
 pub data Outcome { run: Run, lowered: List<Lowered>, books: List<Slid> }
@@ -32,6 +32,21 @@ export query preview(staff: Staff, db: State, now: Now, run: Run) -> Preview {
 
   labels = outcome.books.map(book => label(staff, db, book.id))
   :ready(outcome, labels)
+}
+
+// The outcome is worked out again, and only saved if it's the one that was shown.
+export mutation accept(staff: Staff, edit db: State, edit tx: Tx, seen: Seen<Outcome>) {
+  outcome = work_out(staff, db, seen.value.run, week_of(tx.now))
+  seen.check_unchanged(
+    outcome,
+    "The calendar has just changed, so no time off was taken. Look over the new preview.",
+  )
+
+  ledger.slide(edit db, outcome.books, room(db.loads, outcome.run, week_of(tx.now)))
+  for book in outcome.books {
+    moved = db.bookings.get(book.id) else panic("a booking is never removed")
+    history.record(edit db.events, edit tx, book.id, moved, :slid)
+  }
 }
 
 fn work_out(staff: Staff, db: State, run: Run, this_week: Week) -> Outcome {

@@ -1,12 +1,14 @@
-import calls { Seen }
-import server/scenarios { TestClient, anonymous, wait }
-import ../share/plan { Reading }
+import calls { Edit, Seen }
+import tasks
+import server/scenarios { TestClient, anonymous, checkpoint, kill, start, wait }
+import ../share/plan { Plan, Reading }
 import ./account { joined, signed_in }
-import ./books
+import ./books { Details }
 import ./capacity { editor_reading, entered }
 import ./main { play, week }
-import ./moves { plan_of }
-import ./offers { asking, booked }
+import ./moves { moved, plan_of, previewed, wait_until_just_before }
+import ./notices { mail_since }
+import ./offers { asking, booked, booked_words, offered }
 
 with scenarios
 
@@ -19,8 +21,15 @@ pub fn outcome_of(editor: TestClient, run: Run) -> Outcome {
   outcome
 }
 
+pub fn take_off(editor: TestClient, run: Run) {
+  editor.send(Server.time_off.accept(Seen.of(outcome_of(editor, run))))
+}
+
+// Returns why a preview is refused, having checked that the time off is refused in the same way.
 fn refusal(editor: TestClient, run: Run) -> Text {
   :refused(reason) = editor.send(Server.time_off.preview(run)) else panic("it was offered")
+  forced = Seen.of(Outcome { run, lowered: [], books: [] })
+  expect editor.send(Server.time_off.accept(forced)) fails e and e.message == reason
   reason
 }
 
@@ -45,6 +54,8 @@ fn three_books() -> Three {
     moth: booked(joined("cy"), "Moth", asking(40_000, 20, 2)),
   }
 }
+
+fn dates(editor: TestClient, id: Str) -> List<Text> { weeks_of(plan_of(editor, id)) }
 
 test "a preview lists the weeks to be lowered and the books that move, and changes nothing" {
   play(() => {
@@ -99,9 +110,195 @@ test "a refusal names each book that has no room" {
   })
 }
 
-test "only the editor can preview time off" {
+// ## Accepting
+
+test "two weeks off slide two books, which stay there after a restart and when the weeks are raised" {
   play(() => {
-    expect joined("ann").send(Server.time_off.preview(off(2, 3))) fails e and e.kind is :forbidden
-    expect anonymous().send(Server.time_off.preview(off(2, 3))) fails e and e.kind is :signed_out
+    Three { editor, salt, tide, moth } = three_books()
+    fern = if each(false, true) {
+      some(booked(signed_in("cy"), "Fern", asking(2_500, 10, 1)))
+    } else {
+      none
+    }
+
+    take_off(editor, off(2, 3))
+    kill()
+    start([])
+    expect entered(editor, 5) == [none, some(30_000), some(0), some(0), some(30_000)]
+
+    _ = editor.send(Server.capacity.fill(week(2), week(3), 30_000, false))
+    expect dates(editor, salt) == ["1: 30000 0 0 30000 30000 5000", "13: 30000 17500"]
+    expect dates(editor, tide) == ["6: 25000 30000", "12: 27500"]
+    expect dates(editor, moth) == ["20: 30000 10000", "24: 20000"]
+    if fern is some(id) { expect dates(editor, id) == ["10: 2500", "12: 1250"] }
+    expect booked_words(editor, 8) == [30_000, 0, 0, 30_000, 30_000, 30_000, 30_000, 0]
+  })
+}
+
+test "she falls ill in a week that has begun" {
+  play(() => {
+    Three { salt, tide, .. } = three_books()
+    wait(168h * 2)
+    editor = signed_in("editor")
+    take_off(editor, off(2, 2, 10_000))
+    expect dates(editor, salt) == ["1: 30000 10000 30000 25000", "11: 2500 30000 15000"]
+    expect dates(editor, tide) == ["4: 5000 30000 20000", "11: 27500"]
+  })
+}
+
+test "a reading that was to start sooner goes first, though it was booked later" {
+  play(() => {
+    Three { editor, moth, .. } = three_books()
+    fern = booked(signed_in("cy"), "Fern", asking(40_000, 19, 4))
+    original = dates(editor, fern)
+    take_off(editor, off(21, 21, 10_000))
+    expect original == ["19: 30000 0 10000", "26: 20000"] and dates(editor, fern) == original
+    expect dates(editor, moth) == ["20: 30000 0 10000", "25: 20000"]
+  })
+}
+
+test "of two readings that were to start together, the book that was booked first stays" {
+  play(() => {
+    (editor, ann) = (editor_reading(30_000), joined("ann"))
+    ids = [9, 2, 5].map(rewrite => booked(ann, "Salt", asking(10_000, 1, rewrite)))
+    take_off(editor, off(1, 1, 15_000))
+    expect ids.map(id => copy dates(editor, id)[0]) == ["1: 10000", "1: 5000 5000", "2: 10000"]
+  })
+}
+
+test "a rewritten book keeps its first reading and both lengths" {
+  play(() => {
+    Three { salt, .. } = three_books()
+    wait(168h * 8)
+    grown = moved(signed_in("ann"), salt, asking(98_000, 1, 6))
+    wait(168h * 4)
+    editor = signed_in("editor")
+    expect outcome_of(editor, off(12, 13)).books.map(book => copy book.id) == [copy salt]
+    take_off(editor, off(12, 13))
+    second = Reading { start: week(11), by_week: [30_000, 0, 0, 19_000] }
+    expect plan_of(editor, salt) == Plan { ..grown, second }
+  })
+}
+
+test "time off that leaves a book no room is refused until she enters another week" {
+  play(() => {
+    Three { editor, moth, .. } = three_books()
+    expect refusal(editor, off(21, 27))
+      == "Your open weeks would have no room for “Moth” by cy. Enter more weeks, and then ask again."
+    expect entered(editor, 31)[1..].all(words => words == 30_000)
+
+    _ = editor.send(Server.capacity.fill(week(31), week(31), 30_000, false))
+    take_off(editor, off(21, 27))
+    expect dates(editor, moth) == ["20: 30000 0 0 0 0 0 0 0 10000", "31: 20000"]
+  })
+}
+
+test "a preview that's out of date changes nothing, but a new title doesn't matter" {
+  play(() => {
+    Three { editor, salt, .. } = three_books()
+    (shown, original) = (outcome_of(editor, off(2, 3)), plan_of(editor, salt))
+    fern = booked(signed_in("cy"), "Fern", asking(10_000, 6, 1))
+    expect dates(editor, fern) == ["6: 10000", "8: 5000"]
+    expect editor.send(Server.time_off.accept(Seen.of(shown))) fails e
+      and e.code == "changed_elsewhere"
+    expect plan_of(editor, salt) == original and entered(editor, 3)[2] == 30_000
+
+    again = outcome_of(editor, off(2, 3))
+    expect again.books[..2] == shown.books
+      and weeks_of(again.books[2].to) == ["8: 10000", "10: 5000"]
+    renaming = Edit.of(Details { title: "Fern", note: "" }, Details { title: "Moss", note: "" })
+    _ = signed_in("cy").send(Server.books.rename(fern, renaming))
+    editor.send(Server.time_off.accept(Seen.of(again)))
+    expect plan_of(editor, fern) == again.books[2].to
+  })
+}
+
+test "a preview isn't accepted once its first week is over" {
+  play(() => {
+    _ = three_books()
+    wait_until_just_before(3)
+    editor = signed_in("editor")
+    shown = outcome_of(editor, off(2, 3))
+    wait(3m)
+    expect editor.send(Server.time_off.accept(Seen.of(shown))) fails e
+      and e.message.ends_with("which is over.")
+  })
+}
+
+test "lower and blank weeks stay, and if no book moves, nobody is mailed" {
+  play(() => {
+    editor = three_books().editor
+    _ = editor.send(Server.capacity.fill(week(29), week(29), 5_000, false))
+    wait(1m)
+    since = checkpoint()
+    expect outcome_of(editor, off(28, 31, 10_000)).lowered.map(it => it.week)
+      == [week(28), week(30)]
+    take_off(editor, off(28, 31, 10_000))
+    wait(1m)
+    expect entered(editor, 32)[28..] == [some(10_000), some(5_000), some(10_000), none]
+    expect mail_since(since).is_empty()
+  })
+}
+
+test "an author can neither preview nor take time off, nor accept a move from before it" {
+  play(() => {
+    Three { editor, salt, .. } = three_books()
+    (ann, shown) = (signed_in("ann"), Seen.of(outcome_of(editor, off(2, 3))))
+    expect ann.send(Server.time_off.preview(off(2, 3))) fails e and e.kind is :forbidden
+    expect ann.send(Server.time_off.accept(shown)) fails e and e.kind is :forbidden
+    expect anonymous().send(Server.time_off.accept(shown)) fails e and e.kind is :signed_out
+
+    longer = previewed(ann, salt, asking(95_000, 1, 7))
+    editor.send(Server.time_off.accept(shown))
+    expect ann.send(Server.moves.accept(salt, Seen.of(longer))) fails e
+      and e.code == "changed_elsewhere"
+    expect editor.send(Server.time_off.accept(shown)) fails e and e.code == "changed_elsewhere"
+  })
+}
+
+test "an author can move a reading that has slid out of this week, but not one that has paused" {
+  play(() => {
+    salt = three_books().salt
+    wait(168h)
+    words = each(0, 1)
+    take_off(signed_in("editor"), off(1, 1, words))
+    expect signed_in("ann").send(Server.books.one(salt)).allowed.has(:delay_manuscript)
+      == (words == 0)
+  })
+}
+
+test "if time off races a booking in its weeks, just one of them is saved" {
+  play(() => {
+    (editor, ann) = (editor_reading(30_000), joined("ann"))
+    salt = booked(ann, "Salt", asking(30_000, 1, 1))
+    (shown, plan) = (outcome_of(editor, off(1, 1)), offered(ann, asking(30_000, 2, 5)))
+    simulate(only: [], () => {
+      won = tasks.map_index(2, i => {
+        reply = if i == 0 {
+          editor.post_call(Server.time_off.accept(Seen.of(shown)))
+        } else {
+          ann.post_call(Server.offers.book(Seen.of(plan), Details { title: "Fern", note: "" }))
+        }
+
+        reply.status() == 200
+      })
+
+      expect won[0] != won[1] and plan_of(ann, salt).first.start == week(if won[0] { 2 } else { 1 })
+      expect booked_words(editor, 2) == [if won[0] { 0 } else { 30_000 }, 30_000]
+    })
+  })
+}
+
+test "whatever fails, the weeks, the books and their history change together or not at all" {
+  play(() => {
+    Three { editor, salt, tide, .. } = three_books()
+    shown = outcome_of(editor, off(2, 3))
+    simulate(() => { _ = editor.post_call(Server.time_off.accept(Seen.of(shown))) })
+    is_taken = entered(editor, 3)[2] == 0
+    expect (entered(editor, 4)[3] == 0) == is_taken
+    for at, id in [salt, tide] {
+      expect plan_of(editor, id) == if is_taken { shown.books[at].to } else { shown.books[at].from }
+      expect editor.send(Server.history.of_book(id)).size == if is_taken { 2 } else { 1 }
+    }
   })
 }

@@ -43,11 +43,10 @@ pub view LatestChanges(changes: List<Change>) {
 }
 
 fn what_happened(change: Change) -> Text {
-  verb = match change.kind {
-    :booked => "Booked"
-    :moved => "Moved"
-    :canceled => "Canceled"
+  match change.kind {
+    :booked => "Booked by {change.by}"
+    :moved => "Moved by {change.by}"
+    :canceled => "Canceled by {change.by}"
+    :slid => "Moved for the editor's time off"
   }
-
-  "{verb} by {change.by}"
 }
