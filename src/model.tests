@@ -9,6 +9,8 @@ import ./main { play, week }
 import ./offers { asking }
 import ./moves
 import ./capacity
+import ./queue { Pages, week_by_week }
+import ./time_off { off }
 
 // The model counts in pages of 100 words, and in weeks from the scene's start. A reading is a list
 // of the week in which each of its pages is read.
@@ -90,6 +92,28 @@ fn Model.may_cancel(self, person: Person, at: Int) -> Bool {
     and novel.second.any(when => when >= @today)
 }
 
+fn Model.time_off(self, from: Int, through: Int, pages: Int) -> Model? {
+  if from < @today { return none }
+  var after = copy self
+  for when in from..min(through + 1, calendar_weeks) {
+    after.capacity[when] = min(@capacity[when], pages)
+  }
+
+  held = List.filled_by(@novels.size, at => at).filter(at => not @novels[at].is_canceled)
+  queued = held.map(at => Pages {
+    first: @novels[at].first,
+    rewrite: @novels[at].wish.rewrite,
+    second: @novels[at].second,
+  })
+
+  for i, laid in week_by_week(queued, after.capacity, from) {
+    Pages { first, second, .. } = try laid
+    after.novels[held[i]] = Novel { ..@novels[held[i]], first, second }
+  }
+
+  after
+}
+
 // ## The same steps on the server
 
 type Few = Int where 0 <= it <= 3
@@ -99,6 +123,7 @@ type Step =
   | move(Person, which: Few, size: Few?, delay: Shift, extension: Shift)
   | cancel(Person, which: Few)
   | fill(from: Few, span: Few, size: Few)
+  | time_off(from_now: Shift, span: Few, size: Few)
   | set_share(Few)
   | pass_weeks(Few)
   | crash
@@ -149,6 +174,17 @@ fn Run.fill(edit self, from: Int, through: Int, pages: Int) {
   for when in weeks { @model.capacity[when] = pages }
 }
 
+fn Run.time_off(edit self, from: Int, through: Int, pages: Int) {
+  expected = @model.time_off(from, through, pages)
+  offer = @editor().send(Server.time_off.preview(off(from, through, pages * 100)))
+  expect (offer is :ready(_, _)) == (expected is not none)
+  (:ready(shown, _), some(after)) = (offer, expected) else return
+  slid = List.filled_by(@ids.size, at => at).filter(at => after.novels[at] != @model.novels[at])
+  expect shown.books.map(book => copy book.id) == slid.map(at => copy @ids[at])
+  @editor().send(Server.time_off.accept(Seen.of(shown)))
+  @model = after
+}
+
 fn expect_accepted(reply: Reply, is_accepted: Bool) {
   expect if is_accepted { reply.status() == 200 } else { 400 <= reply.status() < 500 }
 }
@@ -174,6 +210,8 @@ fn Run.take_step(edit self, step: Step) {
     }
     :cancel(person, which) => @cancel(person, which % @ids.size)
     :fill(from, span, size) => @fill(from * 3, from * 3 + span * 3, size * 10)
+    :time_off(from_now, span, size) =>
+      @time_off(@model.today + from_now, @model.today + from_now + span, size * 5)
     :set_share(choice) => {
       percent: Percent = [10, 30, 50, 90][choice]
       _ = @editor()
@@ -257,6 +295,20 @@ test "it agrees on each kind of change, by each person, in each week" with scena
       :move(person, 1, 3, 0, 0),
       :move(person, 0, none, 3, 0),
       :cancel(person, 0),
+    ]
+  )
+}
+
+test "it agrees on time off in each week, and on the changes that follow it" with scenarios {
+  set_time_limit(5m)
+  run_steps(
+    List.filled(each(0..8), Step.pass_weeks(0)) + [
+      :time_off(each(0, 1), 1, each(0, 1)),
+      :move(:ann, 0, 1, 0, 0),
+      :move(:bo, 1, none, 0, 1),
+      :time_off(0, 3, 1),
+      :move(:editor, 0, none, 3, 0),
+      :cancel(:bo, 1),
     ]
   )
 }
