@@ -15,6 +15,7 @@ import ./offers { asking, booked, offered }
 import ./people { invited }
 import ./state
 import ./reset
+import ./time_off { Outcome, off, take_off }
 
 // This fails if an author can see or change what's another's, or use what's only for the editor. It
 // finds each export by itself.
@@ -112,6 +113,12 @@ fn pry(outsider: TestClient, id: Str, later: Move) {
     outsider.post_call(Server.offers.book(dates, Details { title: "Salt", note: "A saga" })),
     outsider.post_call(Server.calendar.author_email(id)),
     outsider.post_call(Server.capacity.fill(week(1), week(9), 0, false)),
+    outsider.post_call(Server.time_off.preview(off(1, 9))),
+    outsider.post_call(Server.time_off.accept(Seen.of(Outcome {
+      run: off(99, 99),
+      lowered: [],
+      books: [],
+    }))),
     outsider.post_call(Server.reset.set_password("made-up", "a-password")),
   ]
 
@@ -143,12 +150,40 @@ test "an author can't tell how many books took the room, or what became of them"
     )
 
     // His new dates have to go around hers.
-    around = previewed(bo, moth, asking(30_000, 5, 2))
-    pry(bo, "nothing", around)
-    pry(anonymous(), moth, around)
-    bo.send(Server.books.cancel(moth, Seen.of(moved(bo, moth, around.to.request))))
-    _ = booked(bo, "Lamp", asking(40_000, 5, 2))
-    use_a_mailed_link(bo)
+    pry_with_own_dates(bo, moth)
+  })
+}
+
+// `pry_around` has Bo send the owner's dates, so it doesn't suit worlds in which those differ.
+fn pry_with_own_dates(bo: TestClient, his: Str) {
+  around = previewed(bo, his, asking(30_000, 5, 2))
+  pry(bo, "nothing", around)
+  pry(anonymous(), his, around)
+  bo.send(Server.books.cancel(his, Seen.of(moved(bo, his, around.to.request))))
+  _ = booked(bo, "Lamp", asking(40_000, 5, 2))
+  use_a_mailed_link(bo)
+}
+
+// Ann's words are ahead of Bo's, as one book or as two, and the time off moves them all.
+test "time off doesn't tell an author whose books it moved, or how many" with scenarios {
+  set_time_limit(5m)
+  two_worlds.run(play, worlds => {
+    (editor, ann, bo) = (editor_reading(30_000), joined("ann"), joined("bo"))
+    (whole, half) = (offered(ann, asking(20_000, 1, 2)), offered(ann, asking(10_000, 1, 2)))
+    _ = worlds.secretly_either(
+      owner: ann,
+      outsiders: [bo, anonymous()],
+      () => book_as(ann, "Ann Lee", Seen.of(whole), Details { title: "Salt", note: "A saga" }),
+      () => {
+        _ = ann.send(Server.offers.book(Seen.of(half), Details { title: "Tide", note: "" }))
+        book_as(ann, "A. Nother", Seen.of(half), Details { title: "Fern", note: "" })
+      },
+    )
+
+    moth = booked(bo, "Moth", asking(30_000, 2, 2))
+    take_off(editor, off(1, 1))
+    expect bo.send(Server.history.of_book(moth))[0].kind is :slid
+    pry_with_own_dates(bo, moth)
   })
 }
 
@@ -174,6 +209,7 @@ fn set_up_users(name: Str) -> Customer {
   _ = moved(author, id, asking(1_000, 3, 3))
   dropped = booked(author, "Dropped", asking(1_000, 2, 3))
   author.send(Server.books.cancel(dropped, Seen.of(plan_of(author, dropped))))
+  take_off(editor, off(30, 30))
   Customer {
     people: [author],
     staff: [copy editor],

@@ -41,11 +41,12 @@ pub fn record(
   if not roles.is_editor(tx.role) { notices.tell_editors(edit tx, id) }
 }
 
-// Newest first.
+// Newest first. A line goes by its position, since ids that are made together count upward, and so
+// would tell an author how many other books the same time off has moved.
 export query of_book(user: User, db: State, id: Text) -> List<Change> {
   _ = access.booking(db, user, id)
-  newest = db.events.all_with_key(it => it.booking, id).reversed().limit(50).to_list()
-  newest.map(((key, event)) => shown(db, user, key, event))
+  newest = db.events.all_with_key(it => it.booking, id).reversed().limit(50).values()
+  List.filled_by(newest.size, at => shown(db, user, "{at}", newest[at]))
 }
 
 export query latest(staff: Staff, db: State) -> List<Change> {
