@@ -141,7 +141,7 @@ fn set_capacity(edit db: State, week: Week, capacity: Words) {
   booked = db.load(week).booked
   if capacity < booked {
     fail calls.invalid(
-      "You've promised {booked.with_commas()} words in {weeks.describe(week)}. To go lower, first move or cancel a book."
+      "You've promised {booked.with_commas()} words in {weeks.describe(week)}. To go lower, use Time off, which moves the books for you."
     )
   }
 

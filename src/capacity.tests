@@ -115,6 +115,7 @@ test "a week that can't go lower says why" with scenarios, test_tabs {
     tab.type("Words in the week of Mar 8, 2027", "0")
     tab.press("enter")
     expect tab.has_text(css("main"), "You've promised 20,000 words in the week of March 8, 2027.")
+    expect tab.has_text(css("main"), "To go lower, use Time off")
     expect entered(editor, 2)[1] == 30_000
   })
 }

@@ -79,9 +79,9 @@ fn send_to_editor(mailer: Mailer, site_url: Href, job: jobs.Job<EditorNotice>) {
 }
 
 table what_happened(kind: EventKind) -> Str {
-  :booked   => "A book was booked"
+  :booked         => "A book was booked"
   :moved or :slid => "A book was moved"
-  :canceled => "A book was canceled"
+  :canceled       => "A book was canceled"
 }
 
 fn send(mailer: Mailer, idempotency_key: Str, to: Member, subject: Str, text: Str) {

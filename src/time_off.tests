@@ -1,9 +1,10 @@
 import calls { Edit, Seen }
 import tasks
+import test_tabs { BrowserTab, css }
 import server/scenarios { TestClient, anonymous, checkpoint, kill, start, wait }
 import ../share/plan { Plan, Reading }
 import ./account { joined, signed_in }
-import ./books { Details }
+import ./books { Details, bar_labels }
 import ./capacity { editor_reading, entered }
 import ./main { play, week }
 import ./moves { moved, plan_of, previewed, wait_until_just_before }
@@ -300,5 +301,127 @@ test "whatever fails, the weeks, the books and their history change together or 
       expect plan_of(editor, id) == if is_taken { shown.books[at].to } else { shown.books[at].from }
       expect editor.send(Server.history.of_book(id)).size == if is_taken { 2 } else { 1 }
     }
+  })
+}
+
+// ## Through the page
+
+fn ask(tab: BrowserTab, from: Int, through: Int) {
+  tab.type("First week off", "{week(from)}")
+  tab.type("Last week off", "{week(through)}")
+  tab.click("Preview time off")
+}
+
+const two_weeks_off: List<Text> = [
+  "Salt ann Mar 8 – Apr 18, 2027 Was Mar 8 – Apr 4, 2027 May 31 – Jun 13, 2027 Was May 17 – May 30, 2027 2 weeks later",
+  "Tide bo Apr 12 – Apr 25, 2027 Was Mar 29 – Apr 11, 2027 May 24 – May 30, 2027 Was May 10 – May 16, 2027 2 weeks later",
+]
+
+test "the editor previews two weeks off, thinks better of it, and then takes them" with test_tabs {
+  play(() => {
+    Three { editor, salt, .. } = three_books()
+    tab = editor.open_tab("/weeks")
+    ask(tab, 2, 3)
+    expect tab.texts(css("dialog h3")) == ["2 weeks lowered to 0 words", "2 books move"]
+    expect tab.texts(css(".lowered li"))
+      == ["Week of Mar 15, 2027 was 30,000", "Week of Mar 22, 2027 was 30,000"]
+    expect tab.texts(css("tbody tr")) == two_weeks_off
+    expect tab.is_visible("Raising these weeks again moves nobody back.")
+    tab.click("Keep my weeks")
+    expect entered(editor, 3)[2] == 30_000
+
+    tab.click("Preview time off")
+    tab.click("Take this time off")
+    expect tab.is_visible("Your time off is booked.") and tab.count(css("dialog")) == 0
+    expect tab.texts(css(".tile small"))[1..5] == ["Full", "Week off", "Week off", "Full"]
+    expect tab.value("Words in the week of Mar 15, 2027") == "0"
+
+    page = signed_in("ann").open_tab("/books/{salt}")
+    expect bar_labels(page, "main")[1] == "First reading paused: Mar 15 – Mar 28, 2027"
+    expect page.texts(css("#history li"))[0]
+      == "Moved for the editor's time off Ready Mar 8, 2027, done by Jun 13, 2027 Mar 1, 2027"
+  })
+}
+
+test "a book whose words move within the same dates is listed too" with test_tabs {
+  play(() => {
+    tab = three_books().editor.open_tab("/weeks")
+    tab.type("Most words you can read in each", "25,000")
+    ask(tab, 20, 20)
+    expect tab.texts(css("tbody tr"))
+      == ["Moth cy Jul 19 – Aug 1, 2027 Same dates Aug 16 – Aug 22, 2027 Same dates No later"]
+  })
+}
+
+test "a preview says if no book moves, if there's nothing to lower, or why it's refused"
+    with test_tabs {
+  play(() => {
+    tab = three_books().editor.open_tab("/weeks")
+    ask(tab, 28, 31)
+    expect tab.texts(css("dialog h3")) == ["3 weeks lowered to 0 words", "No book moves"]
+    tab.click("Keep my weeks")
+
+    for (from, through, reason) in [
+      (31, 32, "no week is lowered and no book moves"),
+      (21, 27, "no room for “Moth” by cy. Enter more weeks"),
+      (3, 2, "The last week can't come before the first."),
+    ] {
+      ask(tab, from, through)
+      expect tab.has_text(css("dialog"), reason) and not tab.is_visible("Take this time off")
+      tab.click("Close")
+    }
+
+    tab.type("Most words you can read in each", "500,001")
+    tab.click("Preview time off")
+    expect tab.is_visible("Enter 0 to 500,000 words.")
+  })
+}
+
+test "if a booking changes the preview, her press changes nothing and she sees the new one"
+    with test_tabs {
+  play(() => {
+    (editor, cy) = (three_books().editor, signed_in("cy"))
+    tab = editor.open_tab("/weeks")
+    ask(tab, 2, 3)
+
+    // The page hears of the booking either before her press or only after it.
+    is_cut_off = each(false, true)
+    if is_cut_off { tab.set_network(:offline) }
+    _ = booked(cy, "Fern", asking(10_000, 6, 1))
+    wait(5s)
+    expect tab.count(css("tbody tr")) == if is_cut_off { 2 } else { 3 }
+    tab.click("Take this time off")
+    tab.set_network(:ok)
+    wait(30s)
+    expect entered(editor, 3)[2] == 30_000 and tab.has_text(css("dialog"), "changed")
+    expect tab.texts(css("tbody tr"))
+      == two_weeks_off + [
+        "Fern cy Apr 26 – May 2, 2027 Was Apr 12 – Apr 18, 2027 May 10 – May 16, 2027 Was Apr 26 – May 2, 2027 2 weeks later",
+      ]
+
+    tab.click("Take this time off")
+    expect entered(editor, 3)[2] == 0
+  })
+}
+
+test "time off is listed and mailed once for each moved book, whatever the network does"
+    with test_tabs {
+  play(() => {
+    Three { editor, salt, tide, moth } = three_books()
+    wait(1m)
+    (tab, since) = (editor.open_tab("/weeks"), checkpoint())
+    ask(tab, 2, 3)
+    tab.set_network(each(:lost_request(1), :lost_reply(1), :repeat(5s)))
+    tab.click("Take this time off")
+    wait(2m)
+    expect tab.count(css("dialog")) == 0
+    expect [copy salt, copy tide, moth].map(id => editor.send(Server.history.of_book(id)).size)
+      == [2, 2, 1]
+    expect mail_since(since) == [("ann", copy salt), ("bo", tide)].map(((name, id)) => {
+      "{name}@example.com: Your editor has moved or canceled one of your books. See where it stands:\n\nhttps://app.example/books/{id}\n"
+    })
+
+    shown = signed_in("ann").open_tab("/books/{salt}").screen()
+    expect not shown.contains("Tide") and not shown.contains("by bo")
   })
 }

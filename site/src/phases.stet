@@ -52,7 +52,7 @@ view ReadingPhase(name: Str, reading: Reading, was: Reading?, ...li) {
   </li>
 }
 
-view Was(dates: Str, now: Str) {
+pub view Was(dates: Str, now: Str) {
   <p class="was muted">
     if dates == now { "Same dates" } else { "Was " <del>{dates}</del> }
   </p>

@@ -6,6 +6,7 @@ import ../../share/plan { Percent }
 import ../../share/weeks { Week, monday, weeks_ahead }
 import ../../src/capacity { WeekLoad }
 import ./layout { Field, Shell }
+import ./time_off_form { TimeOffForm }
 import ./week_options { WeekOptions }
 import ./wording
 
@@ -27,7 +28,10 @@ view WeeksScreen() at "/weeks" in Shell {
     </hgroup>
     <div class="with-sidebar">
       <div class="stack">
-        if @coming.first() is some(first) { <FillForm this_week={first.week}/> }
+        if @coming.first() is some(first) {
+          <FillForm this_week={first.week}/>
+          <TimeOffForm this_week={first.week}/>
+        }
         <ShareForm percent={@percent}/>
       </div>
       <div class="stack months">

@@ -20,7 +20,7 @@ pub view Welcome() {
         <li class="second"><strong>"Second reading"</strong>"Shorter, and already reserved."</li>
       </ol>
       <p class="muted">
-        "Running late? Preview new dates before you give up the old ones. Nobody else's delay can move yours, and other authors never see your name or title."
+        "Running late? Preview new dates before you give up the old ones. No other author's delay can move yours, and other authors never see your name or title."
       </p>
     </div>
     <SignInForm/>
