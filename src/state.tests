@@ -250,6 +250,29 @@ fn fill_calendar(
   }
 }
 
+// Each of 5,000 books goes a week later, so most weeks keep their totals.
+test "a change to every book is soon checked, and refused if one total is then wrong" {
+  var before = State {}
+  fill_calendar(edit before, 50, 4, 0)
+  is_wrong = each(false, true)
+  expect is_allowed("eve", before: before, current => {
+    for number in 0..5_000 {
+      first = 7 + number % 50
+      ledger.replace(
+        edit current,
+        "{number}",
+        booking_for("eve", first, first + 5, rewrite_weeks: 4),
+      )
+    }
+
+    // Its first reading goes from week 31 to week 32, and neither total follows.
+    if is_wrong {
+      plan = booking_for("eve", 32, 37, rewrite_weeks: 4).plan
+      current.bookings.put("24", Booking { author_id: "eve", plan })
+    }
+  }) != is_wrong
+}
+
 test "a start soon accepts any large calendar whose totals are right" {
   expect is_allowed("eve", before: State {}, stored => {
     fill_calendar(edit stored, each(50, 200), each(4, 52), each(0, 9))
