@@ -22,6 +22,9 @@ pub fn config() -> http.Config {
   }
 }
 
+// Accepting time off sends back its whole preview, and two years can hold some 47,000 books.
+const whole_calendar = http.Options { max_body: 64 << 20, memory: 1 << 30, cpu: 30s }
+
 // A file's add_routes serves its queries and mutations.
 pub fn add(edit router: backend.Router) {
   account.add_routes(edit router)
@@ -33,7 +36,7 @@ pub fn add(edit router: backend.Router) {
   offers.add_routes(edit router)
   people.add_routes(edit router)
   reset.add_routes(edit router)
-  time_off.add_routes(edit router)
+  router.with(whole_calendar, group => time_off.add_routes(edit group))
   backend.add_sign_out(edit router, database)
   router.background(() => account_mail.send_codes(database))
   router.background(() => account_mail.send_links(database))
