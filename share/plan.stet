@@ -29,7 +29,10 @@ pub fn Reading.words_in(self, week: Week) -> Words {
 pub fn Reading.total(self) -> Int { @by_week.sum() }
 
 // The words that have been read by the end of `week`.
-pub fn Reading.read_by(self, week: Int) -> Int {
+pub fn Reading.read_by(self, week: Week) -> Int {
+  claim never panics
+  claim 0 <= result <= @total() and (result == @total()) == (week >= @end())
+
   @by_week[..(week - @start + 1).clamp(0, @by_week.size)].sum()
 }
 

@@ -46,7 +46,8 @@ pub fn record(
 export query of_book(user: User, db: State, id: Text) -> List<Change> {
   _ = access.booking(db, user, id)
   newest = db.events.all_with_key(it => it.booking, id).reversed().limit(50).values()
-  List.filled_by(newest.size, at => shown(db, user, "{at}", newest[at]))
+  numbered = List.filled_by(newest.size, at => ("{at}", copy newest[at]))
+  numbered.map(((position, event)) => shown(db, user, position, event))
 }
 
 export query latest(staff: Staff, db: State) -> List<Change> {

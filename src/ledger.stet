@@ -3,7 +3,7 @@
 import ../share/plan { Plan, Words }
 import ../share/weeks { Week, last_week, weeks_ahead }
 import ./planner { Room }
-import ./state { Booking, Load, Loads, State, load_in }
+import ./state { Booking, Bookings, Load, Loads, State, load_in }
 
 // What can still be booked in a week: all that's spare, in each of the 104 weeks after this one.
 // The calendar stops short of `last_week`, which is in the year 9636.
@@ -54,15 +54,89 @@ pub fn replace(edit db: State, id: Str, take booking: Booking) {
 // A book whose words are moved by time off.
 pub data Slid { key id: Text, from: Plan, to: Plan }
 
+// How many more words the books have in `week` than they had.
+pub spec fn gain(books: [Slid], week: Week) -> Int {
+  books.sum(book => book.to.words_in(week) - book.from.words_in(week))
+}
+
+// Whether each book is listed once, and holds the plan that it's moved from.
+pub spec fn are_saved(db: State, books: [Slid]) -> Bool {
+  (every book in books {
+    db.bookings.row(book.id) is some(saved) and saved.plan == book.from and not saved.is_canceled
+  })
+    and every j in 0..books.size {
+      every i in 0..j { books[i].id != books[j].id }
+    }
+}
+
+// Whether just these books have changed, and only by taking their new plans.
+pub spec fn has_moved(before: Bookings, after: Bookings, books: [Slid]) -> Bool {
+  after.has_same_origin(before)
+    and (every book in books {
+      before.row(book.id) is some(saved)
+        and after.row(book.id) == Booking { ..saved, plan: book.to }
+    })
+    and every id: Text {
+      after.row(id) == before.row(id) or any book in books { book.id == id }
+    }
+}
+
 // Gives the books their new plans, and each week of `lowered` its new capacity. The totals change
 // once for all the books, since moving one at a time could overfill a week on the way.
 pub fn slide(edit db: State, books: [Slid], lowered: Room) {
-  for book in books {
+  proved require are_saved(db, books)
+  proved require every book in books {
+    every week: Week {
+      if not (lowered.start <= week < lowered.end()) {
+        book.to.words_in(week) == book.from.words_in(week)
+      }
+    }
+  }
+
+  claim has_moved(old db.bookings, db.bookings, books)
+  claim every week: Week {
+    db.words_booked(week) - (old db).words_booked(week)
+      == db.load(week).booked - (old db).load(week).booked
+  }
+
+  claim every week: Week {
+    if lowered.start <= week < lowered.end() {
+      db.load(week).capacity == lowered.spare(week)
+        and (db.loads.has(week) == (old db).loads.has(week) or lowered.spare(week) > 0)
+    } else {
+      db.loads.row(week) == (old db).loads.row(week)
+    }
+  }
+
+  prove every week: Week {
+    if not (lowered.start <= week < lowered.end()) { gain(books, week) == 0 }
+  } by {
+    if not (lowered.start <= week < lowered.end()) {
+      sum_same(books, book => book.to.words_in(week) - book.from.words_in(week), _ => 0)
+    }
+  }
+
+  for at, book in books {
+    invariant has_moved(old db.bookings, db.bookings, books[..at])
+    invariant every week: Week {
+      db.words_booked(week) - (old db).words_booked(week) == gain(books[..at], week)
+    }
+
     saved = db.bookings.get(book.id) else panic("a booking is never removed")
     db.bookings.put(book.id, Booking { ..saved, plan: book.to })
   }
 
   for week in lowered.start..lowered.end() {
+    invariant every other: Week {
+      if lowered.start <= other < week {
+        db.load(other).capacity == lowered.spare(other)
+          and (db.loads.has(other) == (old db).loads.has(other) or lowered.spare(other) > 0)
+          and db.load(other).booked - (old db).load(other).booked == gain(books, other)
+      } else {
+        db.loads.row(other) == (old db).loads.row(other)
+      }
+    }
+
     (load, capacity) = (db.load(week), Words(lowered.spare(week)))
     booked = load.booked + books.sum(book => book.to.words_in(week) - book.from.words_in(week))
     if booked > capacity { panic("the queue only slides into room that's there") }

@@ -40,6 +40,13 @@ fn may_become(was: Reading, now: Reading, this_week: Week, is_editor: Bool) -> B
 
 // It has the same words in each week that's over, no more in this one, and as many in all.
 fn keeps_its_past(was: Reading, now: Reading, this_week: Week) -> Bool {
+  claim result
+    == ((every week: Week {
+      if week < this_week { now.words_in(week) == was.words_in(week) }
+    })
+      and now.words_in(this_week) <= was.words_in(this_week)
+      and now.total() == was.total())
+
   for week in min(was.start, now.start)..this_week {
     if now.words_in(week) != was.words_in(week) { return false }
   }
@@ -97,9 +104,10 @@ fn total_follows(before: State, after: State, week: Week) -> Bool {
 // row. Each check reads every booking that has changed, and at a start or in time off that can be
 // all of them, so it isn't repeated for the weeks that are `known` to be right.
 fn totals_follow(before: State, after: State, touched: Booking?, known: Set<Week>) -> Bool {
-  proved require every week in known { total_follows(before, after, week) }
   claim result == every week: Week {
-    if touched is some(it) and has_words_but_same_total(before, after, it, week) {
+    if touched is some(it)
+        and not known.has(week)
+        and has_words_but_same_total(before, after, it, week) {
       total_follows(before, after, week)
     }
   }

@@ -85,6 +85,7 @@ pub type State {
 pub State is store.Tables
 
 pub type Loads = store.Table<Week, Load>
+pub type Bookings = store.Table<Text, Booking, store.InMemory, BookingIndexes>
 pub type Events = store.Table<Text, Event, store.InMemory, EventIndexes>
 
 // A week that the editor hasn't entered has no room.

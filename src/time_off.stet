@@ -10,7 +10,7 @@ import ./ledger
 import ./ledger { Slid }
 import ./planner { Room }
 import ./queue
-import ./state { State, load_in, Loads }
+import ./state { Booking, Loads, State, load_in }
 
 // `words` is the most that she can read in each week of the run.
 pub data Run { from: Week, through: Week, words: Words }
@@ -26,6 +26,11 @@ pub data Label { title: Text, author: Text }
 pub type Preview = ready(outcome: Outcome, labels: List<Label>) | refused(Text)
 
 export query preview(staff: Staff, db: State, now: Now, run: Run) -> Preview {
+  claim if succeeds {
+    worked_out(staff, db, run, week_of(now))
+      == if result is :ready(outcome, _) { some(outcome) } else { none }
+  }
+
   outcome = work_out(staff, db, run, week_of(now)) catch refusal {
     return :refused(refusal.message)
   }
@@ -36,6 +41,32 @@ export query preview(staff: Staff, db: State, now: Now, run: Run) -> Preview {
 
 // The outcome is worked out again, and only saved if it's the one that was shown.
 export mutation accept(staff: Staff, edit db: State, edit tx: Tx, seen: Seen<Outcome>) {
+  spec run = seen.value.run
+  claim succeeds == (worked_out(staff, old db, run, week_of(tx.now)) == seen.value)
+
+  // The books that were shown get the plans that were shown, and no other book changes.
+  claim if succeeds {
+    ledger.has_moved(old db.bookings, db.bookings, seen.value.books)
+  }
+
+  // Each week of the run that had more is lowered. The rest stay as they were, even if blank.
+  claim if succeeds {
+    every week in 0..last_week {
+      db.loads.row(week)?.capacity == match (old db).loads.row(week)?.capacity {
+        some(entered) if run.from <= week <= run.through and entered > run.words => some(run.words)
+        else => (old db).loads.row(week)?.capacity
+      }
+    }
+  }
+
+  claim if succeeds {
+    every id: Text {
+      if (old db).bookings.row(id) is some(was) {
+        db.bookings.row(id) is some(now) and is_unharmed(was, now, max(run.from, week_of(tx.now)))
+      }
+    }
+  }
+
   outcome = work_out(staff, db, seen.value.run, week_of(tx.now))
   seen.check_unchanged(
     outcome,
@@ -49,18 +80,78 @@ export mutation accept(staff: Staff, edit db: State, edit tx: Tx, seen: Seen<Out
   }
 }
 
+// What an author relies on, whatever the order of the queue. No week before `from` changes.
+spec fn is_unharmed(was: Booking, now: Booking, from: Week) -> Bool {
+  now.author_id == was.author_id
+    and now.is_canceled == was.is_canceled
+    and now.plan.request == was.plan.request
+    and now.plan.percent == was.plan.percent
+    and now.plan.rewritten_words == was.plan.rewritten_words
+    and every week: Week {
+      (week >= from or now.words_in(week) == was.words_in(week))
+        and now.plan.first.read_by(week) <= was.plan.first.read_by(week)
+        and now.plan.second.read_by(week) <= was.plan.second.read_by(week)
+    }
+}
+
+spec fn worked_out(staff: Staff, db: State, run: Run, this_week: Week) -> Outcome? {
+  some(work_out(staff, db, run, this_week) catch _ { return none })
+}
+
 fn work_out(staff: Staff, db: State, run: Run, this_week: Week) -> Outcome {
+  claim if succeeds {
+    result.run == run and this_week <= run.from <= run.through <= this_week + 104
+  }
+
+  claim if succeeds { ledger.are_saved(db, result.books) }
+  claim if succeeds {
+    every book in result.books {
+      queue.has_slid(book.from, book.to, run.from)
+        and book.to.second.end() < min(this_week + 105, last_week)
+    }
+  }
+
+  claim if succeeds {
+    every week: Week {
+      if week >= run.from {
+        words_in(db.bookings.entries(), week) + ledger.gain(result.books, week)
+          <= run.limit(week, db.load(week).capacity)
+      }
+    }
+  }
+
+  claim if succeeds {
+    every week: Week {
+      (any it in result.lowered { it.week == week })
+        == (run.from <= week <= run.through and db.load(week).capacity > run.words)
+    }
+  }
+
   capacity.check_run(run.from, run.through, this_week)
 
-  // Ids sort by when they were made, so these are in the order that they were booked.
-  queued = db.bookings.all()
-    .to_list()
-    .filter(((_, booking)) => not booking.is_canceled and booking.plan.second.end() >= run.from)
+  queued = queued_from(db, run.from)
   laid_out =
     queue.slide(queued.map(((_, booking)) => copy booking.plan), room(db.loads, run, this_week))
 
   var books = List<Slid>(), stranded = List<Label>()
   for at, (id, booking) in queued {
+    invariant ledger.are_saved(db, books)
+    invariant every book in books {
+      every later in at..queued.size { book.id != queued[later].0 }
+    }
+
+    invariant every book in books {
+      queue.has_slid(book.from, book.to, run.from)
+        and book.to.second.end() < min(this_week + 105, last_week)
+    }
+
+    invariant every week: Week {
+      if stranded.is_empty() {
+        ledger.gain(books, week) + words_in(queued[..at], week)
+          == laid_out[..at].sum(plan => plan?.words_in(week) else 0)
+      }
+    }
+
     match laid_out[at] {
       some(to) => if to != booking.plan { books.push(Slid { id, from: booking.plan, to }) }
       none => stranded.push(label(staff, db, id))
@@ -68,7 +159,53 @@ fn work_out(staff: Staff, db: State, run: Run, this_week: Week) -> Outcome {
   }
 
   if not stranded.is_empty() { fail no_room_for(stranded) }
+  prove every week: Week {
+    if week >= run.from {
+      words_in(db.bookings.entries(), week) + ledger.gain(books, week)
+        <= room(db.loads, run, this_week).spare(week)
+    }
+  }
+
   Outcome { run, lowered: lowered(db.loads, run), books }
+}
+
+// The books that have words in `from` or later. Ids sort by when they were made, so these are in
+// the order that they were booked.
+fn queued_from(db: State, from: Week) -> List<(Text, Booking)> {
+  claim every (id, booking) in result { db.bookings.row(id) == booking and not booking.is_canceled }
+  claim every j in 0..result.size {
+    every i in 0..j { result[i].0 != result[j].0 }
+  }
+
+  claim every week: Week {
+    if week >= from {
+      words_in(result, week) == words_in(db.bookings.entries(), week)
+    }
+  }
+
+  all = db.bookings.all().to_list()
+  var queued = List<(Text, Booking)>()
+  for at, (id, booking) in all {
+    invariant every (earlier, saved) in queued {
+      db.bookings.row(earlier) == saved and not saved.is_canceled
+    }
+
+    invariant every (earlier, _) in queued {
+      every later in at..all.size { earlier != all[later].0 }
+    }
+
+    invariant every j in 0..queued.size {
+      every i in 0..j { queued[i].0 != queued[j].0 }
+    }
+
+    invariant every week: Week {
+      if week >= from { words_in(queued, week) == words_in(all[..at], week) }
+    }
+
+    if not booking.is_canceled and booking.plan.second.end() >= from { queued.push((id, booking)) }
+  }
+
+  queued
 }
 
 // What each week could hold in all, from the run's first week to the last that she can enter.
@@ -105,4 +242,8 @@ fn no_room_for(books: [Label]) -> calls.CallError {
   calls.invalid(
     "Your open weeks would have no room for {named}. Enter more weeks, and then ask again."
   )
+}
+
+spec fn words_in(rows: [(Text, Booking)], week: Week) -> Int {
+  rows.sum(((_, booking)) => booking.words_in(week))
 }
