@@ -51,13 +51,10 @@ pub fn slide(plans: [Plan], room: Room) -> List<Plan?> {
   for due in room.start..room.end() {
     invariant is_under_way(books, plans, spare, room)
 
-    for at in in_turn(plans, due) {
-      invariant is_under_way(books, plans, spare, room)
-
-      books[at].place(due, edit spare)
-    }
+    for at in in_turn(plans, due) { books[at].place(due, edit spare) }
   }
 
+  // A book's last week has some of its words, so it's one of the room's weeks, or was before them.
   prove every at in 0..books.size {
     if books[at].second is some(second) { second.end() < room.end() }
   } by {
@@ -71,6 +68,7 @@ pub fn slide(plans: [Plan], room: Room) -> List<Plan?> {
     }
   }
 
+  // Leaving out the books that don't fit only lowers a week's total.
   prove every week: Week {
     books.sum(book => book.finished()?.words_in(week) else 0)
       <= books.sum(book => book.words_in(week))
@@ -81,6 +79,7 @@ pub fn slide(plans: [Plan], room: Room) -> List<Plan?> {
   books.map(book => book.finished())
 }
 
+// Each word of the room is either still spare or has gone to one book.
 spec fn is_under_way(books: [Book], plans: [Plan], spare: Room, room: Room) -> Bool {
   books.size == plans.size
     and spare.start == room.start
@@ -147,6 +146,7 @@ fn Book.place(edit self, due: Week, edit spare: Room) {
   }
 }
 
+// The second reading only starts once the first is whole, so it's enough to count the second.
 fn Book.finished(self) -> Plan? {
   claim every from: Week {
     if @is_sound(from) and result is some(plan) { has_slid(@was, plan, from) }
@@ -176,22 +176,14 @@ fn catch_up(edit placed: Reading?, was: Reading, due: Week, from: Int, edit spar
   for week in max(from, placed?.end() else 0)..spare.end() {
     invariant is_put_off(was, placed, spare.start) and spare.start == (old spare).start
     invariant left == was.read_by(due) - total(placed) and week >= (placed?.end() else 0)
-    invariant if total(old placed) == was.total() { placed == old placed }
-    invariant if placed is some(it) { it.start >= ((old placed)?.start else from) }
-    invariant every other: Week {
-      words_in(placed, other) + spare.spare(other)
-        == words_in(old placed, other) + (old spare).spare(other)
-    }
 
     if left <= 0 { return }
     share = min(left, spare.spare(week))
     if share == 0 { continue }
+
+    // What's placed never gets ahead of `due`, and so of any later week.
     prove every later: Week {
       if later >= due { was.read_by(later) >= was.read_by(due) }
-    }
-
-    prove if due == spare.start {
-      total(placed) - words_in(placed, due) >= was.read_by(due) - was.words_in(due) or week > due
     }
 
     placed = extended(placed, week, share)

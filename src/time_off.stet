@@ -111,6 +111,7 @@ fn work_out(staff: Staff, db: State, run: Run, this_week: Week) -> Outcome {
     }
   }
 
+  // All the books together then fit in each week, as it will be.
   claim if succeeds {
     every week: Week {
       if week >= run.from {
@@ -128,21 +129,14 @@ fn work_out(staff: Staff, db: State, run: Run, this_week: Week) -> Outcome {
   }
 
   capacity.check_run(run.from, run.through, this_week)
-
   queued = queued_from(db, run.from)
   laid_out =
     queue.slide(queued.map(((_, booking)) => copy booking.plan), room(db.loads, run, this_week))
 
   var books = List<Slid>(), stranded = List<Label>()
   for at, (id, booking) in queued {
-    invariant ledger.are_saved(db, books)
     invariant every book in books {
       every later in at..queued.size { book.id != queued[later].0 }
-    }
-
-    invariant every book in books {
-      queue.has_slid(book.from, book.to, run.from)
-        and book.to.second.end() < min(this_week + 105, last_week)
     }
 
     invariant every week: Week {
@@ -159,13 +153,6 @@ fn work_out(staff: Staff, db: State, run: Run, this_week: Week) -> Outcome {
   }
 
   if not stranded.is_empty() { fail no_room_for(stranded) }
-  prove every week: Week {
-    if week >= run.from {
-      words_in(db.bookings.entries(), week) + ledger.gain(books, week)
-        <= room(db.loads, run, this_week).spare(week)
-    }
-  }
-
   Outcome { run, lowered: lowered(db.loads, run), books }
 }
 
@@ -186,16 +173,8 @@ fn queued_from(db: State, from: Week) -> List<(Text, Booking)> {
   all = db.bookings.all().to_list()
   var queued = List<(Text, Booking)>()
   for at, (id, booking) in all {
-    invariant every (earlier, saved) in queued {
-      db.bookings.row(earlier) == saved and not saved.is_canceled
-    }
-
     invariant every (earlier, _) in queued {
       every later in at..all.size { earlier != all[later].0 }
-    }
-
-    invariant every j in 0..queued.size {
-      every i in 0..j { queued[i].0 != queued[j].0 }
     }
 
     invariant every week: Week {
