@@ -36,6 +36,12 @@ pub fn Reading.read_by(self, week: Week) -> Int {
   @by_week[..(week - @start + 1).clamp(0, @by_week.size)].sum()
 }
 
+// Both the queue and its claims count with `read_by`, so this ties that to each week's own words.
+pub proof fn is_read_week_by_week(reading: Reading, week: Week) {
+  claim reading.read_by(week)
+    == reading.words_in(week) + (if week == 0 { 0 } else { reading.read_by(week - 1) })
+}
+
 // Some weeks in a row. Either each has words of the reading, or they're a pause and none does.
 pub data Stretch { key from: Week, through: Week, is_pause: Bool }
 
