@@ -10,6 +10,8 @@ import ./books { Details }
 import ./main { play, week }
 import ./moves { moved }
 import ./offers { asking }
+import ./time_off { off, take_off }
+import ./history
 
 with scenarios
 
@@ -37,6 +39,16 @@ test "a book that was saved earlier has the same dates, and takes a rewritten le
     }
 
     expect moved(ann, salt.id, asking(98_000, 1, 6)).second.by_week == [30_000, 17_500, 0, 1_500]
+  })
+}
+
+test "a book that was saved earlier slides for time off, and keeps its history" {
+  play_on_old_store(() => {
+    take_off(signed_in("editor"), off(11, 11))
+    ann = signed_in("ann")
+    salt = copy ann.send(Server.books.mine())[0]
+    expect salt.plan.second == Reading { start: week(12), by_week: [30_000, 17_500] }
+    expect ann.send(Server.history.of_book(salt.id)).map(change => change.kind) == [:slid, :booked]
   })
 }
 
