@@ -1,7 +1,13 @@
 # Notes
 
 ## Open questions
-None.
+- Should a book be restored if one of its reading weeks began while it was canceled? The ticket's only
+  deadline is the end of the second reading, but this would put words in a week that began without
+  them, against rule 8, and could show a reading as done that never took place. So it's refused, for
+  the editor too. The cost is that a book canceled on a Sunday, in the middle of a reading, can't be
+  restored on the Monday.
+- What if a canceled book's room has since been booked, or lowered? The ticket doesn't say. Its dates
+  have to be the same, and rules 2 and 5 hold, so the restore is refused.
 
 ## Rules that always hold
 1. Each reading accounts for all its words. The second has its whole share of the latest length, and
@@ -10,17 +16,21 @@ None.
 3. A first reading never starts before the manuscript is ready.
 4. The weeks that an author asked for are left whole between the readings. Their number can go up,
    and never down.
-5. One author's booking, delay or cancellation never moves another's dates. Nor does entering a week
-   or filling a run. Only the editor's time off moves several books at once.
+5. One author's booking, delay, cancellation or restore never moves another's dates. Nor does entering
+   a week or filling a run. Only the editor's time off moves several books at once.
 6. No author is shown or mailed another's name, address, title, note or booking. Of the calendar,
    they only learn how much room each week has left, and how time off has moved their own books.
 7. A preview changes nothing. A book keeps its dates until its author or the editor accepts new ones,
    and then gets just the ones that were shown, or else keeps the old ones.
 8. Nothing new is put in a week that has begun, and an author can't move a reading that has begun.
+   A restore only puts words back in such a week if it began before the cancellation.
 9. A rewritten draft's length never changes the first reading, or anyone else's dates.
 10. Time off never changes a week that's over, and never has a word read sooner than it was booked
     for. A book keeps its ready week, rewrite, lengths and share.
 11. Time off changes the weeks and all the books together, just as previewed, or changes nothing.
+12. While a book is canceled, it holds no words and its dates can't be changed.
+13. A restored book has just the words in each week that it had when it was canceled.
+14. An author never undoes the editor's cancellation.
 
 ### Who may do what
 | | A visitor | An author | The editor |
@@ -29,6 +39,7 @@ None.
 | Accept an invitation, and sign in | yes | yes | yes |
 | See the room that's left, preview dates, and book in their own name | no | yes | yes |
 | See, move or cancel a book | no | their own | any |
+| Restore a canceled book | no | their own, unless its latest cancellation was the editor's | any |
 | Enter her weeks, and set the second reading's share | no | no | yes |
 | Preview or take time off | no | no | yes |
 | See the whole calendar and authors' addresses, and invite or disable people | no | no | yes |
@@ -73,17 +84,18 @@ None.
   in that move is the manuscript's, and any rewritten one is dropped. So her length field goes back to
   the manuscript's, unless she has typed another.
 - A book can be canceled until its second reading is over. It stays on record, but holds no words in
-  any week, past ones included. That can't be undone.
+  any week, past ones included.
 - Only its author can change a book's title or note.
 - A new title or name is refused as blank if it has nothing but spaces and invisible characters, such
   as direction marks, soft hyphens and controls. One that's already saved stays, and its book can
-  still be moved, canceled or given a new note.
-- An author is mailed a link when the editor moves or cancels their book, unless they're disabled.
-- When someone who isn't an editor books, moves or cancels a book, each editor who can sign in is
-  mailed. That leaves out one who is disabled or hasn't accepted her invitation, and one who is
-  disabled or made an author while the mail waits. It says which of the three happened and links to
+  still be moved, canceled, restored or given a new note.
+- An author is mailed a link when the editor moves, cancels or restores their book, unless they're
+  disabled.
+- When someone who isn't an editor books, moves, cancels or restores a book, each editor who can sign
+  in is mailed. That leaves out one who is disabled or hasn't accepted her invitation, and one who is
+  disabled or made an author while the mail waits. It says which of the four happened and links to
   the book, with no name, title or note. A preview, a refusal or a renaming sends nothing.
-- Trouble with the mail never stops a booking, a move or a cancellation.
+- Trouble with the mail never stops a booking, a move, a cancellation or a restore.
 - Editors see the author's email address beside the name, on a book's page and in Books.
 - The editor's "Coming in" lists the next five deliveries.
 - If a first reading begins while its author is previewing a move, the ready week and the length on
@@ -96,6 +108,19 @@ None.
 - While someone can enter a rewritten length, the book's page tells them so, and links to the field.
 - Every timeline shows the weeks within a reading in which none of it is read as a pause, whether
   they're off, blank or full of other books. The calendar file still has one entry for each reading.
+
+### Restoring
+- A canceled book's page has "Restore this booking" for whoever may use it, and otherwise says why
+  not. One press brings back its dates, ready week, rewrite, lengths, share, title and note. It can
+  then be canceled and restored again, and in time off it keeps its place in the order of booking.
+- It's too late once the last week of its second reading is over, or once a week in which it had
+  words has begun since its latest cancellation.
+- Each of its weeks, past ones included, has to have room for the words that it had. If one doesn't,
+  the button is still shown, since room can come back, and the refusal names the first such week.
+- A press on an old screen is refused if the book's dates are no longer the ones that it shows.
+- The history keeps the cancellation, and gains a line that says who restored the book.
+- A cancellation is the editor's if the history says so. So one of her own book counts as its
+  author's, even if she's later made an author.
 
 ### Time off
 - From Your weeks, an editor gives a first and a last week, from this week to 104 ahead, and the most
