@@ -111,6 +111,17 @@ pub fn Plan.words_in(self, week: Week) -> Int {
   @first.words_in(week) + @second.words_in(week)
 }
 
+// Whether it has words in any week that comes after `after`, and no later than `through`.
+pub fn Plan.has_words_between(self, after: Week, through: Week) -> Bool {
+  claim result == any week: Week { after < week <= through and @words_in(week) > 0 }
+
+  for week in max(after + 1, @first.start)..=min(through, @second.end()) {
+    if @words_in(week) > 0 { return true }
+  }
+
+  false
+}
+
 // The whole weeks between the readings. That's more than were asked for if the editor is busy.
 pub fn Plan.gap(self) -> Int {
   claim result >= @request.rewrite_weeks

@@ -1,8 +1,8 @@
 // What `State.rules` asks of each booking that a change has touched. `was` is none for a new
 // booking, and `now` would be none for one that was removed.
 import ../share/plan { Reading }
-import ../share/weeks { Week }
-import ./state { Booking, State }
+import ../share/weeks { Week, week_of }
+import ./state { Booking, Event, State }
 
 // A booking is never removed or handed on, so this also protects one author's dates from another.
 pub fn is_theirs_to_change(was: Booking?, now: Booking?, user_id: Str, is_editor: Bool) -> Bool {
@@ -21,6 +21,25 @@ pub fn is_no_sooner(was: Booking?, now: Booking?) -> Bool {
   booking.plan.request.ready >= previous.plan.request.ready
     and booking.plan.first.start >= previous.plan.first.start
     and booking.plan.second.start >= previous.plan.second.start
+}
+
+pub fn is_canceling(was: Booking?, now: Booking?) -> Bool {
+  was?.is_canceled == false and now?.is_canceled == true
+}
+
+pub fn is_restoring(was: Booking?, now: Booking?) -> Bool { is_canceling(now, was) }
+
+// The plan is the same as a book is canceled, while it's canceled and as it's restored.
+pub fn keeps_canceled_dates(was: Booking?, now: Booking?) -> Bool {
+  (some(previous), some(booking)) = (was, now) else return true
+  booking.plan == previous.plan or not (previous.is_canceled or booking.is_canceled)
+}
+
+// Words that were in a week as it began aren't new to it, but any others would be.
+pub fn has_missed_nothing(now: Booking?, cancellation: Event?, this_week: Week) -> Bool {
+  (some(booking), some(event)) = (now, cancellation) else return false
+  this_week <= booking.plan.second.end()
+    and not booking.plan.has_words_between(week_of(event.at), this_week)
 }
 
 pub fn respects_the_past(was: Booking?, now: Booking?, this_week: Week, is_editor: Bool) -> Bool {

@@ -93,6 +93,14 @@ pub fn load_in(loads: Loads, week: Week) -> Load { loads.get(week) else Load {} 
 
 pub fn State.load(self, week: Week) -> Load { load_in(@loads, week) }
 
+// Who canceled a book, and when, or none if it isn't canceled. Nothing is listed for a book while
+// it's canceled, so this is the last line of its history.
+pub fn latest_cancellation(events: Events, id: Str) -> Event? {
+  newest = events.all_with_key(it => it.booking, id).reversed().limit(1).values()
+  event = try newest.first()
+  if event.kind is :canceled { event } else { none }
+}
+
 // What all the books add up to in one week.
 pub spec fn State.words_booked(self, week: Week) -> Int {
   @bookings.sum(booking => booking.words_in(week))
@@ -197,9 +205,38 @@ pub State is saved_state.Stored {
     kept_share = tx.keeps_rule("a book keeps the share that it was booked with", same_share)
     proved require kept_share
 
-    stays_canceled = bookings.all_old_rows(before.bookings, booking => not booking.is_canceled)
-    kept_canceled = tx.keeps_rule("a canceled book never changes again", stays_canceled)
+    same_dates =
+      bookings.all_changes(before.bookings, (_, was, now) => rules.keeps_canceled_dates(was, now))
+    kept_canceled = tx.keeps_rule("a canceled book keeps its dates", same_dates)
     proved require kept_canceled
+
+    // The next two rules go by the history. A proof doesn't know that a new line sorts last.
+    is_listed = bookings.all_changes(before.bookings, (id, was, now) => {
+      not rules.is_canceling(was, now)
+        or (latest_cancellation(events, id) is some(event)
+          and event.at == tx.now
+          and event.by_editor == (now?.author_id != tx.user_id))
+    })
+
+    tx.guard_rule("the history says who canceled a book, and when", is_listed)
+
+    only_own_undone = bookings.all_changes(before.bookings, (id, was, now) => {
+      not rules.is_restoring(was, now)
+        or is_editor
+        or latest_cancellation(before.events, id)?.by_editor == false
+    })
+
+    kept_hers = tx.keeps_rule("an author never undoes the editor's cancellation", only_own_undone)
+    proved require kept_hers
+
+    back_in_time = bookings.all_changes(before.bookings, (id, was, now) => {
+      not rules.is_restoring(was, now)
+        or rules.has_missed_nothing(now, latest_cancellation(before.events, id), week_of(tx.now))
+    })
+
+    kept_back_in_time =
+      tx.keeps_rule("a book is only restored if it has missed none of its weeks", back_in_time)
+    proved require kept_back_in_time
 
     in_time = bookings.all_changes(before.bookings, (_, was, now) => {
       rules.respects_the_past(was, now, week_of(tx.now), is_editor)

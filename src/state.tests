@@ -100,7 +100,7 @@ test "one author never changes another's dates" {
   expect may_save(each("ann", "eve"), "anns", booking_for("ann", 11, 15))
   expect may_save("bo", "new", booking_for("bo", 11, 15))
   expect not may_save("bo", "anns", booking_for(each("ann", "bo"), 11, 15))
-  expect not may_save("bo", "anns", Booking { ..booking_for("ann", 10, 14), is_canceled: true })
+  expect not is_allowed("bo", current => cancel(edit current, "bo", 5))
   expect not may_save("bo", "new", booking_for("ann", 11, 15))
   expect not may_save("eve", "anns", booking_for("bo", 10, 14))
 }
@@ -134,15 +134,63 @@ test "a book keeps the share that it was booked with" {
   expect not may_save("ann", each("anns", "new"), Booking { author_id: "ann", plan })
 }
 
-test "a canceled book never changes again" {
-  canceled = Booking { ..booking_for("ann", 10, 14), is_canceled: true }
-  expect may_save("ann", "anns", canceled)
+// Cancels Ann's book, and lists that as the given person's doing.
+fn cancel(edit current: State, by: Str, when: Week, booking: Booking = booking_for("ann", 10, 14)) {
+  ledger.replace(edit current, "anns", Booking { ..booking, is_canceled: true })
+  current.events.insert("line {current.events.size()}", Event {
+    booking_id: "anns",
+    kind: :canceled,
+    at: monday(when).start_of_day(),
+    by_editor: by != "ann",
+    ready: 10,
+    last_week: 14,
+  })
+}
 
-  var before = sample_state()
-  ledger.replace(edit before, "anns", canceled)
-  expect not is_allowed(each("ann", "eve"), before: before, current => {
+fn canceled_state(by: Str, when: Week = 5) -> State {
+  var sample = sample_state()
+  cancel(edit sample, by, when)
+  sample
+}
+
+fn may_restore(user_id: Str, before: State, this_week: Week = 5) -> Bool {
+  is_allowed(user_id, this_week: this_week, before: before, current => {
     ledger.replace(edit current, "anns", booking_for("ann", 10, 14))
   })
+}
+
+test "a canceled book keeps its dates" {
+  (person, later) = (each("ann", "eve"), booking_for("ann", 11, 15))
+  expect is_allowed(person, current => cancel(edit current, person, 5))
+  expect not is_allowed(person, current => cancel(edit current, person, 5, booking: later))
+  expect not is_allowed(person, before: canceled_state("ann"), current => {
+    ledger.replace(edit current, "anns", Booking { ..later, is_canceled: each(true, false) })
+  })
+}
+
+test "the history says who canceled a book, and when" {
+  expect not may_save("ann", "anns", Booking { ..booking_for("ann", 10, 14), is_canceled: true })
+  expect not is_allowed("eve", current => cancel(edit current, "ann", 5))
+  expect not is_allowed("ann", current => cancel(edit current, "ann", 6))
+}
+
+test "an author never undoes the editor's cancellation" {
+  expect may_restore("ann", canceled_state("ann")) and not may_restore("bo", canceled_state("ann"))
+  expect may_restore("eve", canceled_state(each("ann", "eve")))
+  expect not may_restore("ann", canceled_state("eve"))
+
+  // Only the latest one counts.
+  (earlier, latest) = each(("ann", "eve"), ("eve", "ann"))
+  var twice = canceled_state(earlier)
+  cancel(edit twice, latest, 5)
+  expect may_restore("ann", twice) == (latest == "ann")
+}
+
+test "a book is only restored if it has missed none of its weeks" {
+  (canceled_in, last_chance) = each((5, 9), (9, 9), (10, 13), (13, 13), (14, 14))
+  (person, before) = (each("ann", "eve"), canceled_state("ann", when: canceled_in))
+  expect may_restore(person, before, this_week: last_chance)
+  expect not may_restore(person, before, this_week: last_chance + 1)
 }
 
 test "a week that has begun isn't planned again" {
