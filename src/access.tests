@@ -15,6 +15,7 @@ import ./offers { asking, booked, offered }
 import ./people { invited }
 import ./state
 import ./reset
+import ./restore { cancel, restore }
 import ./time_off { Outcome, off, take_off }
 
 // This fails if an author can see or change what's another's, or use what's only for the editor. It
@@ -87,12 +88,14 @@ test "an author can't tell who has booked, what the book is called, or what its 
 }
 
 // These calls only work with arguments that agree with one another, which the test can't make up.
-// Bo and a visitor go after the owner's book, and then Bo moves, cancels and books around it.
+// Bo and a visitor go after the owner's book, and then Bo moves, cancels, restores and books.
 fn pry_around(bo: TestClient, his: Str, hers: Str, owner: TestClient) {
   later = previewed(owner, hers, asking(40_000, 9, 2))
   pry(bo, hers, later)
   pry(anonymous(), hers, later)
   bo.send(Server.books.cancel(his, Seen.of(moved(bo, his, asking(40_000, 2, 2)))))
+  restore(bo, his)
+  cancel(bo, his)
   _ = booked(bo, "Lamp", asking(40_000, 1, 2))
   use_a_mailed_link(bo)
 }
@@ -110,6 +113,7 @@ fn pry(outsider: TestClient, id: Str, later: Move) {
   replies = [
     outsider.post_call(Server.moves.accept(id, Seen.of(later))),
     outsider.post_call(Server.books.cancel(id, dates)),
+    outsider.post_call(Server.books.restore(id, dates)),
     outsider.post_call(Server.offers.book(dates, Details { title: "Salt", note: "A saga" })),
     outsider.post_call(Server.calendar.author_email(id)),
     outsider.post_call(Server.capacity.fill(week(1), week(9), 0, false)),
@@ -160,6 +164,8 @@ fn pry_with_own_dates(bo: TestClient, his: Str) {
   pry(bo, "nothing", around)
   pry(anonymous(), his, around)
   bo.send(Server.books.cancel(his, Seen.of(moved(bo, his, around.to.request))))
+  restore(bo, his)
+  cancel(bo, his)
   _ = booked(bo, "Lamp", asking(40_000, 5, 2))
   use_a_mailed_link(bo)
 }
@@ -208,7 +214,9 @@ fn set_up_users(name: Str) -> Customer {
   id = booked(author, state.Title.of("The {name} book") else never, asking(1_000, 2, 3))
   _ = moved(author, id, asking(1_000, 3, 3))
   dropped = booked(author, "Dropped", asking(1_000, 2, 3))
-  author.send(Server.books.cancel(dropped, Seen.of(plan_of(author, dropped))))
+  cancel(author, dropped)
+  restore(author, dropped)
+  cancel(author, dropped)
   take_off(editor, off(30, 30))
   Customer {
     people: [author],

@@ -4,13 +4,14 @@ import server/backend { Now, Tx, User }
 import server/private_rows { Private }
 import ../share/plan { Plan }
 import ../share/stage { Stage }
+import ../share/weeks
 import ../share/weeks { Week, week_of }
 import ./access
 import ./access { Action }
 import ./blanks
 import ./history
 import ./ledger
-import ./state { Booking, Manuscript, Note, State, Title }
+import ./state { Booking, Manuscript, Note, State, Title, latest_cancellation }
 
 pub data Details { title: Title, note: Note }
 
@@ -58,7 +59,7 @@ export mutation cancel(user: User, edit db: State, edit tx: Tx, id: Text, seen: 
   claim succeeds
     == ((old db).bookings.row(id) is some(saved)
       and (saved.author_id == user.id or access.is_editor(user))
-      and access.may(user, saved, :cancel, week_of(tx.now))
+      and access.may(user, saved, :cancel, week_of(tx.now), none)
       and saved.plan == seen.value)
   claim if succeeds {
     db.bookings.row(id) is some(saved) and saved.is_canceled and saved.plan == seen.value
@@ -79,8 +80,25 @@ export mutation cancel(user: User, edit db: State, edit tx: Tx, id: Text, seen: 
   history.record(edit db.events, edit tx, id, canceled, :canceled)
 }
 
+// The book gets back just the words that it had, or stays canceled. Nobody is moved to make room.
+export mutation restore(user: User, edit db: State, edit tx: Tx, id: Text, seen: Seen<Plan>) {
+  booking = access.booking(db, user, id)
+  access.permit(user, booking, :restore, week_of(tx.now), cancellation: latest_cancellation(db.events, id))
+  seen.check_unchanged(booking.plan, "This book's dates have just changed, so it wasn't restored.")
+  if ledger.first_short_week(db.loads, booking.plan) is some(week) {
+    fail calls.invalid(
+      "There's no longer room for this book in {weeks.describe(week)}, so it wasn't restored."
+    )
+  }
+
+  restored = Booking { ..booking, is_canceled: false }
+  ledger.replace(edit db, id, restored)
+  history.record(edit db.events, edit tx, id, restored, :restored)
+}
+
 pub fn shown(db: State, user: User, id: Str, this_week: Week) -> Book {
   booking = access.booking(db, user, id)
+  cancellation = if booking.is_canceled { latest_cancellation(db.events, id) } else { none }
   Book {
     id,
     details: details_of(db, user, id),
@@ -88,7 +106,7 @@ pub fn shown(db: State, user: User, id: Str, this_week: Week) -> Book {
     plan: booking.plan,
     stage: booking.stage(this_week),
     this_week,
-    allowed: access.allowed(user, booking, this_week),
+    allowed: access.allowed(user, booking, this_week, cancellation),
   }
 }
 

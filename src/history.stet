@@ -1,4 +1,4 @@
-// The record of who booked, moved or canceled each book, and when.
+// The record of who booked, moved, canceled or restored each book, and when.
 import server/backend { Staff, Tx, User }
 import ../share/weeks { Week }
 import ./access

@@ -33,6 +33,18 @@ pub fn room(loads: Loads, this_week: Week, freeing: Booking? = none) -> Room {
   Room { start, by_week }
 }
 
+// The first week that has too little to spare for `plan`. Unlike `room`, this counts the weeks that
+// have begun, since a book that's restored takes back its words in those too.
+pub fn first_short_week(loads: Loads, plan: Plan) -> Week? {
+  claim (result is none) == every week: Week { plan.words_in(week) <= load_in(loads, week).spare() }
+
+  for week in plan.first.start..=plan.second.end() {
+    if plan.words_in(week) > load_in(loads, week).spare() { return week }
+  }
+
+  none
+}
+
 pub fn add(edit db: State, id: Str, take booking: Booking) {
   proved require every week: Week { booking.words_in(week) <= db.load(week).spare() }
 

@@ -64,7 +64,7 @@ fn send_to_author(mailer: Mailer, site_url: Href, job: jobs.Job<Text>) {
   if author.disabled { return }
 
   link: Href = "{site_url}/books/{job.value}"
-  text = "Your editor has moved or canceled one of your books. See where it stands:\n\n{link}\n"
+  text = "Your editor has moved, canceled or restored one of your books. See where it stands:\n\n{link}\n"
   send(mailer, job.idempotency_key, author, "Your editor has changed a booking", text)
 }
 
@@ -82,6 +82,7 @@ table what_happened(kind: EventKind) -> Str {
   :booked         => "A book was booked"
   :moved or :slid => "A book was moved"
   :canceled       => "A book was canceled"
+  :restored => "A book was restored"
 }
 
 fn send(mailer: Mailer, idempotency_key: Str, to: Member, subject: Str, text: Str) {

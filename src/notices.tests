@@ -36,7 +36,7 @@ pub fn mail_since(since: Checkpoint) -> List<Text> {
   since.outgoing_calls("MAIL").map(sent => "{sent.text.words().list()[1]}: {sent.body}").sorted()
 }
 
-fn notice(name: Str, verb: Str, id: Str) -> Text {
+pub fn notice(name: Str, verb: Str, id: Str) -> Text {
   "{name}@example.com: A book was {verb}. See where it stands:\n\nhttps://app.example/books/{id}\n"
 }
 

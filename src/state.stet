@@ -55,7 +55,7 @@ pub BookingIndexes is store.Indexes<Text, Booking> {
 pub data Manuscript { title: Title, note: Note }
 
 // A book has slid when it was moved for the editor's time off.
-pub type EventKind = booked | moved | canceled | slid
+pub type EventKind = booked | moved | canceled | slid | restored
 
 // One line of a book's history, with its dates as they were afterward.
 pub data Event {

@@ -41,13 +41,13 @@ fn weeks_of(plan: Plan) -> List<Text> {
   })
 }
 
-type Three { editor: TestClient, salt: Text, tide: Text, moth: Text }
+pub data Three { editor: TestClient, salt: Text, tide: Text, moth: Text }
 
 //     week   1   2   3   4   5      10    11    12      20  21  24
 //     Salt  30  30  30   5                30  17.5
 //     Tide              25  30    27.5
 //     Moth                                              30  10  20
-fn three_books() -> Three {
+pub fn three_books() -> Three {
   Three {
     editor: editor_reading(30_000),
     salt: booked(joined("ann"), "Salt", asking(95_000, 1, 6)),
@@ -56,7 +56,7 @@ fn three_books() -> Three {
   }
 }
 
-fn dates(editor: TestClient, id: Str) -> List<Text> { weeks_of(plan_of(editor, id)) }
+pub fn dates(editor: TestClient, id: Str) -> List<Text> { weeks_of(plan_of(editor, id)) }
 
 test "a preview lists the weeks to be lowered and the books that move, and changes nothing" {
   play(() => {
@@ -418,7 +418,7 @@ test "time off is listed and mailed once for each moved book, whatever the netwo
     expect [copy salt, copy tide, moth].map(id => editor.send(Server.history.of_book(id)).size)
       == [2, 2, 1]
     expect mail_since(since) == [("ann", copy salt), ("bo", tide)].map(((name, id)) => {
-      "{name}@example.com: Your editor has moved or canceled one of your books. See where it stands:\n\nhttps://app.example/books/{id}\n"
+      "{name}@example.com: Your editor has moved, canceled or restored one of your books. See where it stands:\n\nhttps://app.example/books/{id}\n"
     })
 
     shown = signed_in("ann").open_tab("/books/{salt}").screen()

@@ -1,4 +1,4 @@
-// Lists of what has been booked, moved and canceled.
+// Lists of what has been booked, moved, canceled and restored.
 import locale
 import ../../src/history { Change }
 import ./wording
@@ -47,6 +47,7 @@ fn what_happened(change: Change) -> Text {
     :booked => "Booked by {change.by}"
     :moved => "Moved by {change.by}"
     :canceled => "Canceled by {change.by}"
+    :restored => "Restored by {change.by}"
     :slid => "Moved for the editor's time off"
   }
 }

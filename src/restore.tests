@@ -1,0 +1,280 @@
+// Restoring a canceled book. time_off.tests has a table of the three books that these start from.
+import calls { Edit, Seen }
+import tasks
+import server/scenarios { TestClient, anonymous, checkpoint, kill, start, wait }
+import ../share/plan { Words }
+import ./account { joined, signed_in }
+import ./books { Details }
+import ./calendar
+import ./capacity { Entry }
+import ./history
+import ./main { play, week }
+import ./moves { moved, plan_of, previewed }
+import ./notices { mail_since, notice }
+import ./offers { asking, booked, booked_words, offered }
+import ./people { invited }
+import ./time_off { Three, dates, off, outcome_of, take_off, three_books }
+
+with scenarios
+
+pub fn cancel(person: TestClient, id: Str) {
+  person.send(Server.books.cancel(id, Seen.of(plan_of(person, id))))
+}
+
+pub fn restore(person: TestClient, id: Str) {
+  person.send(Server.books.restore(id, Seen.of(plan_of(person, id))))
+}
+
+fn is_offered(person: TestClient, id: Str) -> Bool {
+  person.send(Server.books.one(id)).allowed.has(:restore)
+}
+
+// Returns why a restore is refused, having checked that it changed nothing and mailed nobody.
+fn refusal(person: TestClient, id: Str) -> Text {
+  wait(1m)
+  (editor, since) = (signed_in("editor"), checkpoint())
+  before = (editor.send(Server.books.one(id)), lines(editor, id), booked_words(editor, 30))
+  restore(person, id) catch e {
+    wait(1m)
+    expect before
+      == (editor.send(Server.books.one(id)), lines(editor, id), booked_words(editor, 30))
+    expect mail_since(since).is_empty()
+    return e.message
+  }
+
+  panic("it was restored")
+}
+
+// A book's history, newest first.
+fn lines(person: TestClient, id: Str) -> List<Text> {
+  person.send(Server.history.of_book(id)).map(change => "{change.kind.name} by {change.by}")
+}
+
+test "a restored book has all that it had, is listed and mailed, and survives a restart" {
+  play(() => {
+    (Three { editor, salt, .. }, ann) = (three_books(), signed_in("ann"))
+    noted = Details { title: "Salt", note: "A saga" }
+    _ = ann.send(Server.books.rename(salt, Edit.of(Details { ..noted, note: "" }, noted)))
+    original = ann.send(Server.books.one(salt))
+    cancel(ann, salt)
+    expect booked_words(editor, 4) == [0, 0, 0, 25_000]
+    wait(1m)
+
+    since = checkpoint()
+    restore(ann, salt)
+    wait(1m)
+    kill()
+    start([])
+    wait(1m)
+    expect ann.send(Server.books.one(salt)) == original and original.details == noted
+    expect dates(ann, salt) == ["1: 30000 30000 30000 5000", "11: 30000 17500"]
+    expect booked_words(editor, 4) == [30_000, 30_000, 30_000, 30_000]
+    expect editor.send(Server.calendar.season(0)).books.map(book => copy book.details.title)
+      == ["Salt", "Tide", "Moth"]
+    expect lines(ann, salt) == ["restored by ann", "canceled by ann", "booked by ann"]
+    expect mail_since(since) == [notice("editor", "restored", salt)]
+  })
+}
+
+test "a restored book keeps the share that it was booked with" {
+  play(() => {
+    (Three { editor, moth, .. }, cy) = (three_books(), signed_in("cy"))
+    cancel(cy, moth)
+    _ = editor.send(Server.capacity.set_second_percent(Edit.of(50, 70)))
+    restore(cy, moth)
+    expect dates(cy, moth) == ["20: 30000 10000", "24: 20000"] and plan_of(cy, moth).percent == 50
+  })
+}
+
+test "an author can restore a book unless its latest cancellation was the editor's" {
+  play(() => {
+    (Three { editor, tide, .. }, bo) = (three_books(), signed_in("bo"))
+    cancel(editor, tide)
+    expect not is_offered(bo, tide) and is_offered(editor, tide)
+    expect refusal(bo, tide) == "The editor canceled this book, so only she can restore it."
+
+    since = checkpoint()
+    restore(editor, tide)
+    wait(1m)
+    expect lines(bo, tide)[..2] == ["restored by the editor", "canceled by the editor"]
+    expect mail_since(since) == [
+      "bo@example.com: Your editor has moved, canceled or restored one of your books. See where it stands:\n\nhttps://app.example/books/{tide}\n",
+    ]
+
+    cancel(bo, tide)
+    expect is_offered(bo, tide)
+    restore(bo, tide)
+    cancel(editor, tide)
+    expect refusal(bo, tide).starts_with("The editor canceled")
+  })
+}
+
+test "an editor who canceled her own book can restore it, even once she's an author" {
+  play(() => {
+    (editor, (eve, eve_id)) = (three_books().editor, invited("eve", :editor))
+    fern = booked(eve, "Fern", asking(10_000, 6, 1))
+    cancel(eve, fern)
+    editor.send(Server.people.set_role(eve_id, :author))
+    restore(signed_in("eve"), fern)
+    expect lines(editor, fern)[..2] == ["restored by eve", "canceled by eve"]
+  })
+}
+
+test "a book whose first reading was done comes back to its rewrite, with both lengths" {
+  play(() => {
+    salt = three_books().salt
+    wait(168h * 8)
+    grown = moved(signed_in("ann"), salt, asking(98_000, 1, 6))
+    cancel(signed_in("ann"), salt)
+    wait(168h)
+    ann = signed_in("ann")
+    restore(ann, salt)
+    expect ann.send(Server.books.one(salt)).stage is :rewriting and plan_of(ann, salt) == grown
+    expect dates(ann, salt) == ["1: 30000 30000 30000 5000", "11: 30000 19000"]
+  })
+}
+
+test "it's too late once the second reading's last week is over" {
+  play(() => {
+    (moth, canceled_in) = (three_books().moth, each(0, 24))
+    wait(168h * canceled_in)
+    cancel(signed_in("cy"), moth)
+    expect is_offered(signed_in("cy"), moth)
+    wait(168h * (25 - canceled_in))
+    person = signed_in(each("cy", "editor"))
+    expect not is_offered(person, moth)
+    expect refusal(person, moth)
+      == "The second reading's last week is over, so it's too late to restore this book."
+  })
+}
+
+// Salt is read in weeks 1 to 4, 11 and 12.
+test "a book isn't put back in a week that began while it was canceled" {
+  play(() => {
+    salt = three_books().salt
+    (canceled_in, last_chance) = each((0, 0), (2, 2), (4, 10), (11, 11))
+    wait(168h * canceled_in)
+    cancel(signed_in("ann"), salt)
+    wait(168h * (last_chance - canceled_in))
+    restore(signed_in("ann"), salt)
+    cancel(signed_in("ann"), salt)
+
+    wait(168h)
+    person = signed_in(each("ann", "editor"))
+    expect not is_offered(person, salt)
+    expect refusal(person, salt).starts_with("One of its reading weeks began while")
+  })
+}
+
+test "another's book can't be restored, nor one that isn't canceled" {
+  play(() => {
+    Three { editor, salt, moth, .. } = three_books()
+    cancel(signed_in("ann"), salt)
+    (bo, shown) = (signed_in("bo"), Seen.of(plan_of(editor, salt)))
+    expect bo.send(Server.books.restore(each(salt, "nothing"), shown)) fails e
+      and e.kind is :not_found
+      and e.message == "We can't find that book."
+    expect anonymous().send(Server.books.restore(salt, shown)) fails e and e.kind is :signed_out
+    expect refusal(signed_in("cy"), moth) == "This book isn't canceled."
+  })
+}
+
+test "a book isn't restored from a screen that shows other dates" {
+  play(() => {
+    (Three { editor, moth, .. }, cy) = (three_books(), signed_in("cy"))
+    stale = Seen.of(plan_of(editor, moth))
+    _ = moved(cy, moth, asking(40_000, 21, 2))
+    cancel(cy, moth)
+    expect editor.send(Server.books.restore(moth, stale)) fails e and e.code == "changed_elsewhere"
+  })
+}
+
+test "a restored book slides for time off like any other" {
+  play(() => {
+    (Three { editor, salt, tide, .. }, ann) = (three_books(), signed_in("ann"))
+    cancel(ann, salt)
+    stale = Seen.of(outcome_of(editor, off(2, 3)))
+    restore(ann, salt)
+    expect editor.send(Server.time_off.accept(stale)) fails e and e.code == "changed_elsewhere"
+    take_off(editor, off(2, 3))
+    expect dates(editor, salt) == ["1: 30000 0 0 30000 30000 5000", "13: 30000 17500"]
+    expect dates(editor, tide) == ["6: 25000 30000", "12: 27500"]
+  })
+}
+
+// ## When its room has gone
+
+fn no_room(monday: Str) -> Text {
+  "There's no longer room for this book in the week of {monday}, 2027, so it wasn't restored."
+}
+
+test "a book whose room has been booked stays canceled until there's room again" {
+  play(() => {
+    (Three { editor, salt, .. }, ann, cy) = (three_books(), signed_in("ann"), signed_in("cy"))
+    cancel(ann, salt)
+
+    // Fern's second reading leaves week 12 one word short.
+    fern = booked(cy, "Fern", asking(25_002, 7, 4))
+    expect refusal(signed_in(each("ann", "editor")), salt) == no_room("May 24")
+    _ = moved(cy, fern, asking(25_000, 7, 4))
+    restore(ann, salt)
+    expect dates(cy, fern) == ["7: 25000", "12: 12500"] and booked_words(editor, 12)[11] == 30_000
+  })
+}
+
+test "a book stays canceled if one of its weeks has been lowered, left blank or taken off" {
+  play(() => {
+    (Three { editor, salt, .. }, ann) = (three_books(), signed_in("ann"))
+    cancel(ann, salt)
+    words: Words? = each(some(29_999), none)
+    _ = editor.send(
+      Server.capacity.set_week(week(3), Edit.of(Entry { words: 30_000 }, Entry { words }))
+    )
+    expect refusal(ann, salt) == no_room("March 22")
+    take_off(editor, off(2, 2))
+    expect refusal(ann, salt) == no_room("March 15")
+  })
+}
+
+test "a week that's over has to have room too" {
+  play(() => {
+    salt = three_books().salt
+    wait(168h * 4)
+    cancel(signed_in("ann"), salt)
+    _ = signed_in("editor").send(Server.capacity.fill(week(4), week(4), 25_000, false))
+    wait(168h)
+    expect refusal(signed_in("ann"), salt) == no_room("March 29")
+  })
+}
+
+test "if two restores and a booking race for the same room, just one of them is saved" {
+  play(() => {
+    (Three { editor, salt, .. }, ann, cy) = (three_books(), signed_in("ann"), signed_in("cy"))
+    cancel(ann, salt)
+    restoring = Server.books.restore(salt, Seen.of(plan_of(ann, salt)))
+    fern = Seen.of(offered(cy, asking(10_000, 1, 1)))
+    simulate(only: [], () => {
+      won = tasks.map_index(3, i => match i {
+        0 => cy.post_call(Server.offers.book(fern, Details { title: "Fern", note: "" })).status()
+        1 => ann.post_call(restoring).status()
+        else => editor.post_call(restoring).status()
+      })
+
+      expect won.count(status => status == 200) == 1 and won.all(status => status < 500)
+      expect booked_words(editor, 1) == [if won[0] == 200 { 10_000 } else { 30_000 }]
+      expect lines(ann, salt).size == if won[0] == 200 { 2 } else { 3 }
+    })
+  })
+}
+
+test "whatever fails, the book, its weeks and its history come back together or not at all" {
+  play(() => {
+    (Three { editor, salt, .. }, ann) = (three_books(), signed_in("ann"))
+    cancel(ann, salt)
+    shown = Seen.of(plan_of(ann, salt))
+    simulate(() => { _ = ann.post_call(Server.books.restore(salt, shown)) })
+    is_back = ann.send(Server.books.one(salt)).stage is :waiting
+    expect booked_words(editor, 1) == [if is_back { 30_000 } else { 0 }]
+    expect lines(ann, salt).size == if is_back { 3 } else { 2 }
+  })
+}
