@@ -29,7 +29,7 @@ h2 { font-family: var(--font-heading); font-size: 1.3rem }
 }
 
 .next-step { display: flex; flex-wrap: wrap; align-items: center; gap: .25rem .6rem }
-.canceled > :not(.next-step) { filter: grayscale(1); opacity: .7 }
+.canceled > :not(.next-step, .restore) { filter: grayscale(1); opacity: .7 }
 .note { max-width: 40rem; white-space: pre-wrap; overflow-wrap: anywhere }
 
 /* The foot of a card, where its dates are accepted. */

@@ -23,6 +23,7 @@ pub data Book {
   stage: Stage,
   this_week: Week,
   allowed: List<Action>,
+  why_not_restorable: Text?,  // only for a canceled book
 }
 
 // The user's own books, with the one that starts soonest first.
@@ -83,7 +84,13 @@ export mutation cancel(user: User, edit db: State, edit tx: Tx, id: Text, seen: 
 // The book gets back just the words that it had, or stays canceled. Nobody is moved to make room.
 export mutation restore(user: User, edit db: State, edit tx: Tx, id: Text, seen: Seen<Plan>) {
   booking = access.booking(db, user, id)
-  access.permit(user, booking, :restore, week_of(tx.now), cancellation: latest_cancellation(db.events, id))
+  access.permit(
+    user,
+    booking,
+    :restore,
+    week_of(tx.now),
+    cancellation: latest_cancellation(db.events, id),
+  )
   seen.check_unchanged(booking.plan, "This book's dates have just changed, so it wasn't restored.")
   if ledger.first_short_week(db.loads, booking.plan) is some(week) {
     fail calls.invalid(
@@ -107,6 +114,11 @@ pub fn shown(db: State, user: User, id: Str, this_week: Week) -> Book {
     stage: booking.stage(this_week),
     this_week,
     allowed: access.allowed(user, booking, this_week, cancellation),
+    why_not_restorable: if booking.is_canceled {
+      access.refusal(user, booking, :restore, this_week, cancellation).map(reason => Text(reason))
+    } else {
+      none
+    },
   }
 }
 

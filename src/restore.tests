@@ -1,15 +1,16 @@
 // Restoring a canceled book. time_off.tests has a table of the three books that these start from.
 import calls { Edit, Seen }
 import tasks
+import test_tabs { css }
 import server/scenarios { TestClient, anonymous, checkpoint, kill, start, wait }
 import ../share/plan { Words }
-import ./account { joined, signed_in }
-import ./books { Details }
+import ./account { signed_in }
+import ./books { Details, bar_labels }
 import ./calendar
 import ./capacity { Entry }
 import ./history
 import ./main { play, week }
-import ./moves { moved, plan_of, previewed }
+import ./moves { moved, plan_of, wait_until_just_before }
 import ./notices { mail_since, notice }
 import ./offers { asking, booked, booked_words, offered }
 import ./people { invited }
@@ -276,5 +277,125 @@ test "whatever fails, the book, its weeks and its history come back together or 
     is_back = ann.send(Server.books.one(salt)).stage is :waiting
     expect booked_words(editor, 1) == [if is_back { 30_000 } else { 0 }]
     expect lines(ann, salt).size == if is_back { 3 } else { 2 }
+  })
+}
+
+// ## Through the page
+
+const button = "Restore this booking"
+
+test "an author cancels a book and restores it, twice, and it's back on every screen"
+    with test_tabs {
+  play(() => {
+    (Three { editor, salt, .. }, ann) = (three_books(), signed_in("ann"))
+    (tab, calendar) = (ann.open_tab("/books/{salt}"), editor.open_tab("/calendar"))
+    (card, timeline) = (tab.texts(css(".card")), bar_labels(calendar, ".season > :nth-child(3)"))
+    for _ in 0..2 {
+      expect not tab.is_visible(button)
+      tab.click("More")
+      tab.click("Cancel this booking…")
+      expect tab.is_visible("Its weeks go to whoever books them next.")
+      tab.click("Cancel the booking")
+      wait(5s)
+      expect not calendar.has_text(css(".season"), "Salt")
+
+      tab.click(button)
+      wait(5s)
+      expect tab.texts(css(".card")) == card and tab.is_visible("Preview later dates for Salt")
+      expect bar_labels(calendar, ".season > :nth-child(3)") == timeline
+    }
+
+    expect timeline[0] == "First reading: Mar 8 – Apr 4, 2027"
+    expect tab.texts(css("#history li"))[2..] == [
+      "Restored by ann Ready Mar 8, 2027, done by May 30, 2027 Mar 1, 2027",
+      "Canceled by ann Mar 1, 2027",
+      "Booked by ann Ready Mar 8, 2027, done by May 30, 2027 Mar 1, 2027",
+    ]
+
+    expect calendar.texts(css("#latest li"))[0] == "Salt Restored by ann Mar 1"
+    tab.click("Your books")
+    expect tab.texts(css("article h2")) == ["Salt"] and not tab.is_visible("Earlier books")
+  })
+}
+
+test "only the editor has the button for her own cancellation, and nobody once it's too late"
+    with test_tabs {
+  play(() => {
+    Three { editor, tide, moth, .. } = three_books()
+    cancel(editor, tide)
+    (his, hers) = (signed_in("bo").open_tab("/books/{tide}"), editor.open_tab("/books/{tide}"))
+    expect not his.is_visible(button)
+    expect his.is_visible("The editor canceled this book, so only she can restore it.")
+    hers.click(button)
+    wait(5s)
+    expect his.texts(css("#history li"))[0].starts_with("Restored by the editor")
+    expect his.count(css(".restore")) == 0
+    his.close()
+    hers.close()
+
+    cancel(signed_in("cy"), moth)
+    wait(168h * 25)
+    late = signed_in(each("cy", "editor")).open_tab("/books/{moth}")
+    expect not late.is_visible(button) and late.has_text(css(".card"), "too late to restore")
+  })
+}
+
+test "a restored book's page shows both of its lengths" with test_tabs {
+  play(() => {
+    salt = three_books().salt
+    wait(168h * 8)
+    _ = moved(signed_in("ann"), salt, asking(98_000, 1, 6))
+    cancel(signed_in("ann"), salt)
+    wait(168h)
+    tab = signed_in("ann").open_tab("/books/{salt}")
+    tab.click(button)
+    expect tab.texts(css(".badge")) == ["Rewriting"]
+    expect tab.is_visible("by ann · 95,000 words, rewritten to 98,000")
+  })
+}
+
+test "the page says why there's no room, and not who has it" with test_tabs {
+  play(() => {
+    (salt, ann) = (three_books().salt, signed_in("ann"))
+    cancel(ann, salt)
+    tab = ann.open_tab("/books/{salt}")
+    fern = booked(signed_in("cy"), "Fern", asking(10_000, 2, 4))
+    tab.click(button)
+    expect tab.is_visible(no_room("March 15")) and tab.texts(css(".badge")) == ["Canceled"]
+    expect not tab.screen().contains("Fern")
+
+    cancel(signed_in("cy"), fern)
+    tab.click(button)
+    expect tab.texts(css(".badge")) == ["Booked"] and not tab.is_visible(no_room("March 15"))
+  })
+}
+
+test "the page says why if the book's week began while it was open" with test_tabs {
+  play(() => {
+    salt = three_books().salt
+    cancel(signed_in("ann"), salt)
+    wait_until_just_before(1)
+    tab = signed_in("ann").open_tab("/books/{salt}")
+    wait(2m - 1s)
+    tab.set_network(:late_request(5s))
+    tab.click(button)
+    wait(30s)
+    expect tab.has_text(css(".card"), "One of its reading weeks began while")
+    expect tab.texts(css(".badge")) == ["Canceled"]
+  })
+}
+
+test "a restore is listed and mailed once, whatever the network does" with test_tabs {
+  play(() => {
+    (salt, ann) = (three_books().salt, signed_in("ann"))
+    cancel(ann, salt)
+    wait(1m)
+    (tab, since) = (ann.open_tab("/books/{salt}"), checkpoint())
+    tab.set_network(each(:lost_request(1), :lost_reply(1), :repeat(5s)))
+    tab.click(button)
+    wait(2m)
+    expect tab.texts(css(".badge")) == ["Booked"] and not tab.screen().contains("isn't canceled")
+    expect lines(ann, salt) == ["restored by ann", "canceled by ann", "booked by ann"]
+    expect mail_since(since) == [notice("editor", "restored", salt)]
   })
 }

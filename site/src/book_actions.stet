@@ -1,4 +1,4 @@
-// The less common things to do with a book: downloading its dates, renaming it and canceling it.
+// The less common things to do with a book: downloading its dates, and renaming, canceling or restoring it.
 import browser
 import calls
 import editing { Draft }
@@ -19,7 +19,7 @@ pub view BookMenu(book: Book) {
 
     is_sure = await dialog.confirm(
       "Cancel both readings of {book.details.title}?",
-      detail: "Its weeks go to whoever books them next, and this can't be undone.",
+      detail: "Its weeks go to whoever books them next.",
       accept: "Cancel the booking",
       decline: "Keep it",
       is_destructive: true,
@@ -52,6 +52,20 @@ pub view BookMenu(book: Book) {
   if @is_editing {
     <DetailsEditor book={book} on.close={@is_editing = false}/>
   }
+}
+
+pub view RestoreButton(book: Book) {
+  live decision = calls.deciding_on(book.plan)
+
+  <form
+    class="restore"
+    on.submit={
+      await Server.books.restore(book.id, @decision.seen)
+      toasts.show("The booking is restored.", kind: :success)
+    }
+  >
+    <div><button><Icon name={icons.undo_2}/>"Restore this booking"</button></div>
+  </form>
 }
 
 view DetailsEditor(book: Book, on.close) {

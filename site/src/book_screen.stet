@@ -5,7 +5,7 @@ import ../../src/account
 import ../../src/books { Book }
 import ../../src/calendar
 import ../../src/history
-import ./book_actions { BookMenu }
+import ./book_actions { BookMenu, RestoreButton }
 import ./changes { BookHistory }
 import ./layout { Shell }
 import ./phases { Phases }
@@ -34,6 +34,8 @@ view BookScreen(id: Text) at "/books/{id}" in Shell {
     </header>
     <div class="card stack" class.canceled={@book.stage is :canceled}>
       <NextStep book={@book}/>
+      if @book.allowed.has(:restore) { <RestoreButton book={@book}/> }
+      if @book.why_not_restorable is some(reason) { <p class="restore muted">{reason}</p> }
       if @book.allowed.has(:resize_draft) {
         <p class="muted">
           "Has the rewrite changed the book's length? You can "
