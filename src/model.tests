@@ -24,6 +24,8 @@ data Novel {
   first: List<Int>,
   second: List<Int>,
   is_canceled: Bool = false,
+  canceled_by: Person = :editor,
+  canceled_in: Int = 0,
 }
 
 data Model { today: Int = 0, percent: Int = 50, capacity: List<Int>, novels: List<Novel> = [] }
@@ -92,6 +94,16 @@ fn Model.may_cancel(self, person: Person, at: Int) -> Bool {
     and novel.second.any(when => when >= @today)
 }
 
+fn Model.may_restore(self, person: Person, at: Int) -> Bool {
+  novel = @novels[at]
+  pages = novel.first + novel.second
+  (person == :editor or (person == novel.author and novel.canceled_by != :editor))
+    and novel.is_canceled
+    and novel.second.any(when => when >= @today)
+    and pages.all(when => when <= novel.canceled_in or when > @today)
+    and pages.all(when => @booked(when) + pages.count(it => it == when) <= @capacity[when])
+}
+
 fn Model.time_off(self, from: Int, through: Int, pages: Int) -> Model? {
   if from < @today { return none }
   var after = copy self
@@ -122,6 +134,7 @@ type Step =
   | book(Person, size: Few, ready_in: Few, rewrite: Few)
   | move(Person, which: Few, size: Few?, delay: Shift, extension: Shift)
   | cancel(Person, which: Few)
+  | restore(Person, which: Few)
   | fill(from: Few, span: Few, size: Few)
   | time_off(from_now: Shift, span: Few, size: Few)
   | set_share(Few)
@@ -163,7 +176,20 @@ fn Run.cancel(edit self, person: Person, at: Int) {
   shown = @editor().send(Server.books.one(@ids[at])).plan
   reply = @people[Int(person)].post_call(Server.books.cancel(@ids[at], Seen.of(shown)))
   expect_accepted(reply, @model.may_cancel(person, at))
-  if reply.status() == 200 { @model.novels[at].is_canceled = true }
+  if reply.status() != 200 { return }
+  @model.novels[at] = Novel {
+    ..@model.novels[at],
+    is_canceled: true,
+    canceled_by: person,
+    canceled_in: @model.today,
+  }
+}
+
+fn Run.restore(edit self, person: Person, at: Int) {
+  shown = @editor().send(Server.books.one(@ids[at])).plan
+  reply = @people[Int(person)].post_call(Server.books.restore(@ids[at], Seen.of(shown)))
+  expect_accepted(reply, @model.may_restore(person, at))
+  if reply.status() == 200 { @model.novels[at].is_canceled = false }
 }
 
 fn Run.fill(edit self, from: Int, through: Int, pages: Int) {
@@ -209,6 +235,7 @@ fn Run.take_step(edit self, step: Step) {
       })
     }
     :cancel(person, which) => @cancel(person, which % @ids.size)
+    :restore(person, which) => @restore(person, which % @ids.size)
     :fill(from, span, size) => @fill(from * 3, from * 3 + span * 3, size * 10)
     :time_off(from_now, span, size) =>
       @time_off(@model.today + from_now, @model.today + from_now + span, size * 5)
@@ -309,6 +336,24 @@ test "it agrees on time off in each week, and on the changes that follow it" wit
       :time_off(0, 3, 1),
       :move(:editor, 0, none, 3, 0),
       :cancel(:bo, 1),
+    ]
+  )
+}
+
+test "it agrees on restoring a book that was canceled in each week, whatever came between"
+    with scenarios {
+  set_time_limit(5m)
+  between =
+    each(Step.pass_weeks(0), Step.pass_weeks(1), Step.book(:bo, 1, 1, 0), Step.time_off(0, 1, 1))
+  run_steps(
+    List.filled(each(0..7), Step.pass_weeks(0)) + [
+      :cancel(each(Person.ann, Person.editor), 0),
+      between,
+      :restore(:bo, 0),
+      :restore(:ann, 0),
+      :restore(:editor, 0),
+      :time_off(0, 1, 1),
+      :move(:ann, 0, none, 0, 1),
     ]
   )
 }
