@@ -10,8 +10,10 @@ import ./books { Details }
 import ./main { play, week }
 import ./moves { moved }
 import ./offers { asking }
-import ./time_off { off, take_off }
+import ./restore { restore }
+import ./time_off { dates, off, take_off }
 import ./history
+import ./calendar
 
 with scenarios
 
@@ -70,5 +72,30 @@ test "an invisible title or name can be replaced, or left while the note is chan
     expect bo.send(Server.books.rename(book.id, Edit.of(book.details, noted))) == noted
     expect bo.send(Server.books.rename(book.id, Edit.of(noted, named))) == named
     expect bo.send(Server.account.rename(Edit.of("\u{200e}", "Bo"))) == "Bo"
+  })
+}
+
+// ## Earlier cancellations
+// The last release that couldn't restore saved this store, with the three books of time_off.tests.
+// In week 0, Bo canceled Tide and the editor canceled Moth. In week 4, Ann canceled Salt.
+
+const canceled_start: [u8] = embed "../test/old_store/canceled/state.0"
+const canceled_log: [u8] = embed "../test/old_store/canceled/state.1"
+
+test "a book that was canceled earlier is restored by the same rules" {
+  play(files: [("data/state.0", canceled_start), ("data/state.1", canceled_log)], () => {
+    wait(168h * 6)
+    (editor, ann, bo, cy) =
+      (signed_in("editor"), signed_in("ann"), signed_in("bo"), signed_in("cy"))
+    [salt, tide, moth] = [copy ann, copy bo, copy cy].map(
+      author => copy author.send(Server.books.mine())[0].id
+    ) else panic("there are three")
+    restore(ann, salt)
+    expect restore(bo, tide) fails e and e.message.starts_with("One of its reading weeks began")
+    expect restore(cy, moth) fails e and e.message.starts_with("The editor canceled this book")
+    restore(editor, moth)
+    expect editor.send(Server.calendar.desk()).books.map(book => copy book.id)
+      == [copy salt, copy moth]
+    expect dates(ann, salt) == ["1: 30000 30000 30000 5000", "11: 30000 17500"]
   })
 }

@@ -1,6 +1,6 @@
 #!/usr/bin/env python3
 # Fills two years of the built server's calendar with the smallest books there can be, and then
-# takes a week off that moves them all.
+# takes a week off that moves them all. Some of them are then canceled and restored.
 import concurrent.futures, http.client, json, os, re, subprocess, threading, time, uuid
 
 PORT = int(os.environ["PORT"])
@@ -83,6 +83,12 @@ def play():
     timed(editor, "time_off/accept", seen=outcome)
     for book in [outcome["books"][0], outcome["books"][-1]]:
         assert call(author, "books/one", id=book["id"])["plan"] == book["to"]
+
+    some = outcome["books"][::50]
+    for export in ["books/cancel", "books/restore"]:
+        for book in some[:-1]:
+            call(author, export, id=book["id"], seen=book["to"])
+        timed(author, export, id=some[-1]["id"], seen=some[-1]["to"])
     assert sum(week["booked"] for week in call(editor, "capacity/coming_weeks")) == count * 1100
 
 
