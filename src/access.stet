@@ -4,7 +4,6 @@ import calls
 import server/backend { Staff, User }
 import server/members { Members }
 import server/private_rows { Private }
-import ../share/plan { Plan }
 import ../share/stage { Stage }
 import ../share/weeks { Week, week_of }
 import ./roles
@@ -59,18 +58,11 @@ pub fn manuscript(db: State, user: User, id: Str) -> Manuscript {
 
 fn no_such_book() -> calls.CallError { calls.not_found("We can't find that book.") }
 
-pub type Action = delay_manuscript | extend_rewrite | resize_draft | cancel | restore | rename
+pub type Action = delay_manuscript | extend_rewrite | resize_draft | cancel | rename
 
 // What NOTES.md lets someone do with a book that they may see. It goes by the dates and not by
-// stages, so that a slip in `timing_rules` or in `stage_of` would show. Restoring also takes the
-// book's latest cancellation, and is refused without one.
-pub spec fn may(
-  user: User,
-  booking: Booking,
-  action: Action,
-  this_week: Week,
-  cancellation: Event?,
-) -> Bool {
+// stages, so that a slip in `timing_rules` or in `stage_of` would show.
+pub spec fn may(user: User, booking: Booking, action: Action, this_week: Week) -> Bool {
   (plan, by_editor) = (booking.plan, user.role >= roles.Role.editor.rank())
   match action {
     :delay_manuscript => not booking.is_canceled and (by_editor or this_week < plan.first.start)
@@ -79,84 +71,35 @@ pub spec fn may(
       and this_week > plan.first.end()
       and (if by_editor { this_week <= plan.second.end() } else { this_week < plan.second.start })
     :cancel => not booking.is_canceled and this_week <= plan.second.end()
-    :restore => booking.is_canceled
-      and this_week <= plan.second.end()
-      and cancellation is some(event)
-      and (by_editor or not event.by_editor)
-      and every week: Week {
-        if week_of(event.at) < week <= this_week { plan.words_in(week) == 0 }
-      }
     :rename => booking.author_id == user.id
   }
 }
 
 // For a booking that `user` may see. The page is sent these answers, so it only offers what the
 // server would allow.
-pub fn allowed(
-  user: User,
-  booking: Booking,
-  this_week: Week,
-  cancellation: Event?,
-) -> List<Action> {
-  claim every action: Action {
-    result.has(action) == may(user, booking, action, this_week, cancellation)
-  }
+pub fn allowed(user: User, booking: Booking, this_week: Week) -> List<Action> {
+  claim every action: Action { result.has(action) == may(user, booking, action, this_week) }
 
-  Action.all.filter(action => refusal(user, booking, action, this_week, cancellation) is none)
+  Action.all.filter(action => refusal(user, booking, action, this_week) is none)
 }
 
-pub fn permit(
-  user: User,
-  booking: Booking,
-  action: Action,
-  this_week: Week,
-  cancellation: Event? = none,
-) {
-  claim succeeds == may(user, booking, action, this_week, cancellation)
+pub fn permit(user: User, booking: Booking, action: Action, this_week: Week) {
+  claim succeeds == may(user, booking, action, this_week)
 
-  if refusal(user, booking, action, this_week, cancellation) is some(reason) {
-    fail calls.forbidden(reason)
-  }
+  if refusal(user, booking, action, this_week) is some(reason) { fail calls.forbidden(reason) }
 }
 
-pub fn refusal(
-  user: User,
-  booking: Booking,
-  action: Action,
-  this_week: Week,
-  cancellation: Event?,
-) -> Str? {
+fn refusal(user: User, booking: Booking, action: Action, this_week: Week) -> Str? {
   if action is :rename and booking.author_id != user.id {
     return "Only its author can change a book's title or note."
-  }
-
-  if action is :restore and booking.is_canceled and cancellation is some(event) {
-    return restore_refusal(booking.plan, event, this_week, is_editor(user))
   }
 
   timing_rules(action, booking.stage(this_week), is_editor(user))
 }
 
-fn restore_refusal(plan: Plan, cancellation: Event, this_week: Week, by_editor: Bool) -> Str? {
-  if this_week > plan.second.end() {
-    return "The second reading's last week is over, so it's too late to restore this book."
-  }
-
-  if plan.has_words_between(week_of(cancellation.at), this_week) {
-    return "One of its reading weeks began while this book was canceled, so it's too late to restore it."
-  }
-
-  if cancellation.by_editor and not by_editor {
-    return "The editor canceled this book, so only she can restore it."
-  }
-
-  none
-}
-
 // The first row that matches wins.
 table timing_rules(action: Action, stage: Stage, by_editor: Bool) -> Str? {
   :rename           | _                            | _    => none
-  :restore          | _                            | _    => "This book isn't canceled."
   _                 | :canceled                    | _    => "This book has been canceled."
   :cancel           | :finished                    | _    => "Both readings are over, so there's nothing to cancel."
   :cancel           | _                            | _    => none
@@ -168,4 +111,28 @@ table timing_rules(action: Action, stage: Stage, by_editor: Bool) -> Str? {
   :extend_rewrite   | :first_reading or :rewriting | _    => none
   :resize_draft     | :rewriting                   | _    => none
   _                 | _                            | _    => "The second reading has begun, so only the editor can move it."
+}
+
+// Restoring goes by the history too, which only a book's own page reads, so it isn't an Action.
+// `cancellation` is the book's latest. This leaves out whether there's room.
+pub fn restore_refusal(
+  user: User,
+  booking: Booking,
+  cancellation: Event?,
+  this_week: Week,
+) -> Str? {
+  (true, some(event)) = (booking.is_canceled, cancellation) else return "This book isn't canceled."
+  if this_week > booking.plan.second.end() {
+    return "The second reading's last week is over, so it's too late to restore this book."
+  }
+
+  if booking.plan.has_words_between(week_of(event.at), this_week) {
+    return "One of its reading weeks began while this book was canceled, so it's too late to restore it."
+  }
+
+  if event.by_editor and not is_editor(user) {
+    return "The editor canceled this book, so only she can restore it."
+  }
+
+  none
 }

@@ -23,7 +23,6 @@ pub data Book {
   stage: Stage,
   this_week: Week,
   allowed: List<Action>,
-  why_not_restorable: Text?,  // only for a canceled book
 }
 
 // The user's own books, with the one that starts soonest first.
@@ -60,7 +59,7 @@ export mutation cancel(user: User, edit db: State, edit tx: Tx, id: Text, seen: 
   claim succeeds
     == ((old db).bookings.row(id) is some(saved)
       and (saved.author_id == user.id or access.is_editor(user))
-      and access.may(user, saved, :cancel, week_of(tx.now), none)
+      and access.may(user, saved, :cancel, week_of(tx.now))
       and saved.plan == seen.value)
   claim if succeeds {
     db.bookings.row(id) is some(saved) and saved.is_canceled and saved.plan == seen.value
@@ -81,16 +80,26 @@ export mutation cancel(user: User, edit db: State, edit tx: Tx, id: Text, seen: 
   history.record(edit db.events, edit tx, id, canceled, :canceled)
 }
 
+pub type RestoreOffer = not_canceled | offered | refused(Text)
+
+// A book is offered even if its room has gone, since that can come back.
+export query restore_offer(user: User, db: State, now: Now, id: Text) -> RestoreOffer {
+  booking = access.booking(db, user, id)
+  if not booking.is_canceled { return :not_canceled }
+  match access.restore_refusal(user, booking, latest_cancellation(db.events, id), week_of(now)) {
+    some(reason) => :refused(reason)
+    none => :offered
+  }
+}
+
 // The book gets back just the words that it had, or stays canceled. Nobody is moved to make room.
 export mutation restore(user: User, edit db: State, edit tx: Tx, id: Text, seen: Seen<Plan>) {
   booking = access.booking(db, user, id)
-  access.permit(
-    user,
-    booking,
-    :restore,
-    week_of(tx.now),
-    cancellation: latest_cancellation(db.events, id),
-  )
+  if access.restore_refusal(user, booking, latest_cancellation(db.events, id), week_of(tx.now))
+      is some(reason) {
+    fail calls.forbidden(reason)
+  }
+
   seen.check_unchanged(booking.plan, "This book's dates have just changed, so it wasn't restored.")
   if ledger.first_short_week(db.loads, booking.plan) is some(week) {
     fail calls.invalid(
@@ -105,7 +114,6 @@ export mutation restore(user: User, edit db: State, edit tx: Tx, id: Text, seen:
 
 pub fn shown(db: State, user: User, id: Str, this_week: Week) -> Book {
   booking = access.booking(db, user, id)
-  cancellation = if booking.is_canceled { latest_cancellation(db.events, id) } else { none }
   Book {
     id,
     details: details_of(db, user, id),
@@ -113,12 +121,7 @@ pub fn shown(db: State, user: User, id: Str, this_week: Week) -> Book {
     plan: booking.plan,
     stage: booking.stage(this_week),
     this_week,
-    allowed: access.allowed(user, booking, this_week, cancellation),
-    why_not_restorable: if booking.is_canceled {
-      access.refusal(user, booking, :restore, this_week, cancellation).map(reason => Text(reason))
-    } else {
-      none
-    },
+    allowed: access.allowed(user, booking, this_week),
   }
 }
 

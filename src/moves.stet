@@ -30,7 +30,7 @@ spec fn could_move(db: State, user: User, booking: Booking, to: Plan, this_week:
     :delay_manuscript
   }
 
-  access.may(user, booking, action, this_week, none)
+  access.may(user, booking, action, this_week)
     and (if action is :delay_manuscript {
       to.rewritten_words is none
     } else {

@@ -82,7 +82,7 @@ table what_happened(kind: EventKind) -> Str {
   :booked         => "A book was booked"
   :moved or :slid => "A book was moved"
   :canceled       => "A book was canceled"
-  :restored => "A book was restored"
+  :restored       => "A book was restored"
 }
 
 fn send(mailer: Mailer, idempotency_key: Str, to: Member, subject: Str, text: Str) {

@@ -27,7 +27,7 @@ pub fn restore(person: TestClient, id: Str) {
 }
 
 fn is_offered(person: TestClient, id: Str) -> Bool {
-  person.send(Server.books.one(id)).allowed.has(:restore)
+  person.send(Server.books.restore_offer(id)) is :offered
 }
 
 // Returns why a restore is refused, having checked that it changed nothing and mailed nobody.
@@ -175,6 +175,7 @@ test "another's book can't be restored, nor one that isn't canceled" {
     expect bo.send(Server.books.restore(each(salt, "nothing"), shown)) fails e
       and e.kind is :not_found
       and e.message == "We can't find that book."
+    expect bo.send(Server.books.restore_offer(salt)) fails e and e.kind is :not_found
     expect anonymous().send(Server.books.restore(salt, shown)) fails e and e.kind is :signed_out
     expect refusal(signed_in("cy"), moth) == "This book isn't canceled."
   })

@@ -1,4 +1,5 @@
-// The less common things to do with a book: downloading its dates, and renaming, canceling or restoring it.
+// The less common things to do with a book: downloading its dates, and renaming, canceling or
+// restoring it.
 import browser
 import calls
 import editing { Draft }

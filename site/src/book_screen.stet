@@ -16,6 +16,7 @@ view BookScreen(id: Text) at "/books/{id}" in Shell {
   live me = await Server.account.me()
   live book = await Server.books.one(id)
   live changes = await Server.history.of_book(id)
+  live restoring = await Server.books.restore_offer(id)
 
   <title>{@book.details.title}</title>
   <main class="flow">
@@ -34,8 +35,8 @@ view BookScreen(id: Text) at "/books/{id}" in Shell {
     </header>
     <div class="card stack" class.canceled={@book.stage is :canceled}>
       <NextStep book={@book}/>
-      if @book.allowed.has(:restore) { <RestoreButton book={@book}/> }
-      if @book.why_not_restorable is some(reason) { <p class="restore muted">{reason}</p> }
+      if @restoring is :offered { <RestoreButton book={@book}/> }
+      if @restoring is :refused(reason) { <p class="restore muted">{reason}</p> }
       if @book.allowed.has(:resize_draft) {
         <p class="muted">
           "Has the rewrite changed the book's length? You can "
