@@ -115,12 +115,29 @@ table timing_rules(action: Action, stage: Stage, by_editor: Bool) -> Str? {
 
 // Restoring goes by the history too, which only a book's own page reads, so it isn't an Action.
 // `cancellation` is the book's latest. This leaves out whether there's room.
+pub spec fn may_restore(
+  user: User,
+  booking: Booking,
+  cancellation: Event?,
+  this_week: Week,
+) -> Bool {
+  booking.is_canceled
+    and this_week <= booking.plan.second.end()
+    and cancellation is some(event)
+    and (user.role >= roles.Role.editor.rank() or not event.by_editor)
+    and every week: Week {
+      if week_of(event.at) < week <= this_week { booking.plan.words_in(week) == 0 }
+    }
+}
+
 pub fn restore_refusal(
   user: User,
   booking: Booking,
   cancellation: Event?,
   this_week: Week,
 ) -> Str? {
+  claim (result is none) == may_restore(user, booking, cancellation, this_week)
+
   (true, some(event)) = (booking.is_canceled, cancellation) else return "This book isn't canceled."
   if this_week > booking.plan.second.end() {
     return "The second reading's last week is over, so it's too late to restore this book."

@@ -84,6 +84,11 @@ pub type RestoreOffer = not_canceled | offered | refused(Text)
 
 // A book is offered even if its room has gone, since that can come back.
 export query restore_offer(user: User, db: State, now: Now, id: Text) -> RestoreOffer {
+  claim (succeeds and result is :offered)
+    == (db.bookings.row(id) is some(saved)
+      and (saved.author_id == user.id or access.is_editor(user))
+      and access.may_restore(user, saved, latest_cancellation(db.events, id), week_of(now)))
+
   booking = access.booking(db, user, id)
   if not booking.is_canceled { return :not_canceled }
   match access.restore_refusal(user, booking, latest_cancellation(db.events, id), week_of(now)) {
@@ -94,6 +99,37 @@ export query restore_offer(user: User, db: State, now: Now, id: Text) -> Restore
 
 // The book gets back just the words that it had, or stays canceled. Nobody is moved to make room.
 export mutation restore(user: User, edit db: State, edit tx: Tx, id: Text, seen: Seen<Plan>) {
+  spec cancellation = latest_cancellation((old db).events, id)
+  claim db.bookings.differs_only_at(old db.bookings, id)
+  claim identical(db.manuscripts, old db.manuscripts)
+  claim succeeds
+    == ((old db).bookings.row(id) is some(saved)
+      and (saved.author_id == user.id or access.is_editor(user))
+      and access.may_restore(user, saved, cancellation, week_of(tx.now))
+      and saved.plan == seen.value
+      and every week: Week {
+        (old db).load(week).booked + saved.plan.words_in(week) <= (old db).load(week).capacity
+      })
+
+  claim if succeeds {
+    db.bookings.row(id) is some(saved) and not saved.is_canceled and saved.plan == seen.value
+  }
+
+  // It takes back all of its words and no others, and no week's capacity is raised to fit them.
+  claim if succeeds {
+    every week: Week {
+      db.load(week).booked == (old db).load(week).booked + seen.value.words_in(week)
+        and db.load(week).booked <= (old db).load(week).capacity
+    }
+  }
+
+  // The editor is never handed words for a week that began without them.
+  claim every week: Week {
+    if succeeds and week <= week_of(tx.now) and db.load(week).booked > (old db).load(week).booked {
+      cancellation is some(event) and week <= week_of(event.at)
+    }
+  }
+
   booking = access.booking(db, user, id)
   if access.restore_refusal(user, booking, latest_cancellation(db.events, id), week_of(tx.now))
       is some(reason) {

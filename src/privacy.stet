@@ -53,6 +53,7 @@ pub type Query =
   | me
   | mine
   | book(Text)
+  | restore_offer(Text)
   | history(Text)
   | availability
   | offer(Request)
@@ -73,6 +74,10 @@ pub fn no_query_tells(
     :mine => agree(() => books.mine(viewer, one, now), () => books.mine(viewer, other, now))
     :book(id) =>
       agree(() => books.one(viewer, one, now, id), () => books.one(viewer, other, now, id))
+    :restore_offer(id) => agree(
+      () => books.restore_offer(viewer, one, now, id),
+      () => books.restore_offer(viewer, other, now, id),
+    )
     :history(id) =>
       agree(() => history.of_book(viewer, one, id), () => history.of_book(viewer, other, id))
     :availability => agree(
@@ -158,6 +163,24 @@ pub fn canceling_tells_nothing(
   agree(
     () => books.cancel(caller, edit one.db, edit one.tx, id, seen),
     () => books.cancel(caller, edit other.db, edit other.tx, id, seen),
+  )
+}
+
+pub fn restoring_tells_nothing(
+  edit one: World,
+  edit other: World,
+  caller: User,
+  viewer: User,
+  id: Text,
+  seen: Seen<Plan>,
+) -> ProofOnly<Bool> fails nothing {
+  proved require are_alike(one, other, caller, viewer)
+  claim result
+  claim differ_in_secrets(one.db, other.db, viewer)
+
+  agree(
+    () => books.restore(caller, edit one.db, edit one.tx, id, seen),
+    () => books.restore(caller, edit other.db, edit other.tx, id, seen),
   )
 }
 

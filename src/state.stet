@@ -96,6 +96,8 @@ pub fn State.load(self, week: Week) -> Load { load_in(@loads, week) }
 // Who canceled a book, and when, or none if it isn't canceled. Nothing is listed for a book while
 // it's canceled, so this is the last line of its history.
 pub fn latest_cancellation(events: Events, id: Str) -> Event? {
+  claim if result is some(found) { found.booking_id == id and found.kind is :canceled }
+
   newest = events.all_with_key(it => it.booking, id).reversed().limit(1).values()
   event = try newest.first()
   if event.kind is :canceled { event } else { none }
