@@ -1,0 +1,72 @@
+# Reviews
+
+## January 9, 2027, of commit 8f9da2b
+Two bugs were found, both in what the editor's screens say. Nothing that was tried lost data, gave a
+book wrong dates, overfilled a week or showed one author another's book.
+
+The cases start from the ticket's calendar. Week 0 begins on March 1, 2027, the editor reads 30,000
+words in each of weeks 1 to 30, and the share is 50%. These are booked in week 0, in this order.
+
+| Book | Words | Ready | Rewrite | First reading | Second reading |
+|-|-|-|-|-|-|
+| Ann's Salt | 95,000 | week 1 | 6 weeks | weeks 1 to 4 | weeks 11 and 12 |
+| Bo's Tide | 55,000 | week 4 | 4 weeks | weeks 4 and 5 | week 10 |
+| Cy's Moth | 40,000 | week 20 | 2 weeks | weeks 20 and 21 | week 24 |
+
+### Bugs
+**1. "Coming in" leaves out drafts that are due before the deliveries that it lists.**
+- **Input:** the editor opens Calendar in week 0.
+- **Right answer:** Salt's manuscript on Mar 8, Tide's on Mar 29, Tide's new draft on May 10, Salt's
+  on May 17, and Moth's manuscript on Jul 19. NOTES.md says that it "lists the next five deliveries",
+  and the list does count a new draft as one.
+- **What it did:** it listed only the three manuscripts, so nothing seems due between Mar 29 and
+  Jul 19. With more manuscripts booked for Aug 2 and Aug 9, those took the last two places, ahead of
+  both May drafts. In week 2 it listed Salt's draft of May 17, but still not Tide's of May 10.
+
+**2. After time off, a week still shows the refusal that sent her there, which is now false.**
+- **Input:** in Your weeks, the editor types 0 for the week of Mar 8, and presses Enter. That's
+  refused, and points to Time off. On the same screen she takes that week off, at 0.
+- **Right answer:** the week shows 0 and "Week off", with no refusal, since it has no words booked.
+- **What it did:** ten minutes later it said both "Week off" and "You've promised 30,000 words in the
+  week of March 8, 2027. To go lower, use Time off, which moves the books for you." If she had typed
+  10,000, the field still showed 10000 too, while 0 was saved. What's saved is right, and a reload
+  clears the message.
+
+### For the owner to decide
+Each of these was seen, and is allowed by NOTES.md or README.md, but could hurt someone.
+1. **A cancellation can become final within minutes.** Ann cancels Salt at 23:58 UTC on the Sunday of
+   week 2. Five minutes later not even the editor can restore it. Booking again reserves all 95,000
+   words, and ends in week 16 and not 12. This is NOTES.md's first open question.
+2. **Any booking can block a restore.** The editor cancels Salt by mistake, and Cy books 1,000 words
+   in week 1. She can't restore Salt while they're there. This is the second open question.
+3. **The editor's small correction books a reading again in full.** In week 4, with 90,000 of Salt's
+   words read, she enters 95,001. All of them are booked in weeks 6 to 9, and it's done 5 weeks later.
+   The preview shows those dates, but doesn't say that words she has read are among them. Likewise, in
+   week 14 a rewrite of 5 weeks takes the finished Tide back to "Rewriting", with a second reading in
+   week 15.
+4. **A week lost to illness can't be entered afterward.** In week 5, time off from week 4 is refused.
+   Salt is then "Rewriting", so Ann's weeks are running whether or not she has had her notes.
+5. **Time off doesn't close a blank week.** She takes weeks 29 to 33 off, and later fills weeks 1 to
+   40 with "Only weeks that are blank". Weeks 31 to 33 of her holiday are then open, at 30,000.
+6. **A Cancel that arrives late undoes a restore.** Ann's press is held up for 20 seconds, while she
+   cancels and restores Salt from elsewhere. It then arrives, and Salt is canceled again.
+7. **The spare room gives away a book's length and dates.** Cy compares it before and after Ann
+   cancels, and gets Salt's exact words in each week, though no name or title.
+8. **An invited author has no limits.** One account booked 44,000 books, and 50 rounds of canceling
+   and restoring sent the editor 100 mails.
+9. **An author can take the name "the editor".** Her own cancellation is then listed as "Canceled by
+   the editor".
+
+### What was tried
+- **The built server, against a separate model** written in Python for this review: 8,400 random fills,
+  shares, bookings, moves, cancellations, restores and runs of time off, with repeated bookings and
+  kills. Every date and weekly total agreed. That was all within one week of the clock.
+- **Callers:** a visitor and another author on 14 calls, values past each limit, odd addresses, and
+  eight callers who canceled and restored one book at once.
+- **The data:** a journal cut short and a second server on the same folder, both of which were
+  refused. Also a clock set back, a new ADMIN_EMAIL, and no mail settings.
+- **Size:** with 44,000 books and a 2,000-character note on each, the lists of books and a restart
+  each took under a second. Calendar's two replies are then 100 MB each, and that page wasn't drawn.
+- **The page:** the cases above, 6,000 random steps in Chromium across five different weeks, odd
+  numbers and titles, seven browser languages in another time zone, two authors on one browser, an editor
+  demoted with tabs open, and time off that moves 60 books.
