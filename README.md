@@ -27,39 +27,53 @@ The run may start this week. Her figure is then for the whole week, including wh
 
 ## What's proved, and what's only tested
 
-| Rule | How it's held |
-|-|-|
-| The first reading has all the manuscript's words. The second has its whole share of the latest length, and fewer words than the first. Nothing is read before the manuscript is ready | Proved of every plan |
-| A rewritten draft's length never changes the first reading | Proved of every move. It's proved of every change that, without a later ready week, a first reading that's over stays as it was, and a second that's over keeps its number of words |
-| A rewritten draft is refused as too long just when its second reading wouldn't be the shorter | Proved, as is the longest length that passes. That the refusal prints that number is only tested |
-| The weeks that were asked for are left clear between the readings, and their number never goes down | Proved of every plan, and of every change. Any extra weeks in a gap aren't protected |
-| The books in a week never add up to more than the editor entered for it | Proved of every change. A new release won't start on saved rows that break it, and it's proved that this check is enough. That the check is quick is only tested, on 5,000 books |
-| All the spare room in the 104 weeks after this one can be booked, and no other | Proved, as is that the editor can enter no later week |
-| The editor's weeks and the second reading's share are saved as she typed them | Proved. They're only refused from an old screen, for a run that ends before it starts, or if a week is over, is too far ahead or has more than that booked |
-| A new book gets the earliest dates that fit, and is only turned down if none do or its ready week has begun | Proved of the preview. Which reading a refusal blames is only tested |
-| A move leaves a reading that still suits as it is, and gives any other the earliest dates that are no sooner than its old ones | Proved, as is that a move which the rules allow is only turned down if no such dates fit |
-| A booking or a move is accepted just when it's the one that a preview would now show, and a new book's title isn't blank. That plan is then saved | Proved. That the page sends the one that it showed is only tested |
-| Who may move or cancel a book, lengthen its rewrite or give it a new length, and until when | Proved both ways: each is refused when NOTES.md forbids it, and not otherwise, given room and an up-to-date screen |
-| Canceling gives back all of a book's words, and its dates then can't change | Proved, the second of every change |
-| A restored book has just the words in each week that it had, with the same ready week, rewrite, lengths, share, title and note | Proved. It's proved of every change that its plan is the same |
-| Who may restore a book, and until when. An author never undoes the editor's cancellation | Proved both ways, given room and an up-to-date screen, and of every change that none gets around it. The proofs go by the cancellation that's found in the history. That a new one is then found, with the right person and time, is checked on every cancellation. That it's still the one found later is only tested, as is which reason a refusal gives |
-| Time off never changes a week before its run, so none that's over, and never has a word read sooner. A book keeps its ready week, rewrite, lengths and share | Proved. The first rows of this table hold of the new plans too. It's also proved that a preview's plans fit the lowered weeks, and end within 104 weeks |
-| Time off is accepted just when it's what a preview would now show. The books that were shown then get those plans, no other book changes, and each week of the run that had more is lowered | Proved. Which words go first, that none slides further than it has to, and that it's only refused for want of room or for a bad run, are only tested, against a model that fills one week at a time. So are the titles and names in a preview or a refusal, and that the page sends the preview that it showed |
-| One author never changes another's dates | Proved of every change. It's also proved that booking, moving, canceling or restoring touches no other book, and that entering weeks, setting the share or renaming a book touches no dates |
-| A move never makes a delivery or a reading start sooner, and a book keeps its share | Proved of every change |
-| Nothing new goes in a week that has begun, and an author can't move a reading that has begun | Proved of every change, as is which week the server's clock is in. A reading that has begun is either moved whole, or keeps its past weeks and gains nothing in this one. A restore only puts words back in such a week if it began before the cancellation |
-| Only the editor changes a week's capacity, the share or someone else's name. Only its author names a book, and the history is never rewritten | Proved of every change. That a title's row isn't taken from another owner is checked on every save |
-| Authors never see each other's names, titles or notes | It's proved that these make no difference to any reply or refusal that an author gets about books, dates, history or their own name. No such call by an author copies one to where another could see it. See below for where this stops |
-| Authors never see each other's addresses or bookings | It's proved that another's book can't be previewed, moved, canceled or restored. The rest is only tested, by comparing all that an outsider is sent in two worlds that leave the same room. One such test has time off move different books in each. A change in that room can give away a book's length and dates, and how far an author's own book slides shows how many words were ahead of it |
+Each rule below is proved of the server, for every input, apart from the parts that are called tested or checked. NOTES.md has the rules in full.
 
-Where the proofs stop:
-- They take Stet's store and its sign-in on trust. Those about a call say nothing of one that panics, which saves nothing. That a week's total never goes below zero is checked on every save, and a search for requests that panic is among the tests.
-- The proof of secrecy, in src/privacy.stet, covers the 14 calls that it lists, so a new call has to be added to it. Invitations, signing in, passwords and what the editor's own calls save are only tested, in two worlds. Neither covers timing.
-- The proofs about weeks hold until the year 9636, where the calendar ends.
-- Which titles and names count as blank is only tested, as is that nobody joins uninvited. So is opening an earlier release's data, on the stores in test/old_store.
-- Nothing about the page, the editor's totals, what the history lists, the mail or the calendar file is proved. Their tests read back figures, lists and bars, and include old screens, races, lost replies, crashes, weeks that begin while a screen is open, and reading the charts with only a keyboard.
+**Readings and weeks**
+- The first reading has all the manuscript's words, and never starts before it's ready. The second has its whole share of the latest length, and fewer words than the first.
+- The weeks that an author asked for are left between the readings, and their number never goes down. Any extra weeks in a gap aren't protected.
+- The books in a week never add up to more than the editor entered for it. A new release won't start on saved data that breaks this.
+- No words are added to a week that has begun. The one exception is a restore, which puts a book's words back in weeks that began before it was canceled.
+- Only the editor can change her weeks or the second reading's share, and doing so moves no book unless she takes time off. The server saves the numbers that it's sent. It only refuses one that's out of range or out of date, a run that ends before it starts, or a week that's over, is too far ahead or has more than that booked.
 
-src/model.tests also compares the whole server with a slow model, on generated runs of bookings, moves, cancellations, restores, new capacities, time off, passing weeks and crashes. test/fullest_calendar.py has the built server take a week off that moves 45,000 books, and then cancel and restore 900 of them.
+**Booking and moving**
+- A new book is offered the earliest dates that fit, using any spare room in the 104 weeks after this one. It's only turned down if none fit, or its ready week has begun.
+- A move leaves a reading where it is if that still suits. Otherwise the reading gets the earliest dates that start no sooner than its old ones. A move never makes a delivery sooner, and a book keeps its share.
+- A booking or a move is accepted just when a preview would now show the same dates, and a new book has a title. Those dates are then saved.
+- One author never changes another's dates. Booking, moving, canceling or restoring a book changes no other, and renaming one changes no dates.
+- A book can be moved, canceled or given a new length by just the people that NOTES.md allows, at just the times that it gives, if there's room and their screen is up to date. So an author can't move a reading that has begun.
+- A rewritten draft's length never changes the first reading. It's too long just when its second reading wouldn't be the shorter.
+- A first reading that's over stays as it was, unless the editor gives a later ready week. A second reading that's over can also be booked again if she lengthens the rewrite, and then keeps its number of words.
+
+**Canceling and restoring**
+- Canceling gives back all of a book's words, and its dates then can't change.
+- A restored book has just the words in each week that it had, with the same ready week, rewrite, lengths and share. That it still has its title and note is only tested.
+- A book can be restored by just the people that NOTES.md allows, until just the time that it gives, if there's room and their screen is up to date. So an author never undoes the editor's cancellation.
+- The proofs about restoring take the history's word for who canceled the book, and when. That this is recorded truly is checked on every cancellation. Finding the right line later is only tested.
+
+**Time off**
+- Time off never changes a week before its run, and never has a word read sooner. A book keeps its ready week, rewrite, lengths and share, and ends within 104 weeks.
+- It's accepted just when a preview would now show the same result. The books that were shown then get those dates, no other book changes, and each week of the run that had more is lowered.
+- Which words go first, that no book slides further than it has to, and that time off is only refused for a bad run or for want of room, are only tested.
+
+**Privacy**
+- Another's name, title or note makes no difference to what an author is told about books, dates, history or their own name. Nor can an author's booking or renaming copy one to where another could see it. This covers the 14 calls in src/privacy.stet, so a new call has to be added there.
+- An author can't preview, move, cancel or restore another's book.
+- Only its author can write a book's title or note, and only the editor can set someone else's name. A line of history is never changed or removed.
+- That authors can't open the editor's screens, and never see each other's addresses or bookings, is only tested. So is that invitations, signing in, passwords and the editor's own changes give nothing away.
+- Some things aren't hidden. A change in the spare room can give away a book's length and dates, and how far an author's book slides shows how many words were ahead of it. Nothing checks what the time that a reply takes could reveal.
+
+**These are only tested**
+- The page, including reading the numbers that are typed, and sending the preview that it showed.
+- What the screens report: a book's dates and stage, the editor's totals and lists, the history, the names in a preview of time off, and the reason or number that a refusal gives. REVIEWS.md lists the bugs that are known there.
+- The mail, and the calendar file.
+- That a title, note or name is saved as typed, and which ones count as blank.
+- That nobody joins uninvited.
+- That an earlier release's data opens, and that a start is quick with 5,000 books.
+
+The proofs take Stet's store and its sign-in on trust. They don't show that a request never fails on an internal error, but one that does saves nothing, and a test searches for them. Two more rules are checked on every save, and not proved: a week's total never goes below zero, and a title is never taken from its owner.
+
+The tests include old screens, races, lost replies, crashes, weeks that begin while a screen is open, and reading the charts with only a keyboard. Those for privacy change a secret, and check that an outsider is sent just the same. src/model.tests compares the whole server with a slow model, on generated runs of changes, passing weeks and crashes. test/fullest_calendar.py has the built server take a week off that moves 45,000 books, and then cancel and restore 900 of them.
 
 ## Where things are
 
