@@ -70,3 +70,50 @@ Each of these was seen, and is allowed by NOTES.md or README.md, but could hurt 
 - **The page:** the cases above, 6,000 random steps in Chromium across five different weeks, odd
   numbers and titles, seven browser languages in another time zone, two authors on one browser, an editor
   demoted with tabs open, and time off that moves 60 books.
+
+## January 9, 2027, second review, of commit 4d63a13
+No new bug was found. The code hasn't changed since the review above, so its two bugs are still open.
+This one looked where that one didn't, and its cases start from the same three books.
+
+### For the owner to decide
+Each of these was seen. None goes against NOTES.md or README.md, but each could hurt someone.
+1. **An author can take finished work off the editor's calendar.** In week 12, Salt's last, Ann
+   cancels it. Weeks 1 to 3 and 11 then show 0 words booked, and Salt leaves the timeline, though
+   125,000 of its words were read in weeks that are over. Only Books and its own page still have them.
+2. **A mistaken move can't be taken back, even by the editor.** She accepts a rewrite of 16 weeks for
+   Salt, and its second reading goes from week 11 to week 21. Going back to 6 is refused a moment
+   later, though the old weeks are still free. The book has to be canceled and booked again.
+3. **A mail can be lost with no word to the editor.** She cancels Salt and invites Di while the relay
+   is down for 80 hours, and neither is ever mailed. An invitation to `a%b@example.com` or
+   `a!b@example.com` is accepted too, but no mail is sent.
+4. **A half-filled form in Your weeks shifts by a week at midnight UTC on Sunday.** At 23:58 on Mar 7,
+   she leaves "First week off" at Mar 8, and chooses Mar 22 as the last. Five minutes later the first
+   is Mar 15, and taking that time off leaves Mar 8 at 30,000. The field and the preview do show the
+   new week. A fill has no preview: one that said "through Aug 23" as she typed also set Aug 30.
+5. **Time off can be refused with advice that she can't follow.** She fills all 104 weeks, and Cy books
+   30,000 words for week 51 with 52 weeks to rewrite. Taking week 51 off is refused with "Enter more
+   weeks", but week 105 can't be entered until a week has passed.
+6. **The history doesn't say that a length changed.** In week 8 Ann enters 98,000 words for Salt. The
+   new line is "Moved by ann", with the same dates as the line before it, and no length.
+
+### What was tried
+- **Passing weeks, against a new Python model of NOTES.md:** four runs of 200 weeks, with about 5,000
+  fills, shares, bookings, moves, cancellations, restores and runs of time off. They ran on a scratch
+  build whose one change was a week of 1.5 seconds. Every date, stage, total and line of history
+  agreed, as did which calls were refused and how many mails each person got. Only 16 of the restores
+  succeeded.
+- **Mail, through a real relay:** a recipient who was deferred, rejected or left hanging held up nobody
+  else. A kill while 40 mails were being sent lost none. Also odd and non-ASCII addresses, and 150
+  invitations in a row.
+- **Accounts:** inviting someone again or in other capitals, old links, links and sessions after
+  disabling or a new password, and a restart once the first editor was disabled.
+- **Typing in Chromium:** nine weeks entered at speed, with replies up to 1.5 seconds late. Correcting
+  a week while it's still being saved is dropped, with a notice that says so. Enter on a preview
+  that's out of date books nothing.
+- **The rest of the page:** lost replies, Back and reload on a half-made booking or move, a book that
+  changes while the question about canceling is open, and searching and sorting Books. The calendar
+  file was right for long and hostile titles. At 340 to 1,280 pixels, the only flaw was that the
+  longest names and titles make some screens scroll sideways.
+- **Size, in Chromium:** Calendar drew 500 books in 2 seconds, 5,000 in 5 and 44,000 in 15. Your books
+  took 49 seconds for an author who had all 44,000.
+- **Not tried:** `stet deploy docker` and out/backup, which need tools that this copy of Stet lacks.
