@@ -241,6 +241,16 @@ test "lower and blank weeks stay, and if no book moves, nobody is mailed" {
   })
 }
 
+test "a later fill of the blank weeks doesn't open her holiday" {
+  play(() => {
+    editor = three_books().editor
+    take_off(editor, off(29, 33))
+    expect editor.send(Server.capacity.fill(week(1), week(40), 30_000, true)) == 7
+    expect weeks_of(offered(signed_in("cy"), asking(60_000, 29, 2)))
+      == ["34: 30000 30000", "38: 30000"]
+  })
+}
+
 test "an author can neither preview nor take time off, nor accept a move from before it" {
   play(() => {
     Three { editor, salt, .. } = three_books()
