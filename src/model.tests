@@ -28,7 +28,14 @@ data Novel {
   canceled_in: Int = 0,
 }
 
-data Model { today: Int = 0, percent: Int = 50, capacity: List<Int>, novels: List<Novel> = [] }
+// A week that isn't in `entered` is blank, and its capacity is 0.
+data Model {
+  today: Int = 0,
+  percent: Int = 50,
+  capacity: List<Int>,
+  entered: Set<Int> = Set(),
+  novels: List<Novel> = [],
+}
 
 type Person = ann | bo | editor
 
@@ -107,6 +114,7 @@ fn Model.may_restore(self, person: Person, at: Int) -> Bool {
 fn Model.time_off(self, from: Int, through: Int, pages: Int) -> Model? {
   if from < @today { return none }
   var after = copy self
+  for when in from..=through { after.entered.add(when) }
   for when in from..min(through + 1, calendar_weeks) {
     after.capacity[when] = min(@capacity[when], pages)
   }
@@ -136,6 +144,7 @@ type Step =
   | cancel(Person, which: Few)
   | restore(Person, which: Few)
   | fill(from: Few, span: Few, size: Few)
+  | clear(from_now: Few)
   | time_off(from_now: Shift, span: Few, size: Few)
   | set_share(Few)
   | pass_weeks(Few)
@@ -197,7 +206,20 @@ fn Run.fill(edit self, from: Int, through: Int, pages: Int) {
   weeks = List.filled_by(through - from + 1, i => from + i)
   expect_accepted(reply, from >= @model.today and weeks.all(when => @model.booked(when) <= pages))
   if reply.status() != 200 { return }
-  for when in weeks { @model.capacity[when] = pages }
+  for when in weeks {
+    @model.capacity[when] = pages
+    @model.entered.add(when)
+  }
+}
+
+fn Run.clear(edit self, when: Int) {
+  shown = copy @editor().send(Server.capacity.coming_weeks())[when - @model.today].entry
+  change = Edit.of(shown, capacity.Entry { words: none })
+  reply = @editor().post_call(Server.capacity.set_week(week(when), change))
+  expect_accepted(reply, @model.booked(when) == 0)
+  if reply.status() != 200 { return }
+  if when < calendar_weeks { @model.capacity[when] = 0 }
+  _ = @model.entered.swap_remove(when)
 }
 
 fn Run.time_off(edit self, from: Int, through: Int, pages: Int) {
@@ -237,6 +259,7 @@ fn Run.take_step(edit self, step: Step) {
     :cancel(person, which) => @cancel(person, which % @ids.size)
     :restore(person, which) => @restore(person, which % @ids.size)
     :fill(from, span, size) => @fill(from * 3, from * 3 + span * 3, size * 10)
+    :clear(from_now) => @clear(@model.today + from_now)
     :time_off(from_now, span, size) =>
       @time_off(@model.today + from_now, @model.today + from_now + span, size * 5)
     :set_share(choice) => {
@@ -285,6 +308,7 @@ fn Run.compare(self) {
   for load in @editor().send(Server.capacity.coming_weeks()) {
     when = load.week - week(0)
     expect load.booked == @model.booked(when) * 100
+    expect (load.entry.words is not none) == @model.entered.has(when)
     expect (load.entry.words else 0) == (@model.capacity.get(when) else 0) * 100
   }
 }
@@ -333,6 +357,8 @@ test "it agrees on time off in each week, and on the changes that follow it" wit
       :time_off(each(0, 1), 1, each(0, 1)),
       :move(:ann, 0, 1, 0, 0),
       :move(:bo, 1, none, 0, 1),
+      :clear(0),
+      :clear(3),
       :time_off(0, 3, 1),
       :move(:editor, 0, none, 3, 0),
       :cancel(:bo, 1),

@@ -59,6 +59,16 @@ export mutation accept(staff: Staff, edit db: State, edit tx: Tx, seen: Seen<Out
     }
   }
 
+  // No week of the run is left for a fill of blank weeks to open, and none has gained any room.
+  claim if succeeds {
+    every week in 0..last_week {
+      if run.from <= week <= run.through {
+        db.loads.row(week) is some(load)
+          and load.capacity <= min(run.words, (old db).loads.row(week)?.capacity else 0)
+      }
+    }
+  }
+
   claim if succeeds {
     every id: Text {
       if (old db).bookings.row(id) is some(was) {
