@@ -31,6 +31,7 @@
 12. While a book is canceled, it holds no words and its dates can't be changed.
 13. A restored book has just the words in each week that it had when it was canceled.
 14. An author never undoes the editor's cancellation.
+15. After time off, no week of its run is blank, and none has more room than she gave it before.
 
 ### Who may do what
 | | A visitor | An author | The editor |
@@ -125,7 +126,8 @@
 ### Time off
 - From Your weeks, an editor gives a first and a last week, from this week to 104 ahead, and the most
   words that she can read in each, from 0 (the default) to 500,000. Each week of that run with more
-  entered is lowered to it. Lower and blank weeks stay.
+  entered is lowered to it. Lower weeks stay, and each blank one is closed at 0, whatever her figure.
+  She can raise a closed week like any other, but a fill of only blank weeks leaves it alone.
 - Weeks before the run never change. From its first week on, each week in turn is filled, up to its
   capacity, with the words still to be placed that were booked for it or an earlier week. What doesn't
   fit is carried to the next, so a book with no words in the run can slide too.
@@ -135,11 +137,13 @@
   Other words pass it meanwhile. Weeks to spare in a gap aren't protected.
 - If any words find no room by 104 weeks ahead, it's all refused. The refusal names those books and
   their authors, and tells her to enter more weeks.
-- The preview shows the weeks to be lowered. For each book whose words move, even within the same
-  dates, it shows the title, the author, both readings' old and new dates, and how much later it's
-  done. It says so if no book moves, and warns that raising the weeks again moves nobody back.
-- One press accepts it all. If the weeks to be lowered, or any moved book's old or new plan, would now
-  differ, nothing changes and she's shown a new preview. A new title or name doesn't stop her.
+- The preview shows the weeks to be lowered and those to be closed, and is offered if there's one of
+  either. For each book whose words move, even within the same dates, it shows the title, the author,
+  both readings' old and new dates, and how much later it's done. It says so if no book moves, and
+  warns that raising the weeks again moves nobody back.
+- One press accepts it all. If the weeks to be lowered or closed, or any moved book's old or new plan,
+  would now differ, nothing changes and she's shown a new preview. A new title or name doesn't stop
+  her.
 - Each moved book's history says "Moved for the editor's time off". Its author is mailed as for any
   move by the editor, so once for each book, and not if they took the time off themselves.
 - What an author may change follows from the new dates. So if all of a reading slides out of this

@@ -17,7 +17,7 @@ Open http://127.0.0.1:8081, sign in as the editor, and fill in Your weeks. Nobod
 
 ## Taking time off
 
-In Your weeks, the editor gives a first and a last week, and the most words that she can read in each. A preview shows the weeks that would be lowered and each book that would move, and one press accepts it all. The words that were booked for the earliest week go first, and the rest slide later until spare room has taken up the delay. Raising the weeks again moves nobody back.
+In Your weeks, the editor gives a first and a last week, and the most words that she can read in each. A preview shows the weeks that would be lowered, the blank ones that would be closed at 0, and each book that would move. One press accepts it all. The words that were booked for the earliest week go first, and the rest slide later until spare room has taken up the delay. Raising the weeks again moves nobody back.
 
 The run may start this week. Her figure is then for the whole week, including what she has already read, and the same order says whose words stay, whichever book she really read. **A week that's over can't be given up,** so she has to enter it before Monday begins, by UTC.
 
@@ -53,7 +53,8 @@ Each rule below is proved of the server, for every input, apart from the parts t
 
 **Time off**
 - Time off never changes a week before its run, and never has a word read sooner. A book keeps its ready week, rewrite, lengths and share, and ends within 104 weeks.
-- It's accepted just when a preview would now show the same result. The books that were shown then get those dates, no other book changes, and each week of the run that had more is lowered.
+- It's accepted just when a preview would now show the same result. The books that were shown then get those dates, and no other book changes.
+- Each week of the run that had more is lowered, each blank one is closed at 0, and no other week's figure changes. So none of the run is left blank, and none gains room.
 - Which words go first, that no book slides further than it has to, and that time off is only refused for a bad run or for want of room, are only tested.
 
 **Privacy**
@@ -82,7 +83,7 @@ The tests include old screens, races, lost replies, crashes, weeks that begin wh
 - src/offers.stet books, src/moves.stet moves, and src/books.stet cancels and restores. src/time_off.stet takes time off, and src/queue.stet works out where its words go. The other files in src/ export the rest of what the page calls.
 - site/src/ has a file for each screen. timeline.stet draws the charts, since Stet has no part for those here.
 
-The page uses Stet's look, data table, dialogs, menus, toasts, tooltips, avatars and icons. Four places don't use the data table. Your weeks is a calendar of small forms, grouped by month. A reading's weeks, a chart's Week by week and the weeks that time off lowers are lists in date order, with nothing to sort.
+The page uses Stet's look, data table, dialogs, menus, toasts, tooltips, avatars and icons. Four places don't use the data table. Your weeks is a calendar of small forms, grouped by month. A reading's weeks, a chart's Week by week and the weeks that time off lowers or closes are lists in date order, with nothing to sort.
 
 ## Putting it online
 Stet's pages are experimental, and `stet doc KNOWN.pages` lists their known bugs.

@@ -121,6 +121,7 @@ fn pry(outsider: TestClient, id: Str, later: Move) {
     outsider.post_call(Server.time_off.accept(Seen.of(Outcome {
       run: off(99, 99),
       lowered: [],
+      closed: [],
       books: [],
     }))),
     outsider.post_call(Server.reset.set_password("made-up", "a-password")),

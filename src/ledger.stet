@@ -93,9 +93,10 @@ pub spec fn has_moved(before: Bookings, after: Bookings, books: [Slid]) -> Bool 
     }
 }
 
-// Gives the books their new plans, and each week of `lowered` its new capacity. The totals change
-// once for all the books, since moving one at a time could overfill a week on the way.
-pub fn slide(edit db: State, books: [Slid], lowered: Room) {
+// Gives the books their new plans, and each week of `lowered` its new capacity. A blank week only
+// stays blank if it comes after `last_off`. The totals change once for all the books, since moving
+// one at a time could overfill a week on the way.
+pub fn slide(edit db: State, books: [Slid], lowered: Room, last_off: Week) {
   proved require are_saved(db, books)
   proved require every book in books {
     every week: Week {
@@ -114,7 +115,7 @@ pub fn slide(edit db: State, books: [Slid], lowered: Room) {
   claim every week: Week {
     if lowered.start <= week < lowered.end() {
       db.load(week).capacity == lowered.spare(week)
-        and (db.loads.has(week) == (old db).loads.has(week) or lowered.spare(week) > 0)
+        and (db.loads.has(week) == (week <= last_off or (old db).loads.has(week)) or lowered.spare(week) > 0)
     } else {
       db.loads.row(week) == (old db).loads.row(week)
     }
@@ -142,7 +143,7 @@ pub fn slide(edit db: State, books: [Slid], lowered: Room) {
     invariant every other: Week {
       if lowered.start <= other < week {
         db.load(other).capacity == lowered.spare(other)
-          and (db.loads.has(other) == (old db).loads.has(other) or lowered.spare(other) > 0)
+          and (db.loads.has(other) == (other <= last_off or (old db).loads.has(other)) or lowered.spare(other) > 0)
           and db.load(other).booked - (old db).load(other).booked == gain(books, other)
       } else {
         db.loads.row(other) == (old db).loads.row(other)
@@ -152,7 +153,7 @@ pub fn slide(edit db: State, books: [Slid], lowered: Room) {
     (load, capacity) = (db.load(week), Words(lowered.spare(week)))
     booked = load.booked + books.sum(book => book.to.words_in(week) - book.from.words_in(week))
     if booked > capacity { panic("the queue only slides into room that's there") }
-    if Load(capacity, booked) != load { db.loads.put(week, Load(capacity, booked)) }
+    if week <= last_off or Load(capacity, booked) != load { db.loads.put(week, Load(capacity, booked)) }
   }
 }
 

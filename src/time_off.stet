@@ -1,4 +1,5 @@
-// The editor's time off, which lowers a run of her weeks and lets the books slide to make room.
+// The editor's time off, which lowers or closes a run of her weeks and lets the books slide to make
+// room.
 import calls { Seen }
 import server/backend { Now, Staff, Tx, User }
 import ../share/plan { Words }
@@ -17,8 +18,9 @@ pub data Run { from: Week, through: Week, words: Words }
 
 pub data Lowered { key week: Week, was: Words }
 
-// All that a run would change. It has no titles or names, which can change harmlessly.
-pub data Outcome { run: Run, lowered: List<Lowered>, books: List<Slid> }
+// All that a run would change. It has no titles or names, which can change harmlessly. `closed` has
+// the weeks that are blank, and would be entered at 0.
+pub data Outcome { run: Run, lowered: List<Lowered>, closed: List<Week>, books: List<Slid> }
 
 pub data Label { title: Text, author: Text }
 
@@ -49,11 +51,12 @@ export mutation accept(staff: Staff, edit db: State, edit tx: Tx, seen: Seen<Out
     ledger.has_moved(old db.bookings, db.bookings, seen.value.books)
   }
 
-  // Each week of the run that had more is lowered. The rest stay as they were, even if blank.
+  // Each week of the run that had more is lowered, and each blank one is closed. The rest stay.
   claim if succeeds {
     every week in 0..last_week {
       db.loads.row(week)?.capacity == match (old db).loads.row(week)?.capacity {
         some(entered) if run.from <= week <= run.through and entered > run.words => some(run.words)
+        none if run.from <= week <= run.through => some(0)
         else => (old db).loads.row(week)?.capacity
       }
     }
@@ -83,7 +86,13 @@ export mutation accept(staff: Staff, edit db: State, edit tx: Tx, seen: Seen<Out
     "The calendar has just changed, so no time off was taken. Look over the new preview.",
   )
 
-  ledger.slide(edit db, outcome.books, room(db.loads, outcome.run, week_of(tx.now)))
+  ledger.slide(
+    edit db,
+    outcome.books,
+    room(db.loads, outcome.run, week_of(tx.now)),
+    outcome.run.through,
+  )
+
   for book in outcome.books {
     moved = db.bookings.get(book.id) else panic("a booking is never removed")
     history.record(edit db.events, edit tx, book.id, moved, :slid)
@@ -138,6 +147,12 @@ fn work_out(staff: Staff, db: State, run: Run, this_week: Week) -> Outcome {
     }
   }
 
+  claim if succeeds {
+    every week: Week {
+      result.closed.has(week) == (run.from <= week <= run.through and db.loads.row(week) is none)
+    }
+  }
+
   capacity.check_run(run.from, run.through, this_week)
   queued = queued_from(db, run.from)
   laid_out =
@@ -163,7 +178,7 @@ fn work_out(staff: Staff, db: State, run: Run, this_week: Week) -> Outcome {
   }
 
   if not stranded.is_empty() { fail no_room_for(stranded) }
-  Outcome { run, lowered: lowered(db.loads, run), books }
+  Outcome { run, lowered: lowered(db.loads, run), closed: blank_weeks(db.loads, run), books }
 }
 
 // The books that have words in `from` or later. Ids sort by when they were made, so these are in
@@ -216,6 +231,12 @@ fn lowered(loads: Loads, run: Run) -> List<Lowered> {
       Lowered { week: run.from + i, was: load_in(loads, run.from + i).capacity }
     })
     .filter(it => it.was > run.words)
+}
+
+fn blank_weeks(loads: Loads, run: Run) -> List<Week> {
+  List
+    .filled_by(run.through - run.from + 1, i => Week(run.from + i))
+    .filter(it => not loads.has(it))
 }
 
 fn label(staff: Staff, db: State, id: Str) -> Label {

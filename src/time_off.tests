@@ -5,7 +5,7 @@ import server/scenarios { TestClient, anonymous, checkpoint, kill, start, wait }
 import ../share/plan { Plan, Reading }
 import ./account { joined, signed_in }
 import ./books { Details, bar_labels }
-import ./capacity { editor_reading, entered }
+import ./capacity { Entry, editor_reading, entered }
 import ./main { play, week }
 import ./moves { moved, plan_of, previewed, wait_until_just_before }
 import ./notices { mail_since }
@@ -29,7 +29,7 @@ pub fn take_off(editor: TestClient, run: Run) {
 // Returns why a preview is refused, having checked that the time off is refused in the same way.
 fn refusal(editor: TestClient, run: Run) -> Text {
   :refused(reason) = editor.send(Server.time_off.preview(run)) else panic("it was offered")
-  forced = Seen.of(Outcome { run, lowered: [], books: [] })
+  forced = Seen.of(Outcome { run, lowered: [], closed: [], books: [] })
   expect editor.send(Server.time_off.accept(forced)) fails e and e.message == reason
   reason
 }
@@ -226,7 +226,7 @@ test "a preview isn't accepted once its first week is over" {
   })
 }
 
-test "lower and blank weeks stay, and if no book moves, nobody is mailed" {
+test "a lower week stays, a blank one is closed, and if no book moves, nobody is mailed" {
   play(() => {
     editor = three_books().editor
     _ = editor.send(Server.capacity.fill(week(29), week(29), 5_000, false))
@@ -236,8 +236,44 @@ test "lower and blank weeks stay, and if no book moves, nobody is mailed" {
       == [week(28), week(30)]
     take_off(editor, off(28, 31, 10_000))
     wait(1m)
-    expect entered(editor, 32)[28..] == [some(10_000), some(5_000), some(10_000), none]
+    expect entered(editor, 32)[28..] == [some(10_000), some(5_000), some(10_000), some(0)]
     expect mail_since(since).is_empty()
+  })
+}
+
+test "blank weeks are closed at 0 whatever her figure, even if the run has no others" {
+  play(() => {
+    editor = three_books().editor
+    wait(1m)
+    since = checkpoint()
+    take_off(editor, off(29, 33, 10_000))
+    take_off(editor, off(35, 36))
+    wait(1m)
+    expect entered(editor, 38)[29..]
+      == [some(10_000), some(10_000), some(0), some(0), some(0), none, some(0), some(0), none]
+    expect mail_since(since).is_empty()
+
+    raised = Edit.of(Entry { words: 0 }, Entry { words: 20_000 })
+    _ = editor.send(Server.capacity.set_week(week(31), raised))
+    expect entered(editor, 32)[31] == 20_000
+  })
+}
+
+test "a preview is out of date once another week of its run is blank, or one no longer is" {
+  play(() => {
+    editor = three_books().editor
+    _ = editor.send(Server.capacity.fill(week(32), week(32), 5_000, false))
+    shown = outcome_of(editor, off(31, 32, 10_000))
+    (ahead, change) = each(
+      (31, Edit.of(Entry { words: none }, Entry { words: 5_000 })),
+      (32, Edit.of(Entry { words: 5_000 }, Entry { words: none })),
+    )
+
+    _ = editor.send(Server.capacity.set_week(week(ahead), change))
+    before = entered(editor, 33)
+    expect editor.send(Server.time_off.accept(Seen.of(shown))) fails e
+      and e.code == "changed_elsewhere"
+    expect entered(editor, 33) == before
   })
 }
 
@@ -363,10 +399,33 @@ test "a book whose words move within the same dates is listed too" with test_tab
   })
 }
 
-test "a preview says if no book moves, if there's nothing to lower, or why it's refused"
+test "a preview lists the blank weeks as closed, and a run with no others can be taken"
     with test_tabs {
   play(() => {
-    tab = three_books().editor.open_tab("/weeks")
+    editor = three_books().editor
+    tab = editor.open_tab("/weeks")
+    ask(tab, 29, 33)
+    expect tab.texts(css("dialog h3"))
+      == ["2 weeks lowered to 0 words", "3 blank weeks closed at 0 words", "No book moves"]
+    expect tab.texts(css("dialog li")) == [
+      "Week of Sep 20, 2027 was 30,000", "Week of Sep 27, 2027 was 30,000",
+      "Week of Oct 4, 2027", "Week of Oct 11, 2027", "Week of Oct 18, 2027",
+    ]
+
+    tab.click("Keep my weeks")
+    ask(tab, 35, 35)
+    expect tab.texts(css("dialog h3")) == ["1 blank week closed at 0 words", "No book moves"]
+    tab.click("Take this time off")
+    expect tab.texts(css(".tile small"))[34..37] == ["Not open", "Week off", "Not open"]
+  })
+}
+
+test "a preview says if no book moves, if there's nothing to change, or why it's refused"
+    with test_tabs {
+  play(() => {
+    editor = three_books().editor
+    take_off(editor, off(31, 32))
+    tab = editor.open_tab("/weeks")
     ask(tab, 28, 31)
     expect tab.texts(css("dialog h3")) == ["3 weeks lowered to 0 words", "No book moves"]
     tab.click("Keep my weeks")

@@ -53,13 +53,14 @@ view Preview(run: Run, on.close) {
     <div class="stack">
       <h2 tabindex="-1" autofocus>"Preview of your time off"</h2>
       match @preview {
-        some(:ready(outcome, labels)) if not outcome.lowered.is_empty() => {
-          <LoweredWeeks outcome={outcome}/>
+        some(:ready(outcome, labels)) if outcome.lowered.size + outcome.closed.size > 0 => {
+          if not outcome.lowered.is_empty() { <LoweredWeeks outcome={outcome}/> }
+          if not outcome.closed.is_empty() { <ClosedWeeks weeks={outcome.closed}/> }
           <SlidBooks outcome={outcome} labels={labels}/>
           <Decision outcome={outcome} on.close={on.close()}/>
         }
         some(:ready(_, _)) => <Notice on.close={on.close()}>
-          "None of those weeks has more than {wording.words(run.words)} entered, so no week is lowered and no book moves."
+          "None of those weeks is blank or has more than {wording.words(run.words)} entered, so no week is lowered and no book moves."
         </Notice>
         some(:refused(reason)) => <Notice on.close={on.close()}>{reason}</Notice>
         none => <p class="muted">"Finding the new dates…"</p>
@@ -82,6 +83,13 @@ view LoweredWeeks(outcome: Outcome) {
         <span class="muted">"was {it.was.with_commas()}"</span>
       </li>
     }
+  </ul>
+}
+
+view ClosedWeeks(weeks: List<Week>) {
+  <h3>"{weeks.size.with_noun("blank week", "blank weeks")} closed at 0 words"</h3>
+  <ul class="closed">
+    for week in weeks { <li>"Week of {wording.full_date(week)}"</li> }
   </ul>
 }
 
