@@ -7,6 +7,7 @@ import ./books { bars }
 import ./capacity { editor_reading }
 import ./main { play, week }
 import ./offers { asking, booked, booked_words, offered }
+import ./time_off { Three, dates, three_books }
 
 with scenarios
 
@@ -283,6 +284,20 @@ test "only the editor can enter a length during the second reading, and nobody a
 
     late = moved(editor, salt, asking(98_000, 14, 6))
     expect late.first == Reading { start: week(14), by_week: [30_000, 30_000, 30_000, 8_000] }
+  })
+}
+
+// ## A new length for a reading that's under way
+
+test "correcting a length halfway through doesn't book what has been read again" {
+  play(() => {
+    Three { editor: planning, salt, tide, moth } = three_books()
+    others = [plan_of(planning, tide), plan_of(planning, moth)]
+    wait(168h * 2)
+    editor = signed_in("editor")
+    _ = moved(editor, salt, asking(90_000, 1, 6))
+    expect dates(editor, salt) == ["1: 30000 30000 30000", "11: 30000 15000"]
+    expect [plan_of(editor, tide), plan_of(editor, moth)] == others
   })
 }
 
