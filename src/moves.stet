@@ -103,6 +103,16 @@ export mutation accept(user: User, edit db: State, edit tx: Tx, id: Text, seen: 
     == ((preview(user, old db, tx.now, id, seen.value.to.latest_request()) catch _ { :refused("") })
       == :dates(seen.value))
 
+  // A new length alone changes no week that's over, and adds nothing to this one.
+  spec was = seen.value.from.request
+  spec asked = seen.value.to.request
+  claim if succeeds and asked.ready == was.ready and asked.rewrite_weeks == was.rewrite_weeks {
+    every week in 0..=week_of(tx.now) {
+      db.load(week).booked == (old db).load(week).booked
+        or (week == week_of(tx.now) and db.load(week).booked < (old db).load(week).booked)
+    }
+  }
+
   booking = access.booking(db, user, id)
   to = later_plan(db, user, booking, seen.value.to.latest_request(), week_of(tx.now))
   seen.check_unchanged(

@@ -54,32 +54,34 @@ pub fn respects_the_past(was: Booking?, now: Booking?, this_week: Week, is_edito
 fn may_become(was: Reading, now: Reading, this_week: Week, is_editor: Bool) -> Bool {
   now == was
     or (now.start > this_week and (is_editor or was.start > this_week))
-    or (is_editor and keeps_its_past(was, now, this_week))
+    or (is_editor and keeps_its_past(was, now, this_week) and now.total() == was.total())
 }
 
-// It has the same words in each week that's over, no more in this one, and as many in all.
+// It has the same words in each week that's over, and no more in this one.
 fn keeps_its_past(was: Reading, now: Reading, this_week: Week) -> Bool {
   claim result
     == ((every week: Week {
       if week < this_week { now.words_in(week) == was.words_in(week) }
     })
-      and now.words_in(this_week) <= was.words_in(this_week)
-      and now.total() == was.total())
+      and now.words_in(this_week) <= was.words_in(this_week))
 
   for week in min(was.start, now.start)..this_week {
     if now.words_in(week) != was.words_in(week) { return false }
   }
 
-  now.words_in(this_week) <= was.words_in(this_week) and now.total() == was.total()
+  now.words_in(this_week) <= was.words_in(this_week)
 }
 
-// Only a later ready week says that the pages never came. Without one, a first reading that's over
-// has been done, and a book that's finished has no more words to read.
+// Only a later ready week says that the pages never came, or a rewrite that outgrows its gap that
+// the new draft didn't. Otherwise each week that's over has been read. Without a later ready week,
+// a first reading that's over has been done, and a book that's finished has no more words to read.
 pub fn keeps_what_was_read(was: Booking?, now: Booking?, this_week: Week) -> Bool {
   (some(previous), some(booking)) = (was, now) else return true
   (from, to) = (previous.plan, booking.plan)
   if to.request.ready > from.request.ready { return true }
-  (this_week <= from.first.end() or to.first == from.first)
+  keeps_its_past(from.first, to.first, this_week)
+    and (keeps_its_past(from.second, to.second, this_week) or to.request.rewrite_weeks > from.gap())
+    and (this_week <= from.first.end() or to.first == from.first)
     and (this_week <= from.second.end() or to.second.total() == from.second.total())
 }
 

@@ -253,6 +253,33 @@ test "what has been read stays read, unless it never came" {
   expect not may_save("eve", "anns", grown, this_week: 15)
 }
 
+// Ann's book is read in weeks 10 and 11, and again in weeks 15 and 16.
+test "a reading's past weeks only change for a later ready week, or a rewrite that needs them" {
+  was = Plan {
+    ..booking_for("ann", 10, 15).plan,
+    first: Reading { start: 10, by_week: [600, 400] },
+    second: Reading { start: 15, by_week: [300, 200] },
+  }
+
+  var before = sample_state()
+  ledger.replace(edit before, "anns", Booking { author_id: "ann", plan: was })
+  (later_first, later_second) =
+    (Reading { ..was.first, start: 12 }, Reading { ..was.second, start: 17 })
+  (this_week, first, ready, rewrite_weeks, is_fair) = each(
+    (11, copy later_first, 10, 2, false),
+    (11, copy later_first, 12, 2, true),
+    (16, copy was.first, 10, 2, false),
+    (16, copy was.first, 10, 3, false),
+    (16, copy was.first, 10, 4, true),
+  )
+
+  request = Request { words: 1_000, ready, rewrite_weeks }
+  plan = Plan { ..was, request, first, second: later_second }
+  expect is_allowed("eve", this_week: this_week, before: before, current => {
+    ledger.replace(edit current, "anns", Booking { author_id: "ann", plan })
+  }) == is_fair
+}
+
 test "a week's total is the sum of its readings" {
   expect not is_allowed("bo", current => current.bookings.put("new", booking_for("bo", 10, 14)))
   expect not is_allowed("ann", current => current.bookings.put("anns", booking_for("ann", 10, 15)))
