@@ -32,6 +32,8 @@
 13. A restored book has just the words in each week that it had when it was canceled.
 14. An author never undoes the editor's cancellation.
 15. After time off, no week of its run is blank, and none has more room than she gave it before.
+16. A change of length alone never changes a week that's over, puts nothing new in this week, and
+    moves nobody else.
 
 ### Who may do what
 | | A visitor | An author | The editor |
@@ -71,8 +73,12 @@
   A first reading that still suits stays even if laying it out afresh would make room for the second.
 - An author can change the ready week and the manuscript's length until the first reading begins, and
   lengthen the rewrite until the second does. The editor can change that length until the first
-  reading is over, and the ready week or the rewrite at any time. A reading that she moves in that
-  way after it has begun is planned again in full.
+  reading is over, and the ready week or the rewrite at any time. After a reading has begun, a
+  later ready week, or a rewrite so long that the second has to start later, books it again in full.
+- Otherwise, when she changes the length of a reading that's under way, its weeks that are over stay
+  as they are. This week keeps its words, or as many as are still needed, and any others take the
+  earliest room from next week on, the book's own included. It's refused if the weeks that are over
+  already hold as many words as the reading would have, and the refusal says how many they hold.
 - Once the first reading's last week is over, a new length is the rewritten draft's, from 1,000 to
   500,000 words. The author can enter it until the second reading begins, and the editor until that's
   over. It's previewed, laid out, listed and mailed as any move is.

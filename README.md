@@ -21,6 +21,10 @@ In Your weeks, the editor gives a first and a last week, and the most words that
 
 The run may start this week. Her figure is then for the whole week, including what she has already read, and the same order says whose words stay, whichever book she really read. **A week that's over can't be given up,** so she has to enter it before Monday begins, by UTC.
 
+## Correcting a length
+
+The editor can change a reading's length while it's under way, from the book's "Preview later dates". The weeks that are over stay, and only the rest is laid out again. The reading has to have more words than those weeks hold. **A later ready week still books the whole reading again,** since it means that the pages never came.
+
 ## Restoring a canceled book
 
 "Restore this booking", on a canceled book's page, brings it back with the dates that it had. The editor can restore any book, and an author their own, unless the editor canceled it. **Its weeks aren't held meanwhile,** so it's refused if one of them no longer has room. It's too late once one of its reading weeks has begun without it, or its second reading's last week is over.
@@ -39,11 +43,12 @@ Each rule below is proved of the server, for every input, apart from the parts t
 **Booking and moving**
 - A new book is offered the earliest dates that fit, using any spare room in the 104 weeks after this one. It's only turned down if none fit, or its ready week has begun.
 - A move leaves a reading where it is if that still suits. Otherwise the reading gets the earliest dates that start no sooner than its old ones. A move never makes a delivery sooner, and a book keeps its share.
+- A reading that's under way carries on with a new length. Its past weeks stay, this week only loses words that aren't needed, and it ends as soon as it can. The length is refused if those past weeks already hold it all. That the later words pass over no room on the way is only tested.
 - A booking or a move is accepted just when a preview would now show the same dates, and a new book has a title. Those dates are then saved.
 - One author never changes another's dates. Booking, moving, canceling or restoring a book changes no other, and renaming one changes no dates.
 - A book can be moved, canceled or given a new length by just the people that NOTES.md allows, at just the times that it gives, if there's room and their screen is up to date. So an author can't move a reading that has begun.
 - A rewritten draft's length never changes the first reading. It's too long just when its second reading wouldn't be the shorter.
-- A first reading that's over stays as it was, unless the editor gives a later ready week. A second reading that's over can also be booked again if she lengthens the rewrite, and then keeps its number of words.
+- A reading keeps its words in each week that's over, unless the editor gives a later ready week. A second reading is also booked again if she makes the rewrite longer than its gap, and one that's over then keeps its number of words.
 
 **Canceling and restoring**
 - Canceling gives back all of a book's words, and its dates then can't change.

@@ -20,6 +20,8 @@ pub data Reading { start: Week, by_week: List<Words> }
 // The last week of the reading.
 pub fn Reading.end(self) -> Week { @start + @by_week.size - 1 }
 
+pub fn Reading.is_under_way(self, this_week: Week) -> Bool { @start <= this_week <= @end() }
+
 pub fn Reading.words_in(self, week: Week) -> Words {
   claim result == if @start <= week <= @end() { @by_week[week - @start] } else { 0 }
 

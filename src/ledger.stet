@@ -115,7 +115,8 @@ pub fn slide(edit db: State, books: [Slid], lowered: Room, last_off: Week) {
   claim every week: Week {
     if lowered.start <= week < lowered.end() {
       db.load(week).capacity == lowered.spare(week)
-        and (db.loads.has(week) == (week <= last_off or (old db).loads.has(week)) or lowered.spare(week) > 0)
+        and (db.loads.has(week) == (week <= last_off or (old db).loads.has(week))
+          or lowered.spare(week) > 0)
     } else {
       db.loads.row(week) == (old db).loads.row(week)
     }
@@ -143,7 +144,8 @@ pub fn slide(edit db: State, books: [Slid], lowered: Room, last_off: Week) {
     invariant every other: Week {
       if lowered.start <= other < week {
         db.load(other).capacity == lowered.spare(other)
-          and (db.loads.has(other) == (other <= last_off or (old db).loads.has(other)) or lowered.spare(other) > 0)
+          and (db.loads.has(other) == (other <= last_off or (old db).loads.has(other))
+            or lowered.spare(other) > 0)
           and db.load(other).booked - (old db).load(other).booked == gain(books, other)
       } else {
         db.loads.row(other) == (old db).loads.row(other)
@@ -153,7 +155,9 @@ pub fn slide(edit db: State, books: [Slid], lowered: Room, last_off: Week) {
     (load, capacity) = (db.load(week), Words(lowered.spare(week)))
     booked = load.booked + books.sum(book => book.to.words_in(week) - book.from.words_in(week))
     if booked > capacity { panic("the queue only slides into room that's there") }
-    if week <= last_off or Load(capacity, booked) != load { db.loads.put(week, Load(capacity, booked)) }
+    if week <= last_off or Load(capacity, booked) != load {
+      db.loads.put(week, Load(capacity, booked))
+    }
   }
 }
 

@@ -57,7 +57,14 @@ fn Model.place(self, pages: Int, from: Int) -> List<Int>? {
 }
 
 fn Model.place_again(self, was: List<Int>, pages: Int, from: Int) -> List<Int>? {
-  if was.size == pages and was[0] >= from { was } else { @place(pages, max(from, was[0])) }
+  if was.size == pages and was[0] >= from { return was }
+  if was[0] < from or was[0] > @today { return @place(pages, max(from, was[0])) }
+
+  // It's under way, so the pages that were for this week or an earlier one stay, if they're needed.
+  if was.count(when => when < @today) >= pages { return none }
+  kept = was.filter(when => when <= @today)
+  if kept.size >= pages { return kept[..pages].map(when => when) }
+  kept + (try @place(pages - kept.size, @today + 1))
 }
 
 fn Model.book(self, author: Person, wish: Wish) -> Novel? {
@@ -347,6 +354,24 @@ test "it agrees on each kind of change, by each person, in each week" with scena
       :move(person, 0, none, 3, 0),
       :cancel(person, 0),
     ]
+  )
+}
+
+// At 90%, Ann's next book has several weeks in each reading, and time off can put a pause in one.
+test "it agrees on each new length, in each week of both readings" with scenarios {
+  set_time_limit(5m)
+  pause = List.filled(each(0, 1), Step.time_off(0, 0, 0))
+  run_steps(
+    [Step.set_share(3), Step.book(:ann, 3, 3, 0)]
+      + List.filled(each(2..10), Step.pass_weeks(0))
+      + pause
+      + [
+        :move(:editor, 2, 2, 0, 0),
+        :move(:editor, 2, 3, 0, 0),
+        :move(:editor, 2, 1, 0, 0),
+        :move(:editor, 2, 0, 0, 0),
+        :move(:editor, 2, 3, 0, 1),
+      ]
   )
 }
 

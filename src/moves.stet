@@ -9,7 +9,7 @@ import ./history
 import ./ledger
 import ./offers
 import ./planner
-import ./planner { is_no_later }
+import ./planner { AlreadyRead, NoRoom, is_no_later }
 import ./state { Booking, State }
 
 // What's given up, and what's taken in its place.
@@ -40,7 +40,12 @@ spec fn could_move(db: State, user: User, booking: Booking, to: Plan, this_week:
     and asked != was
     and asked.rewrite_weeks >= was.rewrite_weeks
     and (asked.ready == was.ready or asked.ready > max(was.ready, this_week))
-    and planner.is_fair_move(booking.plan, to, ledger.room(db.loads, this_week, freeing: booking))
+    and planner.is_fair_move(
+      booking.plan,
+      to,
+      ledger.room(db.loads, this_week, freeing: booking),
+      this_week,
+    )
 }
 
 // `request` has the book's latest length, or else a new one.
@@ -145,9 +150,13 @@ fn later_plan(db: State, user: User, booking: Booking, request: Request, this_we
     booked,
     Request { ..request, words: manuscript_words },
     ledger.room(db.loads, this_week, freeing: booking),
+    this_week,
     rewritten_words: if request.words == manuscript_words { none } else { request.words },
-  ) catch shortage {
-    fail calls.invalid(offers.explain(shortage))
+  ) catch refusal {
+    fail calls.invalid(match refusal {
+      NoRoom(shortage) => offers.explain(shortage)
+      AlreadyRead(past) => "The weeks that are over already hold {past.words.with_commas()} words of this reading, so it has to have more than that."
+    })
   }
 }
 

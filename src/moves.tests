@@ -7,7 +7,7 @@ import ./books { bars }
 import ./capacity { editor_reading }
 import ./main { play, week }
 import ./offers { asking, booked, booked_words, offered }
-import ./time_off { Three, dates, three_books }
+import ./time_off { Three, dates, off, take_off, three_books, weeks_of }
 
 with scenarios
 
@@ -210,7 +210,9 @@ test "a manuscript's length that was previewed in time isn't accepted once it ha
     wait_until_just_before(5)
     editor = signed_in("editor")
     shown = previewed(editor, salt, asking(98_000, 1, 6))
-    expect shown.to.first.start == week(5) and shown.to.rewritten_words is none
+    expect shown.to.first
+      == Reading { start: week(1), by_week: [30_000, 30_000, 30_000, 5_000, 3_000] }
+    expect shown.to.rewritten_words is none
     wait(3m)
     expect editor.send(Server.moves.accept(salt, Seen.of(shown))) fails e
       and e.code == "changed_elsewhere"
@@ -274,7 +276,7 @@ test "only the editor can enter a length during the second reading, and nobody a
       == "The second reading has begun, so only the editor can move it."
     shown = previewed(signed_in("editor"), salt, asking(98_000, 1, 6))
     expect shown.to.first == shown.from.first
-    expect shown.to.second == Reading { start: week(12), by_week: [30_000, 19_000] }
+    expect shown.to.second == Reading { start: week(11), by_week: [30_000, 19_000] }
 
     wait(168h * 2)
     editor = signed_in("editor")
@@ -298,6 +300,93 @@ test "correcting a length halfway through doesn't book what has been read again"
     _ = moved(editor, salt, asking(90_000, 1, 6))
     expect dates(editor, salt) == ["1: 30000 30000 30000", "11: 30000 15000"]
     expect [plan_of(editor, tide), plan_of(editor, moth)] == others
+  })
+}
+
+fn already_read(words: Str) -> Text {
+  "The weeks that are over already hold {words} words of this reading, so it has to have more than that."
+}
+
+test "in a first reading's last week, a new length adds later words, trims this week or is refused" {
+  play(() => {
+    salt = three_books().salt
+    wait(168h * 4)
+    editor = signed_in("editor")
+    expect weeks_of(previewed(editor, salt, asking(98_000, 1, 6)).to)
+      == ["1: 30000 30000 30000 5000 0 3000", "13: 30000 19000"]
+    expect weeks_of(previewed(editor, salt, asking(92_000, 1, 6)).to)
+      == ["1: 30000 30000 30000 2000", "11: 30000 16000"]
+    expect refusal(editor, salt, asking(each(90_000, 1_000), 1, 6)) == already_read("90,000")
+    expect dates(editor, salt) == ["1: 30000 30000 30000 5000", "11: 30000 17500"]
+    expect moved(editor, salt, asking(90_001, 1, 6)).first.by_week == [30_000, 30_000, 30_000, 1]
+  })
+}
+
+test "a rewritten length keeps what has been read of the second reading" {
+  play(() => {
+    salt = three_books().salt
+    wait(168h * 12)
+    editor = signed_in("editor")
+    expect weeks_of(previewed(editor, salt, asking(70_000, 1, 6)).to)
+      == ["1: 30000 30000 30000 5000", "11: 30000 5000"]
+    expect refusal(editor, salt, asking(60_000, 1, 6)) == already_read("30,000")
+
+    // This week has room to spare, but it has begun.
+    _ = moved(editor, salt, asking(98_000, 1, 6))
+    expect dates(editor, salt)[1] == "11: 30000 17500 1500"
+  })
+}
+
+test "a new length in a pause leaves this week empty, and takes room that has opened up" {
+  play(() => {
+    salt = booked_salt()
+    planning = signed_in("editor")
+    take_off(planning, off(2, 3))
+    _ = planning.send(Server.capacity.fill(week(2), week(3), 30_000, false))
+    wait(168h * 2)
+    editor = signed_in("editor")
+    _ = moved(editor, salt, asking(70_000, 1, 6))
+    expect dates(editor, salt) == ["1: 30000 0 30000 10000", "13: 30000 5000"]
+  })
+}
+
+test "a later ready week, or a rewrite that outgrows its gap, still books a reading in full" {
+  play(() => {
+    salt = three_books().salt
+    wait(168h * 2)
+    editor = signed_in("editor")
+    expect weeks_of(previewed(editor, salt, asking(20_000, 3, 6)).to) == ["3: 20000", "11: 10000"]
+
+    // That leaves a week to spare in the gap.
+    _ = moved(editor, salt, asking(90_000, 1, 6))
+    wait(168h * 10)
+    later = signed_in("editor")
+    expect weeks_of(previewed(later, salt, asking(70_000, 1, 7)).to)[1] == "11: 30000 5000"
+    expect weeks_of(previewed(later, salt, asking(70_000, 1, 8)).to)[1] == "13: 30000 5000"
+    expect weeks_of(previewed(later, salt, asking(60_000, 1, 8)).to)[1] == "13: 30000"
+  })
+}
+
+test "a reading that's under way isn't lengthened beyond the room that there is" {
+  play(() => {
+    moth = three_books().moth
+    wait(168h * 20)
+    expect refusal(signed_in("editor"), moth, asking(500_000, 20, 2)) == offers.explain(:first)
+  })
+}
+
+test "the editor is told what has been read, and then takes a length that's enough" with test_tabs {
+  play(() => {
+    salt = three_books().salt
+    wait(168h * 4)
+    tab = signed_in("editor").open_tab("/books/{salt}/move")
+    tab.type("Length in words", "90,000")
+    expect tab.has_text(css(".alert"), already_read("90,000"))
+    tab.type("Length in words", "92,000")
+    expect tab.is_visible("Still done by May 30, 2027")
+    tab.click("Take the new dates")
+    expect tab.texts(css(".phases dd"))
+      == ["30,000", "30,000", "30,000", "2,000", "30,000", "16,000"]
   })
 }
 

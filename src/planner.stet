@@ -1,6 +1,8 @@
 // Fits a book's readings into the editor's spare room. These functions only see numbers, so they
 // can neither move another book nor give away whose it is.
-import ../share/plan { Length, Percent, Plan, Reading, Request, Words, second_length }
+import ../share/plan {
+  Length, Percent, Plan, Reading, Request, Words, is_read_week_by_week, second_length,
+}
 import ../share/weeks { Week, last_week }
 
 // The words that are still free in each week from `start` on. Any other week has none.
@@ -151,26 +153,64 @@ pub fn plan_both(request: Request, percent: Percent, room: Room) -> Plan fails N
 }
 
 // What NOTES.md asks of a move, apart from being early.
-pub spec fn is_fair_move(current: Plan, moved: Plan, room: Room) -> Bool {
-  first_suits =
-    moved.request.words == current.request.words and moved.request.ready <= current.first.start
+pub spec fn is_fair_move(current: Plan, moved: Plan, room: Room, this_week: Week) -> Bool {
+  (ready, drafted) = (moved.request.ready, moved.first.end() + moved.request.rewrite_weeks + 1)
   moved.percent == current.percent
-    and moved.first.start >= current.first.start
-    and moved.second.start >= current.second.start
-    and (if first_suits { moved.first == current.first } else { room.holds(moved.first) })
-    and (moved.second == current.second or room.holds(moved.second))
+    and (if moved.request.words == current.request.words and ready <= current.first.start {
+      moved.first == current.first
+    } else {
+      may_replace(current.first, moved.first, ready, room, this_week)
+    })
+    and (moved.second == current.second
+      or may_replace(current.second, moved.second, drafted, room, this_week))
 }
 
+// A reading that's under way carries on, unless it now has to wait until `from`.
+spec fn may_replace(
+  current: Reading,
+  moved: Reading,
+  from: Int,
+  room: Room,
+  this_week: Week,
+) -> Bool {
+  moved.start >= current.start
+    and if from <= current.start <= this_week <= current.end() {
+      carries_on(current, moved, room, this_week)
+    } else {
+      room.holds(moved)
+    }
+}
+
+// The weeks that are over are the same, and don't hold it all. This week only has fewer words if it
+// has the last of them.
+spec fn carries_on(current: Reading, moved: Reading, room: Room, this_week: Week) -> Bool {
+  moved.start == current.start
+    and this_week <= moved.end() < last_week
+    and moved.words_in(this_week) <= current.words_in(this_week)
+    and every week: Week {
+      if week > this_week {
+        moved.words_in(week) <= room.spare(week)
+      } else {
+        moved.words_in(week) == current.words_in(week) or week == this_week == moved.end()
+      }
+    }
+}
+
+// A new length is too short for a reading whose weeks that are over hold this many words.
+pub data AlreadyRead { words: Int }
+
 // Plans a book again for a later delivery, a longer rewrite or a new length. A reading that still
-// suits stays just as it is. Neither comes sooner, even if room has opened up, since an author who
+// suits stays just as it is. Neither starts sooner, even if room has opened up, since an author who
 // asks for more time mustn't be given less.
 pub fn postpone(
   current: Plan,
   request: Request,
   room: Room,
+  this_week: Week,
   rewritten_words: Length? = none,
-) -> Plan fails NoRoom {
+) -> Plan fails NoRoom | AlreadyRead {
   proved require second_length(rewritten_words else request.words, current.percent) < request.words
+  proved require room.start > this_week or room.start == last_week
   claim never panics
   claim if succeeds {
     result.request == request
@@ -182,10 +222,7 @@ pub fn postpone(
     result.first.start >= current.first.start and result.second.start >= current.second.start
   }
 
-  claim if succeeds {
-    (result.first == current.first or room.holds(result.first))
-      and (result.second == current.second or room.holds(result.second))
-  }
+  claim if succeeds { is_fair_move(current, result, room, this_week) }
 
   claim if succeeds
       and request.words == current.request.words
@@ -204,7 +241,7 @@ pub fn postpone(
   claim every other: Plan {
     if other.request == request
         and other.rewritten_words == rewritten_words
-        and is_fair_move(current, other, room) {
+        and is_fair_move(current, other, room, this_week) {
       succeeds
         and is_no_later(result.first, other.first)
         and (result.second == current.second or is_no_later(result.second, other.second))
@@ -212,16 +249,86 @@ pub fn postpone(
   }
 
   percent = current.percent
-  first = keep_or_spread(current.first, request.words, request.ready, room) else fail NoRoom.first
+  first = keep_or_spread(current.first, request.words, request.ready, room, this_week)
+    else fail NoRoom.first
   words = second_length(rewritten_words else request.words, percent)
-  second = keep_or_spread(current.second, words, after_rewrite(first, request), room)
+  second = keep_or_spread(current.second, words, after_rewrite(first, request), room, this_week)
     else fail NoRoom.second
   Plan { request, percent, first, second, rewritten_words }
 }
 
-fn keep_or_spread(current: Reading, words: Words, from: Int, room: Room) -> Reading? {
-  if current.total() == words and current.start >= from { return current }
-  spread(words, max(from, current.start), room)
+fn keep_or_spread(
+  current: Reading,
+  words: Words,
+  from: Int,
+  room: Room,
+  this_week: Week,
+) -> Reading? {
+  proved require words > 0 and (room.start > this_week or room.start == last_week)
+
+  if current.start < from { return spread(words, from, room) }
+  if current.total() == words { return current }
+  if current.is_under_way(this_week) { return resize(current, words, room, this_week) }
+  spread(words, current.start, room)
+}
+
+// Spreads a reading that's under way from its own start. Each week that has begun offers just the
+// words that the reading has there, so it's filled as it was until none are left.
+fn resize(current: Reading, words: Words, room: Room, this_week: Week) -> Reading? {
+  proved require words > 0 and current.is_under_way(this_week)
+  proved require room.start > this_week or room.start == last_week
+  claim never panics
+  claim fails == (words <= read_before(current, this_week))
+  claim if succeeds and result is some(resized) {
+    resized.total() == words and carries_on(current, resized, room, this_week)
+  }
+
+  claim every other: Reading {
+    if other.total() == words and carries_on(current, other, room, this_week) {
+      succeeds and result is some(resized) and is_no_later(resized, other)
+    }
+  }
+
+  // A reading that carries on has all that has been read, and more.
+  prove every other: Reading {
+    if carries_on(current, other, room, this_week) {
+      read_before(current, this_week) < other.total()
+    }
+  } by {
+    has_read_no_more(current, other, this_week)
+  }
+
+  already_read = read_before(current, this_week)
+  if words <= already_read { fail AlreadyRead { words: already_read } }
+
+  start = current.start
+  own_room = Room {
+    start,
+    by_week: List.filled_by(room.end() - start, i => {
+      if start + i <= this_week { Size(current.words_in(start + i)) } else { room.spare(start + i) }
+    }),
+  }
+
+  resized = try spread(words, start, own_room)
+  proof has_read_no_more(resized, current, this_week)
+  resized
+}
+
+fn read_before(reading: Reading, week: Week) -> Int {
+  reading.read_by(week) - reading.words_in(week)
+}
+
+// With no more words than another in any earlier week, a reading has read no more in all.
+proof fn has_read_no_more(reading: Reading, other: Reading, week: Week) {
+  claim if (every earlier: Week {
+    earlier >= week or reading.words_in(earlier) <= other.words_in(earlier)
+  }) {
+    read_before(reading, week) <= read_before(other, week)
+  }
+
+  is_read_week_by_week(reading, week)
+  is_read_week_by_week(other, week)
+  if week > 0 { has_read_no_more(reading, other, week - 1) }
 }
 
 fn after_rewrite(first: Reading, request: Request) -> Int {

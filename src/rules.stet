@@ -50,11 +50,11 @@ pub fn respects_the_past(was: Booking?, now: Booking?, this_week: Week, is_edito
 }
 
 // The editor can move a reading whose week has come, since she knows if the pages never arrived. Or
-// she can put off the rest of it, by taking time off.
+// she can change the rest of it, by taking time off or giving a new length.
 fn may_become(was: Reading, now: Reading, this_week: Week, is_editor: Bool) -> Bool {
   now == was
     or (now.start > this_week and (is_editor or was.start > this_week))
-    or (is_editor and keeps_its_past(was, now, this_week) and now.total() == was.total())
+    or (is_editor and this_week <= was.end() and keeps_its_past(was, now, this_week))
 }
 
 // It has the same words in each week that's over, and no more in this one.
@@ -62,8 +62,7 @@ fn keeps_its_past(was: Reading, now: Reading, this_week: Week) -> Bool {
   claim result
     == ((every week: Week {
       if week < this_week { now.words_in(week) == was.words_in(week) }
-    })
-      and now.words_in(this_week) <= was.words_in(this_week))
+    }) and now.words_in(this_week) <= was.words_in(this_week))
 
   for week in min(was.start, now.start)..this_week {
     if now.words_in(week) != was.words_in(week) { return false }

@@ -230,7 +230,13 @@ test "only the editor can put off the rest of a reading, and its past stays as i
   expect may_spread("eve", [500, 400, 100], this_week: 10)
   expect not may_spread("eve", [500, 400, 100], this_week: 11)
   expect not may_spread("eve", [700, 300], this_week: 10)
-  expect not may_spread("eve", [600, 400, 200], this_week: 11)
+}
+
+test "only the editor can lengthen a reading that's under way, and only in the weeks to come" {
+  expect may_spread("eve", [600, 400, 200], this_week: each(10, 11))
+  expect not may_spread("ann", [600, 400, 200], this_week: each(10, 11))
+  expect not may_spread("eve", [600, 600], this_week: 11)
+  expect not may_spread("eve", [600, 400, 0, 200], this_week: 12)
 }
 
 test "what has been read stays read, unless it never came" {

@@ -35,7 +35,7 @@ fn refusal(editor: TestClient, run: Run) -> Text {
 }
 
 // Each reading's first week, and its words in each week from then on.
-fn weeks_of(plan: Plan) -> List<Text> {
+pub fn weeks_of(plan: Plan) -> List<Text> {
   [copy plan.first, copy plan.second].map(reading => {
     "{reading.start - week(0)}: {reading.by_week.map(words => "{words}").join(" ")}"
   })
