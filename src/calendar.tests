@@ -9,6 +9,7 @@ import ./moves { plan_of }
 import ./offers { asking, booked }
 import ./people
 import ./reset
+import ./time_off { three_books }
 
 with scenarios
 
@@ -67,6 +68,23 @@ test "the editor's figures and lists add up" with test_tabs {
       "Moth New draft from bo Apr 19, 2027",
       "Lamp Manuscript from ann May 3, 2027",
     ]
+  })
+}
+
+test "Coming in has a book's new draft, even while its manuscript is still due" with test_tabs {
+  play(() => {
+    deliveries: List<Text> = [
+      "Salt Manuscript from ann Mar 8, 2027",
+      "Tide Manuscript from bo Mar 29, 2027",
+      "Tide New draft from bo May 10, 2027",
+      "Salt New draft from ann May 17, 2027",
+      "Moth Manuscript from cy Jul 19, 2027",
+      "Moth New draft from cy Aug 16, 2027",
+    ]
+
+    expect three_books().editor.open_tab("/calendar").texts(css("#coming-in li")) == deliveries[..5]
+    wait(168h * 2)
+    expect signed_in("editor").open_tab("/calendar").texts(css("#coming-in li")) == deliveries[1..]
   })
 }
 
