@@ -5,7 +5,7 @@ import ./account { joined, mailed_code, signed_in }
 import ./books { bars, open_by_keyboard }
 import ./capacity { editor_reading }
 import ./main { play, week }
-import ./moves { plan_of }
+import ./moves { moved, plan_of }
 import ./offers { asking, booked }
 import ./people
 import ./reset
@@ -85,6 +85,41 @@ test "Coming in has a book's new draft, even while its manuscript is still due" 
     expect three_books().editor.open_tab("/calendar").texts(css("#coming-in li")) == deliveries[..5]
     wait(168h * 2)
     expect signed_in("editor").open_tab("/calendar").texts(css("#coming-in li")) == deliveries[1..]
+  })
+}
+
+type Few = Int where 0 <= it <= 3
+data Wish { extra_weeks: Few, ready_in: Few, rewrite: Few }
+type Wishes = List<Wish> where it.size <= 4
+
+// Each book fills the week that it starts in, so no two start together. Late and Soon are both due
+// in week 3, and Soon starts first though it's booked later and is done later.
+test "Coming in has the first five deliveries that a walk through the weeks finds" (
+  wishes: Wishes,
+  ahead: Few,
+) with test_tabs {
+  set_time_limit(5m)
+  play(() => {
+    (_, ann) = (editor_reading(30_000), joined("ann"))
+    late = booked(ann, "Late", asking(30_000, 2, 1))
+    _ = booked(ann, "Soon", asking(30_000, 3, 9))
+    _ = moved(ann, late, asking(30_000, 3, 1))
+    for at, Wish { extra_weeks, ready_in, rewrite } in wishes {
+      _ = booked(ann, "Book {at}", asking(30_000 + extra_weeks * 9_000, 1 + ready_in, 1 + rewrite))
+    }
+
+    in_order = ann.send(Server.books.mine()).sorted_by(book => book.plan.first.start)
+    var due = List<Text>()
+    for when in week(ahead * 3)..=week(30) {
+      for book in in_order {
+        if book.plan.request.ready == when { due.push("{book.details.title} Manuscript") }
+        if book.plan.second.start == when { due.push("{book.details.title} New draft") }
+      }
+    }
+
+    wait(168h * ahead * 3)
+    listed = signed_in("editor").open_tab("/calendar").texts(css("#coming-in li"))
+    expect listed.map(text => Text(text.cut_text(" from ").0)) == due[..min(5, due.size)]
   })
 }
 
