@@ -104,7 +104,9 @@
   the book, with no name, title or note. A preview, a refusal or a renaming sends nothing.
 - Trouble with the mail never stops a booking, a move, a cancellation or a restore.
 - Editors see the author's email address beside the name, on a book's page and in Books.
-- The editor's "Coming in" lists the next five deliveries.
+- The editor's "Coming in" lists the next five deliveries, this week's included, soonest first. It
+  counts both a book's manuscript and its new draft. Ties go to the book whose first reading starts
+  sooner.
 - If a first reading begins while its author is previewing a move, the ready week and the length on
   their screen go back to what's booked.
 - Disabling an author doesn't cancel their books.

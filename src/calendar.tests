@@ -67,6 +67,7 @@ test "the editor's figures and lists add up" with test_tabs {
       "Salt New draft from ann Mar 22, 2027",
       "Moth New draft from bo Apr 19, 2027",
       "Lamp Manuscript from ann May 3, 2027",
+      "Lamp New draft from ann May 24, 2027",
     ]
   })
 }
@@ -82,7 +83,9 @@ test "Coming in has a book's new draft, even while its manuscript is still due" 
       "Moth New draft from cy Aug 16, 2027",
     ]
 
-    expect three_books().editor.open_tab("/calendar").texts(css("#coming-in li")) == deliveries[..5]
+    tab = three_books().editor.open_tab("/calendar")
+    expect tab.texts(css("#coming-in li")) == deliveries[..5]
+    tab.close()
     wait(168h * 2)
     expect signed_in("editor").open_tab("/calendar").texts(css("#coming-in li")) == deliveries[1..]
   })

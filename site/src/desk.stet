@@ -63,16 +63,17 @@ fn progress(reading: Reading, week: Week) -> Text {
 }
 
 // A manuscript or a new draft that's due on the Monday of `week`.
-data Delivery { key id: Text, title: Text, what: Text, week: Week }
+data Delivery { id: Text, title: Text, what: Text, week: Week }
 
 pub view ComingIn(desk: Desk) {
-  live due = desk.books.filter_map(next_delivery).sorted_by(delivery => delivery.week)
+  // The sort is stable, so a tie goes to the book whose first reading starts sooner, as in the desk.
+  live due = desk.books.flat_map(deliveries_due).sorted_by(delivery => delivery.week)
 
   <section id="coming-in">
     <h2>"Coming in"</h2>
     if @due.is_empty() { <p class="muted">"No manuscripts or drafts are due."</p> }
     <ul class="list">
-      for delivery in @due[..min(5, @due.size)] {
+      for delivery in @due[..min(5, @due.size)] key (delivery.id, delivery.week) {
         <li>
           <div>
             <a href="/books/{delivery.id}">{delivery.title}</a><small>{delivery.what}</small>
@@ -84,13 +85,10 @@ pub view ComingIn(desk: Desk) {
   </section>
 }
 
-fn next_delivery(book: Book) -> Delivery? {
+fn deliveries_due(book: Book) -> List<Delivery> {
   (id, title, plan) = (book.id, book.details.title, book.plan)
-  if plan.request.ready >= book.this_week {
-    Delivery { id, title, what: "Manuscript from {book.author}", week: plan.request.ready }
-  } else if plan.second.start >= book.this_week {
-    Delivery { id, title, what: "New draft from {book.author}", week: plan.second.start }
-  } else {
-    none
-  }
+  [
+    Delivery { id, title, what: "Manuscript from {book.author}", week: plan.request.ready },
+    Delivery { id, title, what: "New draft from {book.author}", week: plan.second.start },
+  ].filter(delivery => delivery.week >= book.this_week)
 }
