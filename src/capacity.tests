@@ -2,8 +2,9 @@ import test_tabs { css }
 import server/scenarios { TestClient, anonymous, wait }
 import ./account { joined, signed_in }
 import ./main { play, week }
-import ./moves { moved }
+import ./moves { moved, wait_until_just_before }
 import ./offers { asking, booked, offered }
+import ./time_off { three_books }
 
 // Signs the editor in, and gives her this many words in each of the next 30 weeks.
 pub fn editor_reading(words: Words) -> TestClient {
@@ -117,5 +118,28 @@ test "a week that can't go lower says why" with scenarios, test_tabs {
     expect tab.has_text(css("main"), "You've promised 20,000 words in the week of March 8, 2027.")
     expect tab.has_text(css("main"), "To go lower, use Time off")
     expect entered(editor, 2)[1] == 30_000
+  })
+}
+
+// ## A screen that's left open as a week begins
+
+test "the weeks in her forms are the same after midnight" with scenarios, test_tabs {
+  play(() => {
+    editor = three_books().editor
+    wait_until_just_before(1)
+    tab = editor.open_tab("/weeks")
+    tab.type("Last week off", "Mar 22, 2027")
+    wait(5m)
+    tab.click("Preview time off")
+    tab.click("Take this time off")
+    expect entered(editor, 4) == [some(0), some(0), some(0), some(30_000)]
+
+    before = entered(editor, 105)
+    expect tab.value("From the week of") == "{week(0)}"
+    expect tab.value("Through the week of") == "{week(25)}"
+    tab.type("Words a week", "20,000")
+    tab.click("Fill these weeks")
+    expect tab.is_visible("You can't change the week of March 1, 2027, which is over.")
+    expect entered(editor, 105) == before
   })
 }
