@@ -4,7 +4,7 @@ import ./account { joined, signed_in }
 import ./main { play, week }
 import ./moves { moved, wait_until_just_before }
 import ./offers { asking, booked, offered }
-import ./time_off { three_books }
+import ./time_off { Three, three_books }
 
 // Signs the editor in, and gives her this many words in each of the next 30 weeks.
 pub fn editor_reading(words: Words) -> TestClient {
@@ -141,5 +141,31 @@ test "the weeks in her forms are the same after midnight" with scenarios, test_t
     tab.click("Fill these weeks")
     expect tab.is_visible("You can't change the week of March 1, 2027, which is over.")
     expect entered(editor, 105) == before
+  })
+}
+
+// This goes by every select on the screen, so it covers one that's added later.
+test "no week that a screen shows in a field changes as a week begins" with scenarios, test_tabs {
+  set_time_limit(2m)
+  play(() => {
+    Three { editor, moth, .. } = three_books()
+    (address, label, soonest) = each(
+      ("/weeks", "From the week of", 0),
+      ("/weeks", "Through the week of", 0),
+      ("/weeks", "First week off", 0),
+      ("/weeks", "Last week off", 0),
+      ("/plan", "Ready by Monday", 1),
+      ("/books/{moth}/move", "Ready by Monday", 21),
+    )
+
+    wait_until_just_before(1)
+    tab = editor.open_tab(address)
+    if each(false, true) { tab.type(label, "{week(soonest)}") }
+    shown = tab.texts(css("option:checked"))
+    wait(3m)
+    expect not shown.is_empty() and tab.texts(css("option:checked")) == shown
+
+    // The page has heard of the new week, since it offers one more.
+    tab.type(label, "{week(105)}")
   })
 }
