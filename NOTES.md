@@ -107,6 +107,8 @@
 - The editor's "Coming in" lists the next five deliveries, this week's included, soonest first. It
   counts both a book's manuscript and its new draft. Ties go to the book whose first reading starts
   sooner.
+- A week that the fill or Time off shows, chosen or only suggested, never changes by itself. If it's
+  over when she submits, that's refused as any past week is.
 - If a first reading begins while its author is previewing a move, the ready week and the length on
   their screen go back to what's booked.
 - Disabling an author doesn't cancel their books.

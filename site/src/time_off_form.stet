@@ -5,11 +5,11 @@ import time
 import extra/data_table
 import widgets/dialog
 import widgets/toasts
-import ../../share/weeks { Week, monday, weeks_ahead }
+import ../../share/weeks { Week, monday }
 import ../../src/time_off { Label, Outcome, Run }
 import ./layout { Field }
 import ./phases { Was }
-import ./week_options { WeekOptions }
+import ./week_options { WeekSelect }
 import ./wording
 
 pub view TimeOffForm(this_week: Week) {
@@ -21,15 +21,11 @@ pub view TimeOffForm(this_week: Week) {
     <h2>"Time off"</h2>
     <label>
       "First week off"
-      <select name="from" value={this_week + 1}>
-        <WeekOptions from={this_week} through={this_week + weeks_ahead}/>
-      </select>
+      <WeekSelect name="from" this_week={this_week} suggested={this_week + 1}/>
     </label>
     <label>
       "Last week off"
-      <select name="through" value={this_week + 1}>
-        <WeekOptions from={this_week} through={this_week + weeks_ahead}/>
-      </select>
+      <WeekSelect name="through" this_week={this_week} suggested={this_week + 1}/>
     </label>
     <Field
       label="Most words you can read in each"

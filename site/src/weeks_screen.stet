@@ -3,11 +3,11 @@ import editing { Draft }
 import locale
 import widgets/toasts
 import ../../share/plan { Percent }
-import ../../share/weeks { Week, monday, weeks_ahead }
+import ../../share/weeks { Week, monday }
 import ../../src/capacity { WeekLoad }
 import ./layout { Field, Shell }
 import ./time_off_form { TimeOffForm }
-import ./week_options { WeekOptions }
+import ./week_options { WeekSelect }
 import ./wording
 
 data Month { key name: Text, weeks: List<WeekLoad> }
@@ -71,15 +71,11 @@ view FillForm(this_week: Week) {
     <Field label="Words a week" name="words" inputmode="numeric" placeholder="30,000" required/>
     <label>
       "From the week of"
-      <select name="from" value={this_week}>
-        <WeekOptions from={this_week} through={this_week + weeks_ahead}/>
-      </select>
+      <WeekSelect name="from" this_week={this_week} suggested={this_week}/>
     </label>
     <label>
       "Through the week of"
-      <select name="through" value={this_week + 25}>
-        <WeekOptions from={this_week} through={this_week + weeks_ahead}/>
-      </select>
+      <WeekSelect name="through" this_week={this_week} suggested={this_week + 25}/>
     </label>
     <label><input type="checkbox" name="only_blank" checked/> "Only weeks that are blank"</label>
     <button class="primary">"Fill these weeks"</button>
