@@ -169,3 +169,20 @@ test "no week that a screen shows in a field changes as a week begins" with scen
     tab.type(label, "{week(105)}")
   })
 }
+
+// ## A week that was refused
+
+const march_8 = "Words in the week of Mar 8, 2027"
+
+test "taking a week off drops the figure that was refused there" with scenarios, test_tabs {
+  play(() => {
+    tab = three_books().editor.open_tab("/weeks")
+    tab.type(march_8, "10,000")
+    tab.press("enter")
+    expect tab.has_text(css("main"), "You've promised 30,000 words")
+    tab.click("Preview time off")
+    tab.click("Take this time off")
+    expect tab.value(march_8) == "0" and tab.texts(css(".tile"))[1] == "Mar 8 Week off"
+    expect not tab.screen().contains("promised") and not tab.screen().contains("10,000")
+  })
+}
