@@ -1,10 +1,10 @@
-import test_tabs { css }
+import test_tabs { BrowserTab, css }
 import server/scenarios { TestClient, anonymous, wait }
 import ./account { joined, signed_in }
 import ./main { play, week }
 import ./moves { moved, wait_until_just_before }
 import ./offers { asking, booked, offered }
-import ./time_off { Three, three_books }
+import ./time_off { Three, off, take_off, three_books }
 
 // Signs the editor in, and gives her this many words in each of the next 30 weeks.
 pub fn editor_reading(words: Words) -> TestClient {
@@ -184,5 +184,39 @@ test "taking a week off drops the figure that was refused there" with scenarios,
     tab.click("Take this time off")
     expect tab.value(march_8) == "0" and tab.texts(css(".tile"))[1] == "Mar 8 Week off"
     expect not tab.screen().contains("promised") and not tab.screen().contains("10,000")
+  })
+}
+
+const may_10 = "Words in the week of May 10, 2027"
+
+fn tiles(tab: BrowserTab) -> (List<Text>, Text) { (tab.texts(css(".tile")), tab.value(may_10)) }
+
+// Tide has 27,500 words in week 10. Taking weeks 2 and 3 off only changes what's booked there.
+test "whatever was refused, a week that has since changed looks as it does on a new screen"
+    with scenarios, test_tabs {
+  set_time_limit(2m)
+  play(() => {
+    editor = three_books().editor
+    tab = editor.open_tab("/weeks")
+    (typed, key) =
+      each(("0", "enter"), ("10,000", "tab"), ("", "enter"), ("600,000", "tab"), ("lots", "enter"))
+    tab.type(may_10, typed)
+    tab.press(key)
+    expect tab.count(css(".tile .form-error, .tile .field-error")) == 1
+
+    match each(0..4) {
+      0 => take_off(editor, off(10, 10))
+      1 => take_off(editor, off(10, 10, 10_000))
+      2 => take_off(editor, off(2, 3))
+      else => _ = editor.send(Server.capacity.fill(week(10), week(10), 40_000, false))
+    }
+
+    wait(5s)
+    expect tiles(tab) == tiles(editor.open_tab("/weeks"))
+
+    // Nothing is left over to stop her next entry.
+    tab.type(may_10, "50,000")
+    tab.press("enter")
+    expect entered(editor, 11)[10] == 50_000
   })
 }
