@@ -160,3 +160,5 @@
   week, it counts as not having begun.
 - Entering a week, or filling a run, is refused if it has more words booked, and the refusal points to
   time off.
+- Once a week's figure or its booked words change, its field shows the saved figure, and drops what was
+  refused there and the refusal. A figure that she hasn't sent yet stays.

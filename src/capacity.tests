@@ -183,7 +183,7 @@ test "taking a week off drops the figure that was refused there" with scenarios,
     tab.click("Preview time off")
     tab.click("Take this time off")
     expect tab.value(march_8) == "0" and tab.texts(css(".tile"))[1] == "Mar 8 Week off"
-    expect not tab.screen().contains("promised") and not tab.screen().contains("10,000")
+    expect not tab.screen().contains("promised") and tab.texts(css("#notices > *")).is_empty()
   })
 }
 
@@ -212,11 +212,69 @@ test "whatever was refused, a week that has since changed looks as it does on a 
     }
 
     wait(5s)
-    expect tiles(tab) == tiles(editor.open_tab("/weeks"))
+    expect tab.screen() == editor.open_tab("/weeks").screen()
 
     // Nothing is left over to stop her next entry.
     tab.type(may_10, "50,000")
     tab.press("enter")
     expect entered(editor, 11)[10] == 50_000
+  })
+}
+
+test "a refusal stays while its week is the same, and a saved week keeps the focus"
+    with scenarios, test_tabs {
+  play(() => {
+    editor = three_books().editor
+    tab = editor.open_tab("/weeks")
+    tab.type(may_10, "10,000")
+    tab.press("enter")
+    take_off(editor, off(29, 30))
+    wait(5s)
+    expect tab.value(may_10) == "10,000" and tab.has_text(css("main"), "You've promised 27,500")
+
+    tab.type(may_10, "50,000")
+    tab.press("enter")
+    wait(5s)
+    expect entered(editor, 11)[10] == 50_000 and tab.is_focused(may_10)
+  })
+}
+
+test "a change to a week doesn't drop a figure that she hasn't sent yet" with scenarios, test_tabs {
+  play(() => {
+    editor = three_books().editor
+    tab = editor.open_tab("/weeks")
+    if each(false, true) {
+      tab.type(may_10, "10,000")
+      tab.press("enter")
+    }
+
+    tab.type(may_10, "50,000")
+    take_off(editor, off(2, 3))
+    wait(5s)
+    expect tab.value(may_10) == "50,000" and tab.is_focused(may_10)
+    tab.press("enter")
+    expect entered(editor, 11)[10] == 50_000
+  })
+}
+
+test "a figure that's sent from an old screen is kept, and she's asked about it"
+    with scenarios, test_tabs {
+  play(() => {
+    editor = three_books().editor
+    tab = editor.open_tab("/weeks")
+    is_cut_off = each(false, true)
+    if is_cut_off { tab.set_network(:offline) }
+    tab.type(may_10, "50,000")
+    _ = editor.send(Server.capacity.fill(week(10), week(10), 40_000, false))
+    wait(5s)
+    tab.press("enter")
+    tab.set_network(:ok)
+    wait(30s)
+    expect entered(editor, 11)[10] == 40_000 and tab.value(may_10) == "50,000"
+    expect tab.texts(css(".tile"))[10].contains("changed")
+
+    take_off(editor, off(10, 10))
+    wait(5s)
+    expect tiles(tab) == tiles(editor.open_tab("/weeks"))
   })
 }

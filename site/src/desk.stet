@@ -66,7 +66,7 @@ fn progress(reading: Reading, week: Week) -> Text {
 data Delivery { id: Text, title: Text, what: Text, week: Week }
 
 pub view ComingIn(desk: Desk) {
-  // The sort is stable, so a tie goes to the book whose first reading starts sooner, as in the desk.
+  // The sort is stable, so ties keep the desk's order, which is by when a first reading starts.
   live due = desk.books.flat_map(deliveries_due).sorted_by(delivery => delivery.week)
 
   <section id="coming-in">

@@ -1,10 +1,12 @@
 // Where the editor says how many words she can read in each coming week.
+import browser
+import calls { Edit }
 import editing { Draft }
 import locale
 import widgets/toasts
 import ../../share/plan { Percent }
 import ../../share/weeks { Week, monday }
-import ../../src/capacity { WeekLoad }
+import ../../src/capacity { Entry, WeekLoad }
 import ./layout { Field, Shell }
 import ./time_off_form { TimeOffForm }
 import ./week_options { WeekSelect }
@@ -116,13 +118,39 @@ view MonthRow(month: Month) {
 view WeekTile(load: WeekLoad) {
   var draft = Draft.of(load.entry)
   live capacity = load.entry.words else 0
+  var refused: Text? = none  // what the field had, if its last entry was refused
+
+  // A refusal is about the week as it was, so it goes when that changes, unless she's typing again.
+  // Giving the form a new key wouldn't do, since the refusal would then be shown as a notice.
+  task drop_refusal {
+    restart on load
+
+    if @refused.take() != @draft.words.text() { return }
+    tile =
+      document.element("#week-{load.week}").as<HTMLFormElement>() else panic("a tile is a form")
+    await tile.reset()
+  }
+
+  fn save(change: Edit<Entry>) {
+    typed = @refused.take()
+    _ = await Server.capacity.set_week(load.week, change) catch refusal {
+      await next_draw()  // A change that comes with the refusal may be its reason.
+      @refused = typed
+      fail refusal
+    }
+  }
 
   <form
+    id="week-{load.week}"
     class="tile"
     class.closed={@capacity == 0}
     edits={edit @draft}
     key={load.week}
-    on.submit={await Server.capacity.set_week(load.week, form)}
+    on.submit={
+      // If the form refuses it, `save` is never called.
+      @refused = @draft.words.text()
+      await save(form)
+    }
   >
     <label>
       {wording.short_date(load.week)}
