@@ -278,3 +278,23 @@ test "a figure that's sent from an old screen is kept, and she's asked about it"
     expect tiles(tab) == tiles(editor.open_tab("/weeks"))
   })
 }
+
+test "taking time off drops a fill's refusal too, and leaves its fields" with scenarios, test_tabs {
+  play(() => {
+    tab = three_books().editor.open_tab("/weeks")
+    tab.type("Words a week", "10,000")
+    tab.type("Through the week of", "Mar 8, 2027")
+    tab.click("Only weeks that are blank")
+    tab.click("Fill these weeks")
+    tab.click("Preview time off")
+    tab.click("Keep my weeks")
+    expect tab.screen().contains("You've promised 30,000 words")
+
+    tab.click("Preview time off")
+    tab.click("Take this time off")
+    wait(5s)
+    expect not tab.screen().contains("promised")
+    tab.click("Fill these weeks")
+    expect tab.is_visible("Filled 2 weeks.") and tab.value(march_8) == "10000"
+  })
+}
