@@ -161,4 +161,5 @@
 - Entering a week, or filling a run, is refused if it has more words booked, and the refusal points to
   time off.
 - Once a week's figure or its booked words change, its field shows the saved figure, and drops what was
-  refused there and the refusal. A figure that she hasn't sent yet stays.
+  refused there and the refusal. A figure that she hasn't sent yet stays. A fill's refusal goes when
+  she takes time off on the same screen.

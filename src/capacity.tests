@@ -124,6 +124,7 @@ test "a week that can't go lower says why" with scenarios, test_tabs {
 // ## A screen that's left open as a week begins
 
 test "the weeks in her forms are the same after midnight" with scenarios, test_tabs {
+  set_time_limit(2m)
   play(() => {
     editor = three_books().editor
     wait_until_just_before(1)

@@ -12,7 +12,7 @@ import ./phases { Was }
 import ./week_options { WeekSelect }
 import ./wording
 
-pub view TimeOffForm(this_week: Week) {
+pub view TimeOffForm(this_week: Week, on.take_off) {
   var asked: Run? = none
 
   fn ask(run: Run) { @asked = run }
@@ -39,10 +39,12 @@ pub view TimeOffForm(this_week: Week) {
     </small>
     <button>"Preview time off"</button>
   </form>
-  if @asked is some(run) { <Preview run={run} on.close={@asked = none}/> }
+  if @asked is some(run) {
+    <Preview run={run} on.take_off={await on.take_off()} on.close={@asked = none}/>
+  }
 }
 
-view Preview(run: Run, on.close) {
+view Preview(run: Run, on.take_off, on.close) {
   live preview = Server.time_off.preview(run)
 
   <dialog.Dialog class="time-off" aria-label="Preview of your time off" on.close={on.close()}>
@@ -53,7 +55,7 @@ view Preview(run: Run, on.close) {
           if not outcome.lowered.is_empty() { <LoweredWeeks outcome={outcome}/> }
           if not outcome.closed.is_empty() { <ClosedWeeks weeks={outcome.closed}/> }
           <SlidBooks outcome={outcome} labels={labels}/>
-          <Decision outcome={outcome} on.close={on.close()}/>
+          <Decision outcome={outcome} on.take_off={await on.take_off()} on.close={on.close()}/>
         }
         some(:ready(_, _)) => <Notice on.close={on.close()}>
           "None of those weeks is blank or has more than {wording.words(run.words)} entered, so no week is lowered and no book moves."
@@ -159,13 +161,14 @@ view SlidBooks(outcome: Outcome, labels: List<Label>) {
 
 // If someone else's booking changes the preview while it's on the screen, the next press is
 // stopped.
-view Decision(outcome: Outcome, on.close) {
+view Decision(outcome: Outcome, on.take_off, on.close) {
   live decision = calls.deciding_on(outcome)
 
   <form
     on.submit={
       await Server.time_off.accept(@decision.seen)
       toasts.show("Your time off is booked.", kind: :success)
+      await on.take_off()
       await on.close()
     }
   >

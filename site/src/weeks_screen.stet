@@ -3,6 +3,7 @@ import browser
 import calls { Edit }
 import editing { Draft }
 import locale
+import notices
 import widgets/toasts
 import ../../share/plan { Percent }
 import ../../share/weeks { Week, monday }
@@ -32,7 +33,7 @@ view WeeksScreen() at "/weeks" in Shell {
       <div class="stack">
         if @coming.first() is some(first) {
           <FillForm this_week={first.week}/>
-          <TimeOffForm this_week={first.week}/>
+          <TimeOffForm this_week={first.week} on.take_off={drop_fill_refusal()}/>
         }
         <ShareForm percent={@percent}/>
       </div>
@@ -56,9 +57,17 @@ fn by_month(loads: [WeekLoad]) -> List<Month> {
   grouped.map((name, weeks) => Month { name, weeks })
 }
 
+// It may have pointed to time off. A reset would also drop it, but would change the form's weeks.
+fn drop_fill_refusal() {
+  for notice in notices.all {
+    if notice.form == "fill" { notice.choose(:dismiss) }
+  }
+}
+
 view FillForm(this_week: Week) {
   // allow(unchecked-edit): It only suggests the weeks, and shows nothing that it replaces.
   <form
+    id="fill"
     class="card"
     on.submit={
       filled = await Server.capacity.fill(form)
