@@ -1,13 +1,7 @@
 # Notes
 
 ## Open questions
-- Should a book be restored if one of its reading weeks began while it was canceled? The ticket's only
-  deadline is the end of the second reading, but this would put words in a week that began without
-  them, against rule 8, and could show a reading as done that never took place. So it's refused, for
-  the editor too. The cost is that a book canceled on a Sunday, in the middle of a reading, can't be
-  restored on the Monday.
-- What if a canceled book's room has since been booked, or lowered? The ticket doesn't say. Its dates
-  have to be the same, and rules 2 and 5 hold, so the restore is refused.
+There are none.
 
 ## Rules that always hold
 1. Each reading accounts for all its words. The second has its whole share of the latest length, and
