@@ -375,6 +375,20 @@ test "a reading that's under way isn't lengthened beyond the room that there is"
   })
 }
 
+test "the longest book can be cut and made whole again, a year into a reading of two" {
+  play(() => {
+    _ = signed_in("editor").send(Server.capacity.fill(week(1), week(100), 5_000, false))
+    _ = signed_in("editor").send(Server.capacity.fill(week(102), week(102), 500_000, false))
+    salt = booked(joined("ann"), "Salt", asking(500_000, 1, 1))
+    wait(168h * 52)
+    editor = signed_in("editor")
+    original = plan_of(editor, salt)
+    expect refusal(editor, salt, asking(255_000, 1, 1)) == already_read("255,000")
+    expect moved(editor, salt, asking(260_000, 1, 1)).first.end() == week(52)
+    expect moved(editor, salt, asking(500_000, 1, 1)) == original
+  })
+}
+
 test "the editor is told what has been read, and then takes a length that's enough" with test_tabs {
   play(() => {
     salt = three_books().salt

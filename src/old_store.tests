@@ -54,6 +54,15 @@ test "a book that was saved earlier slides for time off, and keeps its history" 
   })
 }
 
+test "a book that was saved earlier keeps what has been read when its length changes" {
+  play_on_old_store(() => {
+    wait(168h * 7)
+    salt = copy signed_in("ann").send(Server.books.mine())[0]
+    expect moved(signed_in("editor"), salt.id, asking(70_000, 1, 6)).second
+      == Reading { start: week(11), by_week: [30_000, 5_000] }
+  })
+}
+
 test "a book with an invisible title still opens, and can be moved and canceled" with test_tabs {
   play_on_old_store(() => {
     bo = signed_in("bo")

@@ -259,6 +259,14 @@ test "blank weeks are closed at 0 whatever her figure, even if the run has no ot
   })
 }
 
+test "all the weeks that she can enter can be closed at once" {
+  play(() => {
+    editor = signed_in("editor")
+    take_off(editor, off(0, 104, 500_000))
+    expect entered(editor, 105).all(words => words == 0)
+  })
+}
+
 test "a preview is out of date once another week of its run is blank, or one no longer is" {
   play(() => {
     editor = three_books().editor
