@@ -48,7 +48,7 @@ Each rule below is proved of the server, for every input, apart from the parts t
 - One author never changes another's dates. Booking, moving, canceling or restoring a book changes no other, and renaming one changes no dates.
 - A book can be moved, canceled or given a new length by just the people that NOTES.md allows, at just the times that it gives, if there's room and their screen is up to date. So an author can't move a reading that has begun.
 - A rewritten draft's length never changes the first reading. It's too long just when its second reading wouldn't be the shorter.
-- A reading keeps its words in each week that's over, unless the editor gives a later ready week. A second reading is also booked again if she makes the rewrite longer than its gap, and one that's over then keeps its number of words.
+- A move leaves a reading's words in each week that's over, unless the editor gives a later ready week. A second reading is also booked again if she makes the rewrite longer than its gap, and one that's over then keeps its number of words.
 
 **Canceling and restoring**
 - Canceling gives back all of a book's words, and its dates then can't change.
@@ -70,8 +70,8 @@ Each rule below is proved of the server, for every input, apart from the parts t
 - Some things aren't hidden. A change in the spare room can give away a book's length and dates, and how far an author's book slides shows how many words were ahead of it. Nothing checks what the time that a reply takes could reveal.
 
 **These are only tested**
-- The page, including reading the numbers that are typed, and sending the preview that it showed.
-- What the screens report: a book's dates and stage, the editor's totals and lists, the history, the names in a preview of time off, and the reason or number that a refusal gives. REVIEWS.md lists the bugs that are known there.
+- The page, including reading the numbers that are typed, sending the preview that it showed, keeping a form's weeks at midnight, and dropping a refusal that's out of date.
+- What the screens report: a book's dates and stage, the editor's totals and lists, the history, the names in a preview of time off, and the reason or number that a refusal gives.
 - The mail, and the calendar file.
 - That a title, note or name is saved as typed, and which ones count as blank.
 - That nobody joins uninvited.

@@ -1,4 +1,7 @@
 # Reviews
+Each review describes the commit that it names. Since then, the first one's two bugs have been fixed,
+as have its point 5, the corrected length in its point 3, and the second one's point 4. The owner has
+decided that the refusals in the first one's points 1 and 2 stand.
 
 ## January 9, 2027, of commit 8f9da2b
 Two bugs were found, both in what the editor's screens say. Nothing that was tried lost data, gave a
