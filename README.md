@@ -11,9 +11,20 @@ NOTES.md has the rules.
 
     ADMIN_EMAIL=you@example.com ADMIN_PASSWORD=… stet run --watch
 
-Open http://127.0.0.1:8081, sign in as the editor, and fill in Your weeks. Nobody can join by themselves, so invite each author from People. They're mailed a link to choose a password, and `stet run` prints the mail. An invited author has no limit on how much they can book. The server also starts with no settings, but then has no editor, so nothing can be booked. Any editor can make, demote or disable another.
+Open http://127.0.0.1:8081, sign in as the editor, and fill in Your weeks. Nobody can join by themselves, so invite each author from People. They're mailed a link to choose a password, and `stet run` prints the mail. The server also starts with no settings, but then has no editor, so nothing can be booked.
 
 `stet prove --thorough` proves the claims, and `stet test --thorough --scripts` runs the tests, which need Node 22.15 or later, Python 3.8 or later and Chromium.
+
+## Limits
+
+- There is one calendar, and every editor shares it. Any editor can make, demote or disable another.
+- A week runs from Monday to Sunday, and begins at midnight UTC, wherever you are.
+- The editor can enter this week and the next 104, with up to 500,000 words in each. A week that she hasn't entered has no room, and nothing new can be booked in this one.
+- A manuscript or a rewritten draft has 1,000 to 500,000 words, and a rewrite takes 1 to 52 weeks.
+- The second reading counts as a share of the book's words. That starts at 50%, and the editor can set it from 10% to 90%.
+- **A move can't be taken back,** even by the editor. To go sooner, or to shorten a rewrite, cancel the book and book it again.
+- Authors see exactly how much room each week has left, so a change in it can give away another book's length and dates. How far time off moves their own book shows how many words were ahead of it.
+- An invited author can book as many books as there is room for.
 
 ## Taking time off
 
