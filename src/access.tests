@@ -4,19 +4,22 @@ import server/request_search
 import server/scenarios { Reply, TestClient, anonymous, checkpoint }
 import server/two_worlds
 import ../share/plan { Plan }
-import ./account { joined, mailed_code, signed_in }
+import ./account
 import ./books { Details }
 import ./calendar
-import ./capacity { editor_reading }
+import ./capacity
+import ./helpers {
+  asking, booked, cancel, editor_reading, id_of, invited, mailed_code, moved, off, offered,
+  previewed, restore, take_off, week,
+}
 import ./history
-import ./main { play, week }
-import ./moves { Move, moved, plan_of, previewed }
-import ./offers { asking, booked, offered }
-import ./people { invited }
-import ./state
+import ./main { play }
+import ./moves { Move }
+import ./offers
+import ./people
 import ./reset
-import ./restore { cancel, restore }
-import ./time_off { Outcome, off, take_off }
+import ./state
+import ./time_off { Outcome }
 
 // This fails if an author can see or change what's another's, or use what's only for the editor. It
 // finds each export by itself.
@@ -38,7 +41,7 @@ test "each route keeps users apart" with scenarios {
 test "only the editor can tell an author's name or email address" with scenarios {
   set_time_limit(5m)
   two_worlds.run(play, worlds => {
-    (editor, (bo, _)) = (editor_reading(30_000), invited("bo"))
+    (editor, bo) = (editor_reading(30_000), invited("bo"))
     moth = booked(bo, "Moth", asking(40_000, 1, 2))
     _ = worlds.secretly_either(
       owner: editor,
@@ -54,7 +57,7 @@ test "only the editor can tell an author's name or email address" with scenarios
 test "an author can't tell which address another's book belongs to" with scenarios {
   set_time_limit(5m)
   two_worlds.run(play, worlds => {
-    (editor, ann, amy, bo) = (editor_reading(30_000), joined("ann"), joined("amy"), joined("bo"))
+    (editor, ann, amy, bo) = (editor_reading(30_000), invited("ann"), invited("amy"), invited("bo"))
     moth = booked(bo, "Moth", asking(40_000, 1, 2))
     shown = Seen.of(offered(ann, asking(40_000, 1, 2)))
     booking = Server.offers.book(shown, Details { title: "Salt", note: "" })
@@ -73,7 +76,7 @@ test "an author can't tell who has booked, what the book is called, or what its 
     with scenarios {
   set_time_limit(5m)
   two_worlds.run(play, worlds => {
-    (_, ann, bo) = (editor_reading(30_000), joined("ann"), joined("bo"))
+    (_, ann, bo) = (editor_reading(30_000), invited("ann"), invited("bo"))
     moth = booked(bo, "Moth", asking(40_000, 1, 2))
     shown = Seen.of(offered(ann, asking(40_000, 1, 2)))
     _ = worlds.secretly_either(
@@ -102,7 +105,7 @@ fn pry_around(bo: TestClient, his: Str, hers: Str, owner: TestClient) {
 
 // Bo resets the password of a second account, since doing so signs that account out.
 fn use_a_mailed_link(bo: TestClient) {
-  _ = joined("bo2")
+  _ = invited("bo2")
   since = checkpoint()
   bo.send(Server.reset.send_link("bo2@example.com"))
   bo.send(Server.reset.set_password(mailed_code("bo2", since), "another-password"))
@@ -138,7 +141,7 @@ fn pry(outsider: TestClient, id: Str, later: Move) {
 test "an author can't tell how many books took the room, or what became of them" with scenarios {
   set_time_limit(5m)
   two_worlds.run(play, worlds => {
-    (_, ann, bo) = (editor_reading(30_000), joined("ann"), joined("bo"))
+    (_, ann, bo) = (editor_reading(30_000), invited("ann"), invited("bo"))
     moth = booked(bo, "Moth", asking(30_000, 1, 2))
     (whole, half) = (offered(ann, asking(20_000, 5, 2)), offered(ann, asking(10_000, 5, 2)))
     details = Details { title: "Salt", note: "" }
@@ -175,7 +178,7 @@ fn pry_with_own_dates(bo: TestClient, his: Str) {
 test "time off doesn't tell an author whose books it moved, or how many" with scenarios {
   set_time_limit(5m)
   two_worlds.run(play, worlds => {
-    (editor, ann, bo) = (editor_reading(30_000), joined("ann"), joined("bo"))
+    (editor, ann, bo) = (editor_reading(30_000), invited("ann"), invited("bo"))
     (whole, half) = (offered(ann, asking(20_000, 1, 2)), offered(ann, asking(10_000, 1, 2)))
     _ = worlds.secretly_either(
       owner: ann,
@@ -207,9 +210,10 @@ test "no run of requests panics or breaks a rule" (seed: request_search.Seed) wi
 // This is called for each of two users, on one server. If the test can't make an export work, it
 // prints a line to add here, and a release waits for that.
 fn set_up_users(name: Str) -> Customer {
-  (author, signed_out, editor) = (joined(name), joined("old-{name}"), editor_reading(500_000))
+  (author, signed_out, editor) = (invited(name), invited("old-{name}"), editor_reading(500_000))
   expect signed_out.post("/_calls/sign_out", "").status() == 204
-  (leaver, leaver_id) = invited("left-{name}", :editor)
+  leaver = invited("left-{name}", :editor)
+  leaver_id = id_of(editor, "left-{name}")
 
   // The book is small, so that the same dates can be booked again and again.
   id = booked(author, state.Title.of("The {name} book") else never, asking(1_000, 2, 3))

@@ -1,10 +1,9 @@
 import calls { Edit }
 import server/scenarios { TestClient }
-import ./account { joined }
+import ./account
 import ./books { Details }
-import ./capacity { editor_reading }
+import ./helpers { asking, booked, editor_reading, invited }
 import ./main { play }
-import ./offers { asking, booked }
 import ./people
 import ./state { Title, UserName }
 
@@ -43,7 +42,7 @@ fn saved(field: Field, text: Str, editor: TestClient, ann: TestClient) -> Text {
 
 test "wherever it's typed, a title or a name is taken just when some of it shows" (picks: [u8; 4]) {
   play(() => {
-    (editor, ann) = (editor_reading(30_000), joined("ann"))
+    (editor, ann) = (editor_reading(30_000), invited("ann"))
     padding = picks.map(pick => unseen[Int(pick) % unseen.size]).join("")
     for field in Field.all {
       // Plain spaces don't fit the types, so they can't even be sent.

@@ -1,17 +1,19 @@
 import test_tabs { BrowserTab, becomes_true, css }
 import server/scenarios { anonymous, wait }
-import ./account { joined, signed_in }
-import ./capacity { editor_reading, Entry }
-import ./main { play, week }
-import ./moves { moved, plan_of, previewed, wait_until_just_before }
-import ./offers { asking, booked, booked_words }
-import ./people { invited }
+import ./capacity { Entry }
+import ./helpers {
+  asking, bar_labels, bars, booked, booked_words, editor_reading, id_of, invited, moved,
+  open_by_keyboard, plan_of, previewed, signed_in, wait_until_just_before, week,
+}
+import ./main { play }
+import ./moves
+import ./people
 
 with scenarios
 
 test "a book can be opened by its author and the editor, and nobody else" {
   play(() => {
-    (editor, ann, bo) = (editor_reading(30_000), joined("ann"), joined("bo"))
+    (editor, ann, bo) = (editor_reading(30_000), invited("ann"), invited("bo"))
     id = booked(ann, "Salt", asking(80_000, 1, 2))
     expect editor.send(Server.books.one(id)).author == "ann"
     expect bo.send(Server.books.one(each(id, "nothing"))) fails e
@@ -23,15 +25,15 @@ test "a book can be opened by its author and the editor, and nobody else" {
 
 test "canceling frees a book's weeks once, and nobody is moved into them" {
   play(() => {
-    (editor, ann, bo) = (editor_reading(30_000), joined("ann"), joined("bo"))
+    (editor, ann, bo) = (editor_reading(30_000), invited("ann"), invited("bo"))
     salt = booked(ann, "Salt", asking(40_000, 1, 1))
     moth = booked(bo, "Moth", asking(10_000, 1, 1))
     (bos, later) = (plan_of(bo, moth), previewed(ann, salt, asking(40_000, 9, 1)))
-    cancel = Server.books.cancel(salt, Seen.of(plan_of(ann, salt)))
-    expect bo.send(cancel) fails e and e.kind is :not_found
+    canceling = Server.books.cancel(salt, Seen.of(plan_of(ann, salt)))
+    expect bo.send(canceling) fails e and e.kind is :not_found
 
-    editor.send(cancel)
-    expect ann.send(cancel) fails e and e.message == "This book has been canceled."
+    editor.send(canceling)
+    expect ann.send(canceling) fails e and e.message == "This book has been canceled."
     expect ann.send(Server.moves.accept(salt, Seen.of(later))) fails e
       and e.message == "This book has been canceled."
     expect booked_words(editor, 4) == [0, 10_000, 0, 5_000] and plan_of(bo, moth) == bos
@@ -40,7 +42,7 @@ test "canceling frees a book's weeks once, and nobody is moved into them" {
 
 test "a book isn't canceled from an old screen, or after it's finished" {
   play(() => {
-    (editor, ann) = (editor_reading(30_000), joined("ann"))
+    (editor, ann) = (editor_reading(30_000), invited("ann"))
     salt = booked(ann, "Salt", asking(10_000, 1, 1))
     stale = Seen.of(plan_of(ann, salt))
     current = Seen.of(moved(ann, salt, asking(10_000, 2, 1)))
@@ -53,10 +55,9 @@ test "a book isn't canceled from an old screen, or after it's finished" {
 
 test "disabling an author leaves their books, and another editor shares the calendar" {
   play(() => {
-    (editor, (ann, ann_id), (eve, _)) =
-      (editor_reading(30_000), invited("ann"), invited("eve", :editor))
+    (editor, ann, eve) = (editor_reading(30_000), invited("ann"), invited("eve", :editor))
     salt = booked(ann, "Salt", asking(10_000, 1, 1))
-    editor.send(Server.people.set_disabled(ann_id, true))
+    editor.send(Server.people.set_disabled(id_of(editor, "ann"), true))
     expect eve.send(Server.books.one(salt)).stage is :waiting
     expect booked_words(eve, 3) == [10_000, 0, 5_000]
   })
@@ -64,18 +65,18 @@ test "disabling an author leaves their books, and another editor shares the cale
 
 test "only its author can rename a book" {
   play(() => {
-    (editor, ann) = (editor_reading(30_000), joined("ann"))
+    (editor, ann) = (editor_reading(30_000), invited("ann"))
     salt = booked(ann, "Salt", asking(10_000, 1, 1))
     change = Edit.of(Details { title: "Salt", note: "" }, Details { title: "Tides", note: "" })
     expect editor.send(Server.books.rename(salt, change)) fails e and e.kind is :forbidden
-    expect joined("bo").send(Server.books.rename(salt, change)) fails e and e.kind is :not_found
+    expect invited("bo").send(Server.books.rename(salt, change)) fails e and e.kind is :not_found
     expect not editor.send(Server.books.one(salt)).allowed.has(:rename)
   })
 }
 
 test "a title of only direction marks is refused as blank" {
   play(() => {
-    (_, ann) = (editor_reading(30_000), joined("ann"))
+    (_, ann) = (editor_reading(30_000), invited("ann"))
     expect booked(ann, "\u{200f} \u{200e}", asking(10_000, 1, 1)) fails e
       and e.message == "Enter a title of up to 200 characters."
   })
@@ -89,25 +90,11 @@ fn ask(tab: BrowserTab, words: Str, ready: Str, rewrite_weeks: Str) {
   tab.type("Weeks to rewrite", rewrite_weeks)
 }
 
-// Each bar's label, and the grid lines that it runs between.
-pub fn bars(tab: BrowserTab, within: Str) -> List<Text> {
-  List.filled_by(tab.count(css("{within} .track > *")), i => i + 1).filter_map(place => {
-    bar = css("{within} .bar:nth-child({place})")
-    if tab.count(bar) == 0 { return none }
-    lines = try (try tab.attribute(bar, "style")).cut(':').1
-    "{tab.name_of(bar)} @ {lines.replace(";", "").trim()}"
-  })
-}
-
-pub fn bar_labels(tab: BrowserTab, within: Str) -> List<Text> {
-  bars(tab, within).map(bar => Text(bar.cut_text(" @").0))
-}
-
 test "an author sees dates around another's book, and books them" with test_tabs {
   play(() => {
     _ = editor_reading(30_000)
-    _ = booked(joined("bo"), "Moth", asking(80_000, 1, 2))
-    tab = joined("ann").open_tab("/")
+    _ = booked(invited("bo"), "Moth", asking(80_000, 1, 2))
+    tab = invited("ann").open_tab("/")
     expect tab.is_visible("Nothing is booked")
     tab.visit("/plan")
     ask(tab, "50,000", "Mar 8, 2027", "1")
@@ -143,7 +130,7 @@ test "an author sees dates around another's book, and books them" with test_tabs
 test "a gap that's longer than was asked for says by how much" with test_tabs {
   play(() => {
     _ = editor_reading(30_000).send(Server.capacity.fill(week(4), week(6), 0, false))
-    tab = joined("ann").open_tab("/plan")
+    tab = invited("ann").open_tab("/plan")
     ask(tab, "30000", "Mar 8, 2027", "2")
     expect tab.has_text(css(".phases .rewrite"), "Mar 15 – Apr 18, 2027")
     expect tab.is_visible("2 weeks, and 3 to spare")
@@ -153,12 +140,12 @@ test "a gap that's longer than was asked for says by how much" with test_tabs {
 // Salt's readings go around two weeks off, a blank week, and one that Moth has filled.
 test "every timeline shows the weeks in which none of a reading is read as a pause" with test_tabs {
   play(() => {
-    (editor, ann) = (editor_reading(30_000), joined("ann"))
+    (editor, ann) = (editor_reading(30_000), invited("ann"))
     _ = editor.send(Server.capacity.fill(week(2), week(3), 0, false))
     _ = editor.send(
       Server.capacity.set_week(week(9), Edit.of(Entry { words: 30_000 }, Entry { words: none }))
     )
-    _ = booked(joined("bo"), "Moth", asking(30_000, 5, 9))
+    _ = booked(invited("bo"), "Moth", asking(30_000, 5, 9))
     expected: List<Text> = [
       "First reading: Mar 8 – Mar 14, 2027",
       "First reading paused: Mar 15 – Mar 28, 2027",
@@ -196,7 +183,7 @@ test "every timeline shows the weeks in which none of a reading is read as a pau
 
 test "an author is told when there's no room, or their length is wrong" with test_tabs {
   play(() => {
-    tab = joined("ann").open_tab("/plan")
+    tab = invited("ann").open_tab("/plan")
     expect tab.is_visible("The editor has no open weeks just now. Please look again soon.")
     _ = editor_reading(30_000)
     ask(tab, "60000", "Sep 6, 2027", "2")
@@ -209,7 +196,7 @@ test "an author is told when there's no room, or their length is wrong" with tes
 
 test "an author whose week has just begun isn't told to try an earlier one" with test_tabs {
   play(() => {
-    _ = (editor_reading(30_000), joined("ann"))
+    _ = (editor_reading(30_000), invited("ann"))
     wait_until_just_before(1)
     tab = signed_in("ann").open_tab("/plan")
     ask(tab, "30000", "Mar 8, 2027", "2")
@@ -221,7 +208,7 @@ test "an author whose week has just begun isn't told to try an earlier one" with
 
 test "an earlier week is suggested just when there's one to choose" with test_tabs {
   play(() => {
-    _ = (editor_reading(1_000), joined("ann"))
+    _ = (editor_reading(1_000), invited("ann"))
     wait_until_just_before(1)
     (tab, ready) = (signed_in("ann").open_tab("/plan"), each(1, 2, 3, 104))
     ask(tab, "90000", "{week(ready)}", "2")
@@ -234,7 +221,7 @@ test "an earlier week is suggested just when there's one to choose" with test_ta
 
 test "if the dates change under an author's eyes, their next press is stopped" with test_tabs {
   play(() => {
-    (_, ann, bo) = (editor_reading(30_000), joined("ann"), joined("bo"))
+    (_, ann, bo) = (editor_reading(30_000), invited("ann"), invited("bo"))
     tab = ann.open_tab("/plan")
     ask(tab, "30000", "Mar 8, 2027", "2")
     tab.type("Title", "Salt")
@@ -250,7 +237,7 @@ test "if the dates change under an author's eyes, their next press is stopped" w
 
 test "a book is booked once, whatever the network does" with test_tabs {
   play(() => {
-    (_, ann) = (editor_reading(30_000), joined("ann"))
+    (_, ann) = (editor_reading(30_000), invited("ann"))
     tab = ann.open_tab("/plan")
     ask(tab, "30000", "Mar 8, 2027", "2")
     tab.type("Title", "Salt")
@@ -264,8 +251,8 @@ test "a book is booked once, whatever the network does" with test_tabs {
 test "a book's page says what comes next as the weeks go by" with test_tabs {
   play(() => {
     _ = editor_reading(30_000)
-    _ = booked(joined("bo"), "Moth", asking(30_000, 1, 9))
-    id = booked(joined("ann"), "Salt", asking(30_000, 1, 1))
+    _ = booked(invited("bo"), "Moth", asking(30_000, 1, 9))
+    id = booked(invited("ann"), "Salt", asking(30_000, 1, 1))
     for step in [
       "Booked The manuscript is due on Monday, Mar 8, 2027.",
       "Booked The first reading starts on Monday, Mar 15, 2027.",
@@ -284,7 +271,7 @@ test "a book's page says what comes next as the weeks go by" with test_tabs {
 
 test "an author renames a book, thinks better of canceling it, and then does" with test_tabs {
   play(() => {
-    (_, ann) = (editor_reading(30_000), joined("ann"))
+    (_, ann) = (editor_reading(30_000), invited("ann"))
     tab = ann.open_tab("/books/{booked(ann, "Salt", asking(30_000, 1, 1))}")
     tab.click("More")
     tab.click("Edit the title or note")
@@ -309,7 +296,7 @@ test "an author renames a book, thinks better of canceling it, and then does" wi
 
 test "an invisible title is refused at its field, in booking and in renaming" with test_tabs {
   play(() => {
-    (_, tab) = (editor_reading(30_000), joined("ann").open_tab("/plan"))
+    (_, tab) = (editor_reading(30_000), invited("ann").open_tab("/plan"))
     ask(tab, "30000", "Mar 8, 2027", "2")
     tab.type("Title", "\u{200f} \u{200e}")
     tab.click("Book these dates")
@@ -328,7 +315,7 @@ test "an invisible title is refused at its field, in booking and in renaming" wi
 
 test "an author downloads their dates for another calendar" with test_tabs {
   play(() => {
-    (_, ann) = (editor_reading(30_000), joined("ann"))
+    (_, ann) = (editor_reading(30_000), invited("ann"))
     tab = ann.open_tab("/books/{booked(ann, "Salt", asking(30_000, 1, 1))}")
     tab.click("More")
     tab.click("Download for your calendar")
@@ -338,7 +325,7 @@ test "an author downloads their dates for another calendar" with test_tabs {
 
 test "a long title and a two-year plan fit on a phone" with test_tabs {
   play(() => {
-    (editor, ann) = (signed_in("editor"), joined("ann"))
+    (editor, ann) = (signed_in("editor"), invited("ann"))
     _ = editor.send(Server.capacity.fill(week(1), week(104), 15_000, false))
     id = booked(ann, Title.of("W".repeat(200)) else never, asking(500_000, 1, 52))
     for (person, address) in [(copy ann, "/"), (ann, "/books/{id}"), (editor, "/calendar")] {
@@ -352,22 +339,11 @@ test "a long title and a two-year plan fit on a phone" with test_tabs {
 
 // ## Without a mouse
 
-// Presses Tab until it reaches `target`, and then presses Enter.
-pub fn open_by_keyboard(tab: BrowserTab, target: Str) {
-  for _ in 0..40 {
-    if tab.is_focused(target) { break }
-    tab.press("tab")
-  }
-
-  expect tab.is_focused(target)
-  tab.press("enter")
-}
-
 test "an author can read a week's spare room with only a keyboard" with test_tabs {
   play(() => {
     _ = editor_reading(30_000)
-    _ = booked(joined("bo"), "Moth", asking(18_000, 1, 2))
-    tab = joined("ann").open_tab("/plan")
+    _ = booked(invited("bo"), "Moth", asking(18_000, 1, 2))
+    tab = invited("ann").open_tab("/plan")
     open_by_keyboard(tab, "Week by week")
     expect tab.texts(css("details li"))[..2]
       == ["Week of Mar 8: 12,000 words spare", "Week of Mar 15: 30,000 words spare"]

@@ -1,15 +1,14 @@
 import calls { Edit, Seen }
 import test_tabs { css }
 import server/scenarios { TestClient, anonymous, checkpoint, wait }
-import ./account { joined, mailed_code, signed_in }
-import ./books { bars, open_by_keyboard }
-import ./capacity { editor_reading }
-import ./main { play, week }
-import ./moves { moved, plan_of }
-import ./offers { asking, booked }
+import ./account
+import ./helpers {
+  asking, bars, booked, editor_reading, invited, mailed_code, moved, open_by_keyboard, plan_of,
+  signed_in, three_books, week,
+}
+import ./main { play }
 import ./people
 import ./reset
-import ./time_off { three_books }
 
 with scenarios
 
@@ -21,8 +20,8 @@ with scenarios
 //     Lamp                                      20   .   .  10
 //
 // Gone was booked too, and canceled.
-pub fn busy_editor() -> TestClient {
-  (_, ann, bo) = (editor_reading(30_000), joined("ann"), joined("bo"))
+fn busy_editor() -> TestClient {
+  (_, ann, bo) = (editor_reading(30_000), invited("ann"), invited("bo"))
   _ = booked(ann, "Salt", asking(30_000, 1, 1))
   _ = booked(bo, "Moth", asking(50_000, 1, 2))
   _ = booked(ann, "Lamp", asking(20_000, 9, 2))
@@ -34,7 +33,7 @@ pub fn busy_editor() -> TestClient {
 
 test "an author can't see the calendar" {
   play(() => {
-    ann = joined("ann")
+    ann = invited("ann")
     expect ann.send(Server.calendar.desk()) fails e and e.kind is :forbidden
     expect ann.send(Server.calendar.all_books()) fails e and e.kind is :forbidden
     expect ann.send(Server.calendar.season(0)) fails e and e.kind is :forbidden
@@ -103,7 +102,7 @@ test "Coming in has the first five deliveries that a walk through the weeks find
 ) with test_tabs {
   set_time_limit(5m)
   play(() => {
-    (_, ann) = (editor_reading(30_000), joined("ann"))
+    (_, ann) = (editor_reading(30_000), invited("ann"))
     late = booked(ann, "Late", asking(30_000, 2, 1))
     _ = booked(ann, "Soon", asking(30_000, 3, 9))
     _ = moved(ann, late, asking(30_000, 3, 1))
@@ -161,7 +160,7 @@ test "the timeline has each book in its weeks, and can be paged" with test_tabs 
 test "a book that runs past the half year is cut off at its edge" with test_tabs {
   play(() => {
     editor = editor_reading(30_000)
-    _ = booked(joined("ann"), "Salt", asking(30_000, 24, 4))
+    _ = booked(invited("ann"), "Salt", asking(30_000, 24, 4))
     expect bars(editor.open_tab("/calendar"), ".book") == [
       "First reading: Aug 16 – Aug 22, 2027 @ 25 / 26",
       "Rewrite: Aug 23 – Sep 19, 2027 @ 26 / 27",
@@ -198,7 +197,7 @@ test "the table has every book, and can be searched" with test_tabs {
 
 test "the editor can tell two Anns apart by their addresses, and neither Ann can" with test_tabs {
   play(() => {
-    (editor, ann, since) = (editor_reading(30_000), joined("ann"), checkpoint())
+    (editor, ann, since) = (editor_reading(30_000), invited("ann"), checkpoint())
     _ = ann.send(Server.account.rename(Edit.of("ann", "Ann")))
     salt = booked(ann, "Salt", asking(95_000, 1, 6))
     editor.send(Server.people.invite("Ann", "eve@example.com", :author))

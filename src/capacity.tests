@@ -1,22 +1,10 @@
 import test_tabs { BrowserTab, css }
-import server/scenarios { TestClient, anonymous, wait }
-import ./account { joined, signed_in }
-import ./main { play, week }
-import ./moves { moved, wait_until_just_before }
-import ./offers { asking, booked, offered }
-import ./time_off { Three, off, take_off, three_books }
-
-// Signs the editor in, and gives her this many words in each of the next 30 weeks.
-pub fn editor_reading(words: Words) -> TestClient {
-  editor = signed_in("editor")
-  _ = editor.send(Server.capacity.fill(week(1), week(30), words, false))
-  editor
+import server/scenarios { anonymous, wait }
+import ./helpers {
+  Three, asking, booked, editor_reading, entered, invited, moved, off, offered, signed_in, take_off,
+  three_books, wait_until_just_before, week,
 }
-
-// The words that she has entered for this week and the next few.
-pub fn entered(editor: TestClient, count: Size) -> List<Words?> {
-  editor.send(Server.capacity.coming_weeks())[..count].map(load => load.entry.words)
-}
+import ./main { play }
 
 test "a new calendar has two years of weeks, none with any room" with scenarios {
   play(() => {
@@ -28,7 +16,7 @@ test "a new calendar has two years of weeks, none with any room" with scenarios 
 
 test "only the editor sees or changes her weeks" with scenarios {
   play(() => {
-    (ann, change) = (joined("ann"), Edit.of(Entry { words: none }, Entry { words: 9 }))
+    (ann, change) = (invited("ann"), Edit.of(Entry { words: none }, Entry { words: 9 }))
     expect ann.send(Server.capacity.coming_weeks()) fails e and e.kind is :forbidden
     expect ann.send(Server.capacity.set_week(week(1), change)) fails e and e.kind is :forbidden
     expect ann.send(Server.capacity.fill(week(1), week(2), 9, false)) fails e
@@ -94,7 +82,7 @@ test "the editor fills her weeks, takes one off and clears another" with scenari
 
 test "a new share is for new books, and an old one keeps its own" with scenarios, test_tabs {
   play(() => {
-    (editor, ann) = (editor_reading(30_000), joined("ann"))
+    (editor, ann) = (editor_reading(30_000), invited("ann"))
     salt = booked(ann, "Salt", asking(20_000, 1, 1))
     tab = editor.open_tab("/weeks")
     tab.type("Share of the words, in percent", "100")
@@ -111,7 +99,7 @@ test "a new share is for new books, and an old one keeps its own" with scenarios
 test "a week that can't go lower says why" with scenarios, test_tabs {
   play(() => {
     editor = editor_reading(30_000)
-    _ = booked(joined("ann"), "Salt", asking(20_000, 1, 1))
+    _ = booked(invited("ann"), "Salt", asking(20_000, 1, 1))
     tab = editor.open_tab("/weeks")
     tab.type("Words in the week of Mar 8, 2027", "0")
     tab.press("enter")

@@ -1,16 +1,13 @@
 import calls { Seen }
 import test_tabs { css }
 import server/scenarios { wait }
-import ./account { joined }
-import ./capacity { editor_reading }
-import ./main { play }
-import ./moves { moved }
-import ./offers { asking, booked }
 import ./books
+import ./helpers { asking, booked, editor_reading, invited, moved }
+import ./main { play }
 
 test "each change is listed for the book's author and the editor" with scenarios, test_tabs {
   play(() => {
-    (editor, ann, bo) = (editor_reading(30_000), joined("ann"), joined("bo"))
+    (editor, ann, bo) = (editor_reading(30_000), invited("ann"), invited("bo"))
     salt = booked(ann, "Salt", asking(30_000, 1, 1))
     _ = booked(bo, "Moth", asking(30_000, 9, 1))
     wait(24h)
@@ -36,7 +33,7 @@ test "each change is listed for the book's author and the editor" with scenarios
 
 test "a book lists its latest 50 changes" with scenarios {
   play(() => {
-    (_, ann) = (editor_reading(30_000), joined("ann"))
+    (_, ann) = (editor_reading(30_000), invited("ann"))
     salt = booked(ann, "Salt", asking(1_000, 1, 1))
     for extra in 1..=50 { _ = moved(ann, salt, asking(1_000 + extra, 1, 1)) }
     listed = ann.send(Server.history.of_book(salt))

@@ -1,9 +1,5 @@
 // Scenes run the real main on a simulated network, disk and clock.
 import server/scenarios
-import ../share/weeks { Week }
-
-// Counts from the week that every scene starts in, which begins on Monday, March 1, 2027.
-pub fn week(ahead: Int) -> Week { 2_982 + ahead }
 
 // Starts the server and runs a scene. Put any settings that the server needs here, as in "LIMIT=5".
 pub fn play(files: [(Str, [u8])] = [], scene: fn()) {

@@ -2,15 +2,15 @@
 // model is written from NOTES.md, and shares no code with the server.
 import calls { Edit, Seen }
 import server/scenarios { Reply, TestClient, kill, start, wait }
-import ../share/plan { Percent, Plan, Reading, Request }
-import ./account { joined, signed_in }
+import ../share/plan { Percent, Reading, Request }
 import ./books { Details }
-import ./main { play, week }
-import ./offers { asking }
-import ./moves
 import ./capacity
+import ./helpers { asking, cancel, invited, off, restore, signed_in, week }
+import ./main { play }
+import ./moves
+import ./offers
 import ./queue { Pages, week_by_week }
-import ./time_off { off }
+import ./time_off
 
 // The model counts in pages of 100 words, and in weeks from the scene's start. A reading is a list
 // of the week in which each of its pages is read.
@@ -323,7 +323,7 @@ fn Run.compare(self) {
 // Ann and Bo each begin with a book, so that there's always one to move.
 fn run_steps(steps: [Step]) {
   play(() => {
-    (_, _) = (joined("ann"), joined("bo"))
+    (_, _) = (invited("ann"), invited("bo"))
     var run = Run { model: Model { capacity: List.filled(calendar_weeks, 0) }, people: everyone() }
     run.fill(0, calendar_weeks - 1, 20)
     run.book(:ann, Wish { pages: 30, ready: 1, rewrite: 2 })

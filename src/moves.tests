@@ -2,26 +2,15 @@ import tasks
 import test_tabs { BrowserTab, css }
 import server/scenarios { TestClient, kill, start, wait }
 import ../share/plan { Length, Reading, RewriteWeeks }
-import ./account { joined, signed_in }
-import ./books { bars }
-import ./capacity { editor_reading }
-import ./main { play, week }
-import ./offers { asking, booked, booked_words, offered }
-import ./time_off { Three, dates, off, take_off, three_books, weeks_of }
+import ./books
+import ./capacity
+import ./helpers {
+  Three, asking, bars, booked, booked_words, dates, editor_reading, invited, moved, off, plan_of,
+  previewed, signed_in, take_off, three_books, wait_until_just_before, week, weeks_of,
+}
+import ./main { play }
 
 with scenarios
-
-pub fn previewed(person: TestClient, id: Str, request: Request) -> Move {
-  :dates(move) = person.send(Server.moves.preview(id, request)) else panic("it was refused")
-  move
-}
-
-pub fn moved(person: TestClient, id: Str, request: Request) -> Plan {
-  person.send(Server.moves.accept(id, Seen.of(previewed(person, id, request))))
-  plan_of(person, id)
-}
-
-pub fn plan_of(person: TestClient, id: Str) -> Plan { person.send(Server.books.one(id)).plan }
 
 // Returns why a preview is refused, having checked that the move itself is refused in the same way.
 fn refusal(person: TestClient, id: Str, request: Request) -> Text {
@@ -34,7 +23,7 @@ fn refusal(person: TestClient, id: Str, request: Request) -> Text {
 
 test "a late book reuses its own weeks, goes around the next one, and doesn't move it" {
   play(() => {
-    (editor, ann, bo) = (editor_reading(30_000), joined("ann"), joined("bo"))
+    (editor, ann, bo) = (editor_reading(30_000), invited("ann"), invited("bo"))
     salt = booked(ann, "Salt", asking(60_000, 1, 2))
     moth = booked(bo, "Moth", asking(30_000, 3, 4))
     (anns, bos) = (plan_of(ann, salt), plan_of(bo, moth))
@@ -52,7 +41,7 @@ test "a late book reuses its own weeks, goes around the next one, and doesn't mo
 
 test "an author keeps their dates if the previewed ones have gone, or nothing later fits" {
   play(() => {
-    (_, ann, bo) = (editor_reading(30_000), joined("ann"), joined("bo"))
+    (_, ann, bo) = (editor_reading(30_000), invited("ann"), invited("bo"))
     salt = booked(ann, "Salt", asking(30_000, 1, 2))
     shown = previewed(ann, salt, asking(30_000, 10, 2))
     _ = booked(bo, "Moth", asking(1_000, 10, 9))
@@ -65,7 +54,7 @@ test "an author keeps their dates if the previewed ones have gone, or nothing la
 
 test "a move can't shorten the rewrite, come sooner, or be made from an old screen" {
   play(() => {
-    (editor, ann) = (editor_reading(30_000), joined("ann"))
+    (editor, ann) = (editor_reading(30_000), invited("ann"))
     salt = booked(ann, "Salt", asking(30_000, 3, 4))
     expect refusal(editor, salt, asking(30_000, 5, 3))
       == "A rewrite is never shortened. Ask for at least 4 weeks."
@@ -81,7 +70,7 @@ test "a move can't shorten the rewrite, come sooner, or be made from an old scre
 test "once a reading has begun, only the editor can move it" {
   play(() => {
     _ = editor_reading(30_000)
-    salt = booked(joined("ann"), "Salt", asking(60_000, 1, 1))
+    salt = booked(invited("ann"), "Salt", asking(60_000, 1, 1))
     wait(168h)
     ann = signed_in("ann")
     for request in [asking(60_000, 2, 1), asking(61_000, 1, 1)] {
@@ -105,7 +94,7 @@ test "once a reading has begun, only the editor can move it" {
 test "an author can lengthen the rewrite in each of its weeks, up to the last" {
   play(() => {
     _ = editor_reading(30_000)
-    salt = booked(joined("ann"), "Salt", asking(30_000, 1, 2))
+    salt = booked(invited("ann"), "Salt", asking(30_000, 1, 2))
     wait(168h * each(2, 3))
     ann = signed_in("ann")
     book = ann.send(Server.books.one(salt))
@@ -120,7 +109,7 @@ test "an author can lengthen the rewrite in each of its weeks, up to the last" {
 
 test "another author can't preview or move a book" {
   play(() => {
-    (_, ann, bo) = (editor_reading(30_000), joined("ann"), joined("bo"))
+    (_, ann, bo) = (editor_reading(30_000), invited("ann"), invited("bo"))
     salt = booked(ann, "Salt", asking(30_000, 1, 2))
     shown = previewed(ann, salt, asking(30_000, 5, 2))
     expect bo.send(Server.moves.preview(salt, shown.to.request)) fails e and e.kind is :not_found
@@ -130,7 +119,7 @@ test "another author can't preview or move a book" {
 
 test "of two late authors who race for one week, the loser keeps their dates" {
   play(() => {
-    (editor, authors) = (editor_reading(30_000), [joined("ann"), joined("bo")])
+    (editor, authors) = (editor_reading(30_000), [invited("ann"), invited("bo")])
     ids = authors.map(author => booked(author, "Salt", asking(30_000, 1, 2)))
     shown = List.filled_by(2, i => previewed(authors[i], ids[i], asking(30_000, 10, 2)))
     simulate(only: [], () => {
@@ -148,7 +137,7 @@ test "of two late authors who race for one week, the loser keeps their dates" {
 
 test "if an author's move races the editor's cancellation, just one of them is saved" {
   play(() => {
-    (editor, ann) = (editor_reading(30_000), joined("ann"))
+    (editor, ann) = (editor_reading(30_000), invited("ann"))
     salt = booked(ann, "Salt", asking(30_000, 1, 1))
     shown = previewed(ann, salt, asking(30_000, 2, 1))
     simulate(only: [], () => {
@@ -173,7 +162,7 @@ test "if an author's move races the editor's cancellation, just one of them is s
 // Salt is read in weeks 1 to 4, and again in weeks 11 and 12.
 fn booked_salt() -> Text {
   _ = editor_reading(30_000)
-  booked(joined("ann"), "Salt", asking(95_000, 1, 6))
+  booked(invited("ann"), "Salt", asking(95_000, 1, 6))
 }
 
 test "a new length doesn't book a finished first reading again" {
@@ -222,7 +211,7 @@ test "a manuscript's length that was previewed in time isn't accepted once it ha
 test "a rewritten draft goes around another's book, and can be entered again" {
   play(() => {
     salt = booked_salt()
-    tide = booked(joined("bo"), "Tide", asking(42_500, 12, 4))
+    tide = booked(invited("bo"), "Tide", asking(42_500, 12, 4))
     wait(168h * 8)
     (ann, editor) = (signed_in("ann"), signed_in("editor"))
     bos = plan_of(editor, tide)
@@ -379,7 +368,7 @@ test "the longest book can be cut and made whole again, a year into a reading of
   play(() => {
     _ = signed_in("editor").send(Server.capacity.fill(week(1), week(100), 5_000, false))
     _ = signed_in("editor").send(Server.capacity.fill(week(102), week(102), 500_000, false))
-    salt = booked(joined("ann"), "Salt", asking(500_000, 1, 1))
+    salt = booked(invited("ann"), "Salt", asking(500_000, 1, 1))
     wait(168h * 52)
     editor = signed_in("editor")
     original = plan_of(editor, salt)
@@ -408,9 +397,9 @@ test "the editor is told what has been read, and then takes a length that's enou
 
 test "an author compares a later delivery, keeps their dates, and then takes it" with test_tabs {
   play(() => {
-    (_, ann) = (editor_reading(30_000), joined("ann"))
+    (_, ann) = (editor_reading(30_000), invited("ann"))
     salt = booked(ann, "Salt", asking(60_000, 1, 2))
-    _ = booked(joined("bo"), "Moth", asking(30_000, 3, 4))
+    _ = booked(invited("bo"), "Moth", asking(30_000, 3, 4))
     (original, tab) = (plan_of(ann, salt), ann.open_tab("/"))
     tab.click("Preview later dates for Salt")
     tab.type("Ready by Monday", "Mar 15, 2027")
@@ -436,7 +425,7 @@ test "an author compares a later delivery, keeps their dates, and then takes it"
 test "during the first reading, the page only offers a longer rewrite" with test_tabs {
   play(() => {
     _ = editor_reading(30_000)
-    salt = booked(joined("ann"), "Salt", asking(30_000, 1, 2))
+    salt = booked(invited("ann"), "Salt", asking(30_000, 1, 2))
     wait(168h)
     tab = signed_in("ann").open_tab("/books/{salt}/move")
     expect tab.is_disabled("Ready by Monday") and tab.is_disabled("Length in words")
@@ -521,8 +510,8 @@ test "a later week brings back the manuscript's length, unless the editor has ty
 
 test "a delay that the queue has already absorbed moves nothing" with test_tabs {
   play(() => {
-    (_, ann) = (editor_reading(30_000), joined("ann"))
-    _ = booked(joined("bo"), "Moth", asking(60_000, 1, 1))
+    (_, ann) = (editor_reading(30_000), invited("ann"))
+    _ = booked(invited("bo"), "Moth", asking(60_000, 1, 1))
     tab = ann.open_tab("/books/{booked(ann, "Salt", asking(30_000, 1, 2))}/move")
     tab.type("Ready by Monday", "Mar 22, 2027")
     expect tab.is_visible("Both readings stay where they are")
@@ -531,7 +520,7 @@ test "a delay that the queue has already absorbed moves nothing" with test_tabs 
 
 test "a move is made once, whatever the network does" with test_tabs {
   play(() => {
-    (_, ann) = (editor_reading(30_000), joined("ann"))
+    (_, ann) = (editor_reading(30_000), invited("ann"))
     salt = booked(ann, "Salt", asking(30_000, 1, 2))
     tab = ann.open_tab("/books/{salt}/move")
     tab.type("Ready by Monday", "Mar 22, 2027")
@@ -545,7 +534,7 @@ test "a move is made once, whatever the network does" with test_tabs {
 
 test "if the preview changes under an author's eyes, their next press is stopped" with test_tabs {
   play(() => {
-    (_, ann, bo) = (editor_reading(30_000), joined("ann"), joined("bo"))
+    (_, ann, bo) = (editor_reading(30_000), invited("ann"), invited("bo"))
     salt = booked(ann, "Salt", asking(30_000, 1, 2))
     tab = ann.open_tab("/books/{salt}/move")
     tab.type("Ready by Monday", "Mar 22, 2027")
@@ -559,13 +548,10 @@ test "if the preview changes under an author's eyes, their next press is stopped
 
 // ## A screen that's left open as a week begins
 
-// Scenes start just after 09:00 on a Monday.
-pub fn wait_until_just_before(ahead: Int) { wait(168h * ahead - 9h - 2m) }
-
 test "an author who was too slow to delay can still lengthen the rewrite" with test_tabs {
   play(() => {
     _ = editor_reading(30_000)
-    salt = booked(joined("ann"), "Salt", asking(30_000, 1, 2))
+    salt = booked(invited("ann"), "Salt", asking(30_000, 1, 2))
     wait_until_just_before(1)
     tab = signed_in("ann").open_tab("/books/{salt}/move")
     tab.type("Ready by Monday", "Mar 22, 2027")
@@ -578,8 +564,8 @@ test "an author who was too slow to delay can still lengthen the rewrite" with t
 test "a chosen week that has since begun is still shown" with test_tabs {
   play(() => {
     _ = editor_reading(30_000)
-    _ = booked(joined("bo"), "Moth", asking(60_000, 1, 9))
-    salt = booked(joined("ann"), "Salt", asking(30_000, 1, 1))
+    _ = booked(invited("bo"), "Moth", asking(60_000, 1, 9))
+    salt = booked(invited("ann"), "Salt", asking(30_000, 1, 1))
     wait_until_just_before(2)
     tab = signed_in("ann").open_tab("/books/{salt}/move")
     tab.type("Ready by Monday", "Mar 15, 2027")
@@ -603,8 +589,8 @@ test "whatever was typed before a week began, the screen offers what its fields 
     with test_tabs {
   play(() => {
     editor = editor_reading(30_000)
-    _ = booked(joined("bo"), "Moth", asking(60_000, 1, 9))
-    salt = booked(joined("ann"), "Salt", asking(30_000, 1, 1))
+    _ = booked(invited("bo"), "Moth", asking(60_000, 1, 9))
+    salt = booked(invited("ann"), "Salt", asking(30_000, 1, 1))
     (original, ahead) = (plan_of(editor, salt).request, each(2, 3, 4))
     wait_until_just_before(ahead)
     person = signed_in(each("ann", "editor"))

@@ -1,18 +1,18 @@
 import calls { Edit, Seen }
 import tasks
 import test_tabs
-import server/scenarios { Checkpoint, checkpoint, kill, last_as_reply, set_peer, start, wait }
-import ./account { joined }
+import server/scenarios { checkpoint, kill, last_as_reply, set_peer, start, wait }
 import ./books { Details }
-import ./capacity { editor_reading }
+import ./helpers {
+  asking, booked, editor_reading, id_of, invited, mail_since, mail_to_editor, moved, plan_of,
+  previewed,
+}
 import ./main { play }
-import ./moves { moved, plan_of, previewed }
-import ./offers { asking, booked }
-import ./people { invited }
+import ./people
 
 test "an author is mailed for each change by the editor, and not for their own" with scenarios {
   play(() => {
-    (editor, ann, bo) = (editor_reading(30_000), joined("ann"), joined("bo"))
+    (editor, ann, bo) = (editor_reading(30_000), invited("ann"), invited("bo"))
     since = checkpoint()
     salt = booked(ann, "Salt", asking(30_000, 1, 1))
     _ = booked(bo, "Moth", asking(30_000, 1, 1))
@@ -31,23 +31,14 @@ test "an author is mailed for each change by the editor, and not for their own" 
 
 // ## The editors
 
-// Each mail's address and text, sorted.
-pub fn mail_since(since: Checkpoint) -> List<Text> {
-  since.outgoing_calls("MAIL").map(sent => "{sent.text.words().list()[1]}: {sent.body}").sorted()
-}
-
-pub fn notice(name: Str, verb: Str, id: Str) -> Text {
-  "{name}@example.com: A book was {verb}. See where it stands:\n\nhttps://app.example/books/{id}\n"
-}
-
 test "the editor is told what an author has done, but no name, title or note" with scenarios {
   play(() => {
-    (_, ann, since) = (editor_reading(30_000), joined("annika"), checkpoint())
+    (_, ann, since) = (editor_reading(30_000), invited("annika"), checkpoint())
     salt = booked(ann, "Salt", asking(30_000, 1, 1))
     ann.send(Server.books.cancel(salt, Seen.of(moved(ann, salt, asking(30_000, 2, 1)))))
     wait(1m)
     expect mail_since(since)
-      == ["booked", "canceled", "moved"].map(verb => notice("editor", verb, salt))
+      == ["booked", "canceled", "moved"].map(verb => mail_to_editor("editor", verb, salt))
     expect since.places_reached(each("Salt", "annika")).all(place => place is not :mail(_))
   })
 }
@@ -55,10 +46,10 @@ test "the editor is told what an author has done, but no name, title or note" wi
 test "a cancellation that's sent twice is mailed once to each editor who can sign in"
     with scenarios, test_tabs {
   play(() => {
-    (editor, ann) = (editor_reading(30_000), joined("ann"))
+    (editor, ann) = (editor_reading(30_000), invited("ann"))
     salt = booked(ann, "Salt", asking(95_000, 1, 6))
-    _ = (joined("bo"), invited("cy", :editor))
-    editor.send(Server.people.set_disabled(invited("di", :editor).1, true))
+    _ = (invited("bo"), invited("cy", :editor), invited("di", :editor))
+    editor.send(Server.people.set_disabled(id_of(editor, "di"), true))
     editor.send(Server.people.invite("Flo", "flo@example.com", :editor))
     wait(1m)
 
@@ -73,14 +64,14 @@ test "a cancellation that's sent twice is mailed once to each editor who can sig
     tab.set_network(each(:lost_reply(1), :repeat(5s)))
     tab.click("Cancel the booking")
     wait(1h)
-    expect mail_since(since) == ["cy", "editor"].map(name => notice(name, "canceled", salt))
+    expect mail_since(since) == ["cy", "editor"].map(name => mail_to_editor(name, "canceled", salt))
   })
 }
 
 test "editors aren't told what an editor does with her own book or an author's" with scenarios {
   play(() => {
-    (_, (cy, _)) = (editor_reading(30_000), invited("cy", :editor))
-    salt = booked(joined("ann"), "Salt", asking(30_000, 1, 1))
+    (_, cy) = (editor_reading(30_000), invited("cy", :editor))
+    salt = booked(invited("ann"), "Salt", asking(30_000, 1, 1))
     wait(1m)
     since = checkpoint()
     for id in [salt, booked(cy, "Moth", asking(30_000, 1, 1))] {
@@ -95,7 +86,8 @@ test "editors aren't told what an editor does with her own book or an author's" 
 test "a change is saved while mail is down, and those who are still editors hear later"
     with scenarios {
   play(() => {
-    (editor, ann, (_, cy_id)) = (editor_reading(30_000), joined("ann"), invited("cy", :editor))
+    (editor, ann, _) = (editor_reading(30_000), invited("ann"), invited("cy", :editor))
+    cy_id = id_of(editor, "cy")
     set_peer("smtp", :down)
     salt = booked(ann, "Salt", asking(30_000, 1, 1))
     editor.send(
@@ -108,13 +100,13 @@ test "a change is saved while mail is down, and those who are still editors hear
     since = checkpoint()
     set_peer("smtp", :ok)
     wait(1h)
-    expect mail_since(since) == [notice("editor", "booked", salt)]
+    expect mail_since(since) == [mail_to_editor("editor", "booked", salt)]
   })
 }
 
 test "if two authors cancel at once, the editor hears of both" with scenarios {
   play(() => {
-    (_, authors) = (editor_reading(30_000), [joined("ann"), joined("bo")])
+    (_, authors) = (editor_reading(30_000), [invited("ann"), invited("bo")])
     ids = authors.map(author => booked(author, "Salt", asking(30_000, 1, 1)))
     wait(1m)
     since = checkpoint()
@@ -125,6 +117,6 @@ test "if two authors cancel at once, the editor hears of both" with scenarios {
     })
 
     wait(1m)
-    expect mail_since(since) == ids.map(id => notice("editor", "canceled", id))
+    expect mail_since(since) == ids.map(id => mail_to_editor("editor", "canceled", id))
   })
 }

@@ -1,39 +1,20 @@
 import calls { Edit }
 import tasks
-import server/scenarios { TestClient, kill, start, wait }
-import ../share/plan { Length, Reading, RewriteWeeks }
-import ./account { joined, signed_in }
-import ./capacity { editor_reading, Entry }
-import ./main { play, week }
+import server/scenarios { kill, start, wait }
+import ../share/plan { Reading }
+import ./capacity { Entry }
+import ./helpers { asking, booked, booked_words, editor_reading, invited, offered, signed_in, week }
+import ./main { play }
 
 with scenarios
 
-pub fn asking(words: Length, ready: Int, rewrite_weeks: RewriteWeeks) -> Request {
-  Request { words, ready: week(ready), rewrite_weeks }
-}
-
-pub fn offered(author: TestClient, request: Request) -> Plan {
-  :dates(found) = author.send(Server.offers.preview(request)) else panic("there's no room")
-  found
-}
-
-fn booking(shown: Plan, title: state.Title = "Salt") -> calls.ExportCall<Text> {
-  Server.offers.book(Seen.of(shown), Details { title, note: "" })
-}
-
-// Books the dates that are offered, and returns the book's id.
-pub fn booked(author: TestClient, title: state.Title, request: Request) -> Text {
-  author.send(booking(offered(author, request), title))
-}
-
-// The words that are booked in next week and those after it.
-pub fn booked_words(editor: TestClient, count: Size) -> List<Int> {
-  editor.send(Server.capacity.coming_weeks())[1..count + 1].map(load => load.booked)
+fn booking(shown: Plan) -> calls.ExportCall<Text> {
+  Server.offers.book(Seen.of(shown), Details { title: "Salt", note: "" })
 }
 
 test "a second book takes the room that the first left, including its gap" {
   play(() => {
-    (editor, ann, bo) = (editor_reading(30_000), joined("ann"), joined("bo"))
+    (editor, ann, bo) = (editor_reading(30_000), invited("ann"), invited("bo"))
     _ = booked(ann, "Salt", asking(80_000, 1, 2))
     found = bo.send(Server.books.one(booked(bo, "Moth", asking(50_000, 1, 1)))).plan
     expect found.first == Reading { start: week(3), by_week: [10_000, 30_000, 10_000] }
@@ -45,7 +26,7 @@ test "a second book takes the room that the first left, including its gap" {
 
 test "a preview holds nothing, and dates that have since gone aren't swapped for others" {
   play(() => {
-    (editor, ann, bo) = (editor_reading(30_000), joined("ann"), joined("bo"))
+    (editor, ann, bo) = (editor_reading(30_000), invited("ann"), invited("bo"))
     shown = offered(ann, asking(30_000, 1, 2))
     expect booked_words(editor, 2) == [0, 0]
     _ = booked(bo, "Moth", asking(1_000, 1, 2))
@@ -56,7 +37,7 @@ test "a preview holds nothing, and dates that have since gone aren't swapped for
 
 test "a plan that a caller has made up isn't booked" {
   play(() => {
-    (_, ann) = (editor_reading(30_000), joined("ann"))
+    (_, ann) = (editor_reading(30_000), invited("ann"))
     real = offered(ann, asking(40_000, 1, 2))
     greedy = Plan { ..real, first: Reading { start: week(1), by_week: [40_000] } }
     expect ann.send(booking(greedy)) fails e and e.code == "changed_elsewhere"
@@ -65,7 +46,7 @@ test "a plan that a caller has made up isn't booked" {
 
 test "an author is told which reading doesn't fit, or that their week has begun" {
   play(() => {
-    (_, ann) = (editor_reading(30_000), joined("ann"))
+    (_, ann) = (editor_reading(30_000), invited("ann"))
     expect ann.send(Server.offers.preview(asking(60_001, 29, 1))) == :refused(explain(:first))
     expect ann.send(Server.offers.preview(asking(60_000, 27, 2))) == :refused(explain(:second))
 
@@ -79,7 +60,7 @@ test "an author is told which reading doesn't fit, or that their week has begun"
 
 test "the first and the last of the weeks that the editor can enter can both be booked" {
   play(() => {
-    (editor, ann) = (signed_in("editor"), joined("ann"))
+    (editor, ann) = (signed_in("editor"), invited("ann"))
     for ahead in [0, 1, 104] {
       _ = editor.send(Server.capacity.fill(week(ahead), week(ahead), 1_000, false))
     }
@@ -92,7 +73,7 @@ test "the first and the last of the weeks that the editor can enter can both be 
 test "of four authors who race for one week, just one gets it" {
   play(() => {
     editor = editor_reading(30_000)
-    authors = ["ann", "bo", "cy", "di"].map(name => joined(name))
+    authors = ["ann", "bo", "cy", "di"].map(name => invited(name))
     shown = offered(authors[0], asking(20_000, 1, 1))
     simulate(only: [], () => {
       replies = tasks.map_index(authors.size, i => authors[i].post_call(booking(shown)))
@@ -104,7 +85,7 @@ test "of four authors who race for one week, just one gets it" {
 
 test "if a booking races the editor's lowering of its week, just one of them is saved" {
   play(() => {
-    (editor, ann) = (editor_reading(30_000), joined("ann"))
+    (editor, ann) = (editor_reading(30_000), invited("ann"))
     shown = offered(ann, asking(20_000, 1, 1))
     simulate(only: [], () => {
       won = tasks.map_index(2, i => {
@@ -123,7 +104,7 @@ test "if a booking races the editor's lowering of its week, just one of them is 
 
 test "a book is booked once, even if the server crashes or its disk fails" {
   play(() => {
-    (editor, ann) = (editor_reading(30_000), joined("ann"))
+    (editor, ann) = (editor_reading(30_000), invited("ann"))
     (same_call, shown) =
       (ann.with_header("idempotency-key", "k1"), offered(ann, asking(8_000, 1, 1)))
     _ = simulate(() => same_call.post_call(booking(shown)))
@@ -138,7 +119,7 @@ test "a book is booked once, even if the server crashes or its disk fails" {
 test "the editor can lower a week to what's booked, and no further" {
   play(() => {
     editor = editor_reading(30_000)
-    _ = booked(joined("ann"), "Salt", asking(20_000, 2, 1))
+    _ = booked(invited("ann"), "Salt", asking(20_000, 2, 1))
     expect editor.send(Server.capacity.fill(week(1), week(4), 19_999, false)) fails e
       and e.message.starts_with("You've promised 20,000 words in the week of March 15, 2027.")
     expect editor.send(Server.capacity.coming_weeks())[1].entry.words == 30_000

@@ -5,15 +5,12 @@ import calls { Edit, Seen }
 import test_tabs
 import server/scenarios { wait }
 import ../share/plan { Plan, Reading }
-import ./account { signed_in }
+import ./account
 import ./books { Details }
-import ./main { play, week }
-import ./moves { moved }
-import ./offers { asking }
-import ./restore { restore }
-import ./time_off { dates, off, take_off }
-import ./history
 import ./calendar
+import ./helpers { asking, dates, moved, off, restore, signed_in, take_off, week }
+import ./history
+import ./main { play }
 
 with scenarios
 
@@ -85,7 +82,7 @@ test "an invisible title or name can be replaced, or left while the note is chan
 }
 
 // ## Earlier cancellations
-// The last release that couldn't restore saved this store, with the three books of time_off.tests.
+// The last release that couldn't restore saved this store, with the three books of helpers.tests.
 // In week 0, Bo canceled Tide and the editor canceled Moth. In week 4, Ann canceled Salt.
 
 const canceled_start: [u8] = embed "../test/old_store/canceled/state.0"

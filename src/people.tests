@@ -1,24 +1,11 @@
 import tasks
-import test_tabs { css, open_tab }
-import server/scenarios { TestClient, anonymous, checkpoint }
-import ./account { mailed_code, signed_in }
+import test_tabs { css }
+import server/scenarios { anonymous, checkpoint }
+import ./helpers { id_of, invited, mailed_code, signed_in }
 import ./main { play }
 import ./people
 import ./reset
 import ./roles { Role }
-
-// Returns someone whom the editor has invited, and their account's id.
-pub fn invited(name: Str, role: Role = :author) -> (TestClient, Text) {
-  (editor, since) = (signed_in("editor"), checkpoint())
-  editor.send(Server.people.invite(name, "{name}@example.com", role))
-  anonymous().send(Server.reset.set_password(mailed_code(name, since), "a-password"))
-  (signed_in(name), id_of(editor, name))
-}
-
-fn id_of(staff: TestClient, name: Str) -> Text {
-  everyone = staff.send(Server.people.list())
-  copy (everyone.first_where(it => it.email == "{name}@example.com") else panic("not listed")).id
-}
 
 test "the editor invites another, makes them an author, and disables them"
     with scenarios, test_tabs {
@@ -45,7 +32,8 @@ test "the editor invites another, makes them an author, and disables them"
 
 test "an author can't invite anyone, or make themselves the editor" with scenarios {
   play(() => {
-    (ann, ann_id) = invited("ann")
+    ann = invited("ann")
+    ann_id = id_of(signed_in("editor"), "ann")
     inviting = Server.people.invite("cy", "cy@example.com", :author)
     expect ann.send(inviting) fails e and e.kind is :forbidden
     expect ann.send(Server.people.set_role(ann_id, :editor)) fails e and e.kind is :forbidden
@@ -54,7 +42,8 @@ test "an author can't invite anyone, or make themselves the editor" with scenari
 
 test "an editor can disable another, even the first, but not themselves" with scenarios {
   play(() => {
-    ((ann, ann_id), first) = (invited("ann", :editor), signed_in("editor"))
+    (ann, first) = (invited("ann", :editor), signed_in("editor"))
+    ann_id = id_of(ann, "ann")
     ann.send(Server.people.set_disabled(id_of(ann, "editor"), true))
     expect first.send(Server.people.list()) fails e and e.kind is :signed_out
     expect ann.send(Server.people.set_disabled(ann_id, true)) fails e and e.kind is :forbidden
@@ -70,8 +59,8 @@ test "withdrawing an invitation ends its link and frees its address, but can't r
     editor.send(Server.people.withdraw(id_of(editor, "ann")))
     expect anonymous().send(Server.reset.set_password(code, "a-password")) fails _
 
-    (ann, ann_id) = invited("ann")
-    expect editor.send(Server.people.withdraw(ann_id)) fails e and e.code == "in_use"
+    ann = invited("ann")
+    expect editor.send(Server.people.withdraw(id_of(editor, "ann"))) fails e and e.code == "in_use"
     expect ann.send(Server.account.me()).name == "ann"
     expect editor.send(Server.people.list()).map(it => it.role) == [Role.editor, Role.author]
   })
@@ -79,8 +68,9 @@ test "withdrawing an invitation ends its link and frees its address, but can't r
 
 test "if two editors demote each other at once, one is left" with scenarios {
   play(() => {
-    (ann, ann_id) = invited("ann", :editor)
-    (editors, other_ids) = ([signed_in("editor"), copy ann], [ann_id, id_of(ann, "editor")])
+    ann = invited("ann", :editor)
+    other_ids = [id_of(ann, "ann"), id_of(ann, "editor")]
+    editors = [signed_in("editor"), ann]
     simulate(only: [], () => {
       _ = tasks.map_index(
         2,

@@ -1,30 +1,24 @@
-// Restoring a canceled book. time_off.tests has a table of the three books that these start from.
+// Restoring a canceled book. helpers.tests has a table of the three books that these start from.
 import calls { Edit, Seen }
 import tasks
 import test_tabs { css }
 import server/scenarios { TestClient, anonymous, checkpoint, kill, start, wait }
 import ../share/plan { Words }
-import ./account { signed_in }
-import ./books { Details, bar_labels }
+import ./books { Details }
 import ./calendar
 import ./capacity { Entry }
+import ./helpers {
+  Three, asking, bar_labels, booked, booked_words, cancel, dates, id_of, invited, mail_since,
+  mail_to_author, mail_to_editor, moved, off, offered, outcome_of, plan_of, restore, signed_in,
+  take_off, three_books, wait_until_just_before, week,
+}
 import ./history
-import ./main { play, week }
-import ./moves { moved, plan_of, wait_until_just_before }
-import ./notices { mail_since, notice }
-import ./offers { asking, booked, booked_words, offered }
-import ./people { invited }
-import ./time_off { Three, dates, off, outcome_of, take_off, three_books }
+import ./main { play }
+import ./offers
+import ./people
+import ./time_off
 
 with scenarios
-
-pub fn cancel(person: TestClient, id: Str) {
-  person.send(Server.books.cancel(id, Seen.of(plan_of(person, id))))
-}
-
-pub fn restore(person: TestClient, id: Str) {
-  person.send(Server.books.restore(id, Seen.of(plan_of(person, id))))
-}
 
 fn is_offered(person: TestClient, id: Str) -> Bool {
   person.send(Server.books.restore_offer(id)) is :offered
@@ -73,7 +67,7 @@ test "a restored book has all that it had, is listed and mailed, and survives a 
     expect editor.send(Server.calendar.season(0)).books.map(book => copy book.details.title)
       == ["Salt", "Tide", "Moth"]
     expect lines(ann, salt) == ["restored by ann", "canceled by ann", "booked by ann"]
-    expect mail_since(since) == [notice("editor", "restored", salt)]
+    expect mail_since(since) == [mail_to_editor("editor", "restored", salt)]
   })
 }
 
@@ -98,9 +92,7 @@ test "an author can restore a book unless its latest cancellation was the editor
     restore(editor, tide)
     wait(1m)
     expect lines(bo, tide)[..2] == ["restored by the editor", "canceled by the editor"]
-    expect mail_since(since) == [
-      "bo@example.com: Your editor has moved, canceled or restored one of your books. See where it stands:\n\nhttps://app.example/books/{tide}\n",
-    ]
+    expect mail_since(since) == [mail_to_author("bo", tide)]
 
     cancel(bo, tide)
     expect is_offered(bo, tide)
@@ -112,10 +104,10 @@ test "an author can restore a book unless its latest cancellation was the editor
 
 test "an editor who canceled her own book can restore it, even once she's an author" {
   play(() => {
-    (editor, (eve, eve_id)) = (three_books().editor, invited("eve", :editor))
+    (editor, eve) = (three_books().editor, invited("eve", :editor))
     fern = booked(eve, "Fern", asking(10_000, 6, 1))
     cancel(eve, fern)
-    editor.send(Server.people.set_role(eve_id, :author))
+    editor.send(Server.people.set_role(id_of(editor, "eve"), :author))
     restore(signed_in("eve"), fern)
     expect lines(editor, fern)[..2] == ["restored by eve", "canceled by eve"]
   })
@@ -397,6 +389,6 @@ test "a restore is listed and mailed once, whatever the network does" with test_
     wait(2m)
     expect tab.texts(css(".badge")) == ["Booked"] and not tab.screen().contains("isn't canceled")
     expect lines(ann, salt) == ["restored by ann", "canceled by ann", "booked by ann"]
-    expect mail_since(since) == [notice("editor", "restored", salt)]
+    expect mail_since(since) == [mail_to_editor("editor", "restored", salt)]
   })
 }

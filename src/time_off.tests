@@ -3,28 +3,18 @@ import tasks
 import test_tabs { BrowserTab, css }
 import server/scenarios { TestClient, anonymous, checkpoint, kill, start, wait }
 import ../share/plan { Plan, Reading }
-import ./account { joined, signed_in }
-import ./books { Details, bar_labels }
-import ./capacity { Entry, editor_reading, entered }
-import ./main { play, week }
-import ./moves { moved, plan_of, previewed, wait_until_just_before }
-import ./notices { mail_since }
-import ./offers { asking, booked, booked_words, offered }
+import ./books { Details }
+import ./capacity { Entry }
+import ./helpers {
+  Three, asking, bar_labels, booked, booked_words, dates, editor_reading, entered, invited,
+  mail_since, mail_to_author, moved, off, offered, outcome_of, plan_of, previewed, signed_in,
+  take_off, three_books, wait_until_just_before, week, weeks_of,
+}
+import ./main { play }
+import ./moves
+import ./offers
 
 with scenarios
-
-pub fn off(from: Int, through: Int, words: Words = 0) -> Run {
-  Run { from: week(from), through: week(through), words }
-}
-
-pub fn outcome_of(editor: TestClient, run: Run) -> Outcome {
-  :ready(outcome, _) = editor.send(Server.time_off.preview(run)) else panic("it was refused")
-  outcome
-}
-
-pub fn take_off(editor: TestClient, run: Run) {
-  editor.send(Server.time_off.accept(Seen.of(outcome_of(editor, run))))
-}
 
 // Returns why a preview is refused, having checked that the time off is refused in the same way.
 fn refusal(editor: TestClient, run: Run) -> Text {
@@ -33,30 +23,6 @@ fn refusal(editor: TestClient, run: Run) -> Text {
   expect editor.send(Server.time_off.accept(forced)) fails e and e.message == reason
   reason
 }
-
-// Each reading's first week, and its words in each week from then on.
-pub fn weeks_of(plan: Plan) -> List<Text> {
-  [copy plan.first, copy plan.second].map(reading => {
-    "{reading.start - week(0)}: {reading.by_week.map(words => "{words}").join(" ")}"
-  })
-}
-
-pub data Three { editor: TestClient, salt: Text, tide: Text, moth: Text }
-
-//     week   1   2   3   4   5      10    11    12      20  21  24
-//     Salt  30  30  30   5                30  17.5
-//     Tide              25  30    27.5
-//     Moth                                              30  10  20
-pub fn three_books() -> Three {
-  Three {
-    editor: editor_reading(30_000),
-    salt: booked(joined("ann"), "Salt", asking(95_000, 1, 6)),
-    tide: booked(joined("bo"), "Tide", asking(55_000, 4, 4)),
-    moth: booked(joined("cy"), "Moth", asking(40_000, 20, 2)),
-  }
-}
-
-pub fn dates(editor: TestClient, id: Str) -> List<Text> { weeks_of(plan_of(editor, id)) }
 
 test "a preview lists the weeks to be lowered and the books that move, and changes nothing" {
   play(() => {
@@ -97,7 +63,7 @@ test "words can slide into the 104th week ahead, and no further" {
   play(() => {
     editor = signed_in("editor")
     _ = editor.send(Server.capacity.fill(week(100), week(104), 1_000, false))
-    _ = booked(joined("ann"), "Salt", asking(1_000, 100, 2))
+    _ = booked(invited("ann"), "Salt", asking(1_000, 100, 2))
     expect outcome_of(editor, off(100, 100)).books[0].to.second
       == Reading { start: week(104), by_week: [500] }
     expect refusal(editor, off(100, 101)).contains("“Salt” by ann")
@@ -160,7 +126,7 @@ test "a reading that was to start sooner goes first, though it was booked later"
 
 test "of two readings that were to start together, the book that was booked first stays" {
   play(() => {
-    (editor, ann) = (editor_reading(30_000), joined("ann"))
+    (editor, ann) = (editor_reading(30_000), invited("ann"))
     ids = [9, 2, 5].map(rewrite => booked(ann, "Salt", asking(10_000, 1, rewrite)))
     take_off(editor, off(1, 1, 15_000))
     expect ids.map(id => copy dates(editor, id)[0]) == ["1: 10000", "1: 5000 5000", "2: 10000"]
@@ -324,7 +290,7 @@ test "an author can move a reading that has slid out of this week, but not one t
 
 test "if time off races a booking in its weeks, just one of them is saved" {
   play(() => {
-    (editor, ann) = (editor_reading(30_000), joined("ann"))
+    (editor, ann) = (editor_reading(30_000), invited("ann"))
     salt = booked(ann, "Salt", asking(30_000, 1, 1))
     (shown, plan) = (outcome_of(editor, off(1, 1)), offered(ann, asking(30_000, 2, 5)))
     simulate(only: [], () => {
@@ -494,9 +460,7 @@ test "time off is listed and mailed once for each moved book, whatever the netwo
     expect tab.count(css("dialog")) == 0
     expect [copy salt, copy tide, moth].map(id => editor.send(Server.history.of_book(id)).size)
       == [2, 2, 1]
-    expect mail_since(since) == [("ann", copy salt), ("bo", tide)].map(((name, id)) => {
-      "{name}@example.com: Your editor has moved, canceled or restored one of your books. See where it stands:\n\nhttps://app.example/books/{id}\n"
-    })
+    expect mail_since(since) == [mail_to_author("ann", salt), mail_to_author("bo", tide)]
 
     shown = signed_in("ann").open_tab("/books/{salt}").screen()
     expect not shown.contains("Tide") and not shown.contains("by bo")
