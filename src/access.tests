@@ -96,7 +96,8 @@ fn pry_around(bo: TestClient, his: Str, hers: Str, owner: TestClient) {
   later = previewed(owner, hers, asking(40_000, 9, 2))
   pry(bo, hers, later)
   pry(anonymous(), hers, later)
-  bo.send(Server.books.cancel(his, Seen.of(moved(bo, his, asking(40_000, 2, 2)))))
+  _ = moved(bo, his, asking(40_000, 2, 2))
+  cancel(bo, his)
   restore(bo, his)
   cancel(bo, his)
   _ = booked(bo, "Lamp", asking(40_000, 1, 2))
@@ -151,7 +152,8 @@ test "an author can't tell how many books took the room, or what became of them"
       () => ann.post_call(Server.offers.book(Seen.of(whole), details)),
       () => {
         gone = booked(ann, "Gone", asking(9_000, 2, 1))
-        ann.send(Server.books.cancel(gone, Seen.of(moved(ann, gone, asking(9_000, 12, 1)))))
+        _ = moved(ann, gone, asking(9_000, 12, 1))
+        cancel(ann, gone)
         _ = ann.send(Server.offers.book(Seen.of(half), details))
         ann.post_call(Server.offers.book(Seen.of(half), details))
       },
@@ -167,7 +169,8 @@ fn pry_with_own_dates(bo: TestClient, his: Str) {
   around = previewed(bo, his, asking(30_000, 5, 2))
   pry(bo, "nothing", around)
   pry(anonymous(), his, around)
-  bo.send(Server.books.cancel(his, Seen.of(moved(bo, his, around.to.request))))
+  _ = moved(bo, his, around.to.request)
+  cancel(bo, his)
   restore(bo, his)
   cancel(bo, his)
   _ = booked(bo, "Lamp", asking(40_000, 5, 2))

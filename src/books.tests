@@ -3,7 +3,7 @@ import server/scenarios { anonymous, wait }
 import ./capacity { Entry }
 import ./helpers {
   asking, bar_labels, bars, booked, booked_words, editor_reading, id_of, invited, moved,
-  open_by_keyboard, plan_of, previewed, signed_in, wait_until_just_before, week,
+  open_by_keyboard, pass_weeks, plan_of, previewed, signed_in, wait_until_just_before, week,
 }
 import ./main { play }
 import ./moves
@@ -47,7 +47,7 @@ test "a book isn't canceled from an old screen, or after it's finished" {
     stale = Seen.of(plan_of(ann, salt))
     current = Seen.of(moved(ann, salt, asking(10_000, 2, 1)))
     expect editor.send(Server.books.cancel(salt, stale)) fails e and e.code == "changed_elsewhere"
-    wait(168h * 5)
+    pass_weeks(5)
     expect signed_in(each("ann", "editor")).send(Server.books.cancel(salt, current)) fails e
       and e.message == "Both readings are over, so there's nothing to cancel."
   })
@@ -264,7 +264,7 @@ test "a book's page says what comes next as the weeks go by" with test_tabs {
       tab = signed_in("ann").open_tab("/books/{id}")
       expect tab.texts(css(".next-step")) == [step]
       tab.close()
-      wait(168h)
+      pass_weeks(1)
     }
   })
 }

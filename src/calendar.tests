@@ -1,10 +1,10 @@
-import calls { Edit, Seen }
+import calls { Edit }
 import test_tabs { css }
 import server/scenarios { TestClient, anonymous, checkpoint, wait }
 import ./account
 import ./helpers {
-  asking, bars, booked, editor_reading, invited, mailed_code, moved, open_by_keyboard, plan_of,
-  signed_in, three_books, week,
+  asking, bars, booked, cancel, editor_reading, invited, mailed_code, moved, open_by_keyboard,
+  pass_weeks, signed_in, three_books, week,
 }
 import ./main { play }
 import ./people
@@ -26,8 +26,8 @@ fn busy_editor() -> TestClient {
   _ = booked(bo, "Moth", asking(50_000, 1, 2))
   _ = booked(ann, "Lamp", asking(20_000, 9, 2))
   gone = booked(bo, "Gone", asking(9_000, 5, 1))
-  bo.send(Server.books.cancel(gone, Seen.of(plan_of(bo, gone))))
-  wait(168h * 3)
+  cancel(bo, gone)
+  pass_weeks(3)
   signed_in("editor")
 }
 
@@ -85,7 +85,7 @@ test "Coming in has a book's new draft, even while its manuscript is still due" 
     tab = three_books().editor.open_tab("/calendar")
     expect tab.texts(css("#coming-in li")) == deliveries[..5]
     tab.close()
-    wait(168h * 2)
+    pass_weeks(2)
     expect signed_in("editor").open_tab("/calendar").texts(css("#coming-in li")) == deliveries[1..]
   })
 }
@@ -119,7 +119,7 @@ test "Coming in has the first five deliveries that a walk through the weeks find
       }
     }
 
-    wait(168h * ahead * 3)
+    pass_weeks(ahead * 3)
     listed = signed_in("editor").open_tab("/calendar").texts(css("#coming-in li"))
     expect listed.map(text => Text(text.cut_text(" from ").0)) == due[..min(5, due.size)]
   })

@@ -1,8 +1,8 @@
 import test_tabs { BrowserTab, css }
 import server/scenarios { anonymous, wait }
 import ./helpers {
-  Three, asking, booked, editor_reading, entered, invited, moved, off, offered, signed_in, take_off,
-  three_books, wait_until_just_before, week,
+  Three, asking, booked, editor_reading, entered, invited, moved, off, offered, pass_weeks,
+  signed_in, take_off, three_books, wait_until_just_before, week,
 }
 import ./main { play }
 
@@ -45,7 +45,7 @@ test "a run can't be backward, in the past or over two years off" with scenarios
       and e.message == "The last week can't come before the first."
     expect editor.send(Server.capacity.fill(week(0), week(105), 9, false)) fails e
       and e.message == "You can only plan two years ahead."
-    wait(168h)
+    pass_weeks(1)
     expect signed_in("editor").send(Server.capacity.fill(week(0), week(2), 9, false)) fails e
       and e.message == "You can't change the week of March 1, 2027, which is over."
   })

@@ -25,8 +25,14 @@ import ./time_off { Outcome, Run }
 // Counts from the week that every scene starts in, which begins on Monday, March 1, 2027.
 pub fn week(ahead: Int) -> Week { 2_982 + ahead }
 
-// Scenes start just after 09:00 on a Monday.
-pub fn wait_until_just_before(ahead: Int) { wait(168h * ahead - 9h - 2m) }
+const one_week = 168h
+
+// A session ends 30 days after its sign-in, so a scene that lets weeks pass gets new clients from
+// `signed_in` afterward. Close any tab first, or the scene can fail with "requests in a loop".
+pub fn pass_weeks(count: Int) { wait(one_week * count) }
+
+// Goes from a scene's start, just after 09:00, to a minute or two before `week(ahead)` begins.
+pub fn wait_until_just_before(ahead: Int) { wait(one_week * ahead - 9h - 2m) }
 
 // ## People
 

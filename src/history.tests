@@ -1,8 +1,6 @@
-import calls { Seen }
 import test_tabs { css }
 import server/scenarios { wait }
-import ./books
-import ./helpers { asking, booked, editor_reading, invited, moved }
+import ./helpers { asking, booked, cancel, editor_reading, invited, moved }
 import ./main { play }
 
 test "each change is listed for the book's author and the editor" with scenarios, test_tabs {
@@ -11,7 +9,8 @@ test "each change is listed for the book's author and the editor" with scenarios
     salt = booked(ann, "Salt", asking(30_000, 1, 1))
     _ = booked(bo, "Moth", asking(30_000, 9, 1))
     wait(24h)
-    editor.send(Server.books.cancel(salt, Seen.of(moved(ann, salt, asking(30_000, 2, 1)))))
+    _ = moved(ann, salt, asking(30_000, 2, 1))
+    cancel(editor, salt)
 
     expect ann.open_tab("/books/{salt}").texts(css("#history li")) == [
       "Canceled by the editor Mar 2, 2027",

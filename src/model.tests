@@ -1,11 +1,11 @@
 // Runs generated requests on the server and on a slow model, and compares the two after each. The
 // model is written from NOTES.md, and shares no code with the server.
 import calls { Edit, Seen }
-import server/scenarios { Reply, TestClient, kill, start, wait }
+import server/scenarios { Reply, TestClient, kill, start }
 import ../share/plan { Percent, Reading, Request }
 import ./books { Details }
 import ./capacity
-import ./helpers { asking, cancel, invited, off, restore, signed_in, week }
+import ./helpers { asking, cancel, invited, off, pass_weeks, restore, signed_in, week }
 import ./main { play }
 import ./moves
 import ./offers
@@ -276,7 +276,7 @@ fn Run.take_step(edit self, step: Step) {
       @model.percent = percent
     }
     :pass_weeks(count) => {
-      wait(168h * (count + 1))
+      pass_weeks(count + 1)
       @model.today += count + 1
       @people = everyone()
     }

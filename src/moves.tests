@@ -5,8 +5,8 @@ import ../share/plan { Length, Reading, RewriteWeeks }
 import ./books
 import ./capacity
 import ./helpers {
-  Three, asking, bars, booked, booked_words, dates, editor_reading, invited, moved, off, plan_of,
-  previewed, signed_in, take_off, three_books, wait_until_just_before, week, weeks_of,
+  Three, asking, bars, booked, booked_words, dates, editor_reading, invited, moved, off, pass_weeks,
+  plan_of, previewed, signed_in, take_off, three_books, wait_until_just_before, week, weeks_of,
 }
 import ./main { play }
 
@@ -71,7 +71,7 @@ test "once a reading has begun, only the editor can move it" {
   play(() => {
     _ = editor_reading(30_000)
     salt = booked(invited("ann"), "Salt", asking(60_000, 1, 1))
-    wait(168h)
+    pass_weeks(1)
     ann = signed_in("ann")
     for request in [asking(60_000, 2, 1), asking(61_000, 1, 1)] {
       expect refusal(ann, salt, request)
@@ -81,7 +81,7 @@ test "once a reading has begun, only the editor can move it" {
     longer = moved(ann, salt, asking(60_000, 1, 2))
     expect longer.first.start == week(1) and longer.second.start == week(5)
 
-    wait(168h * 4)
+    pass_weeks(4)
     expect refusal(signed_in("ann"), salt, asking(60_000, 1, 5))
       == "The second reading has begun, so only the editor can move it."
 
@@ -95,7 +95,7 @@ test "an author can lengthen the rewrite in each of its weeks, up to the last" {
   play(() => {
     _ = editor_reading(30_000)
     salt = booked(invited("ann"), "Salt", asking(30_000, 1, 2))
-    wait(168h * each(2, 3))
+    pass_weeks(each(2, 3))
     ann = signed_in("ann")
     book = ann.send(Server.books.one(salt))
     expect book.stage is :rewriting
@@ -168,7 +168,7 @@ fn booked_salt() -> Text {
 test "a new length doesn't book a finished first reading again" {
   play(() => {
     salt = booked_salt()
-    wait(168h * 8)
+    pass_weeks(8)
     grown = moved(signed_in("editor"), salt, asking(98_000, 1, 6))
     expect grown.first == Reading { start: week(1), by_week: [30_000, 30_000, 30_000, 5_000] }
     expect grown.second == Reading { start: week(11), by_week: [30_000, 19_000] }
@@ -212,7 +212,7 @@ test "a rewritten draft goes around another's book, and can be entered again" {
   play(() => {
     salt = booked_salt()
     tide = booked(invited("bo"), "Tide", asking(42_500, 12, 4))
-    wait(168h * 8)
+    pass_weeks(8)
     (ann, editor) = (signed_in("ann"), signed_in("editor"))
     bos = plan_of(editor, tide)
     expect bos.first == Reading { start: week(12), by_week: [12_500, 30_000] }
@@ -231,7 +231,7 @@ test "a rewritten draft goes around another's book, and can be entered again" {
 test "a draft that's too long for a shorter second reading is told the longest that isn't" {
   play(() => {
     salt = booked_salt()
-    wait(168h * 8)
+    pass_weeks(8)
     ann = signed_in("ann")
     expect refusal(ann, salt, asking(each(189_999, 500_000), 1, 6))
       == "The second reading has to be shorter than the first, so the rewritten draft can have at most 189,998 words."
@@ -243,7 +243,7 @@ test "a draft that's too long for a shorter second reading is told the longest t
 test "a longer rewrite keeps the rewritten length, and a later ready week drops it" {
   play(() => {
     salt = booked_salt()
-    wait(168h * 8)
+    pass_weeks(8)
     (ann, is_together) = (signed_in("ann"), each(true, false))
     if not is_together { _ = moved(ann, salt, asking(98_000, 1, 6)) }
     longer = moved(ann, salt, asking(98_000, 1, 8))
@@ -260,14 +260,14 @@ test "a longer rewrite keeps the rewritten length, and a later ready week drops 
 test "only the editor can enter a length during the second reading, and nobody after it" {
   play(() => {
     salt = booked_salt()
-    wait(168h * 11)
+    pass_weeks(11)
     expect refusal(signed_in("ann"), salt, asking(98_000, 1, 6))
       == "The second reading has begun, so only the editor can move it."
     shown = previewed(signed_in("editor"), salt, asking(98_000, 1, 6))
     expect shown.to.first == shown.from.first
     expect shown.to.second == Reading { start: week(11), by_week: [30_000, 19_000] }
 
-    wait(168h * 2)
+    pass_weeks(2)
     editor = signed_in("editor")
     expect refusal(editor, salt, asking(98_000, 1, each(6, 12)))
       == "Both readings are over, so it's too late for a new length."
@@ -284,7 +284,7 @@ test "correcting a length halfway through doesn't book what has been read again"
   play(() => {
     Three { editor: planning, salt, tide, moth } = three_books()
     others = [plan_of(planning, tide), plan_of(planning, moth)]
-    wait(168h * 2)
+    pass_weeks(2)
     editor = signed_in("editor")
     _ = moved(editor, salt, asking(90_000, 1, 6))
     expect dates(editor, salt) == ["1: 30000 30000 30000", "11: 30000 15000"]
@@ -299,7 +299,7 @@ fn already_read(words: Str) -> Text {
 test "in a first reading's last week, a new length adds later words, trims this week or is refused" {
   play(() => {
     salt = three_books().salt
-    wait(168h * 4)
+    pass_weeks(4)
     editor = signed_in("editor")
     expect weeks_of(previewed(editor, salt, asking(98_000, 1, 6)).to)
       == ["1: 30000 30000 30000 5000 0 3000", "13: 30000 19000"]
@@ -314,7 +314,7 @@ test "in a first reading's last week, a new length adds later words, trims this 
 test "a rewritten length keeps what has been read of the second reading" {
   play(() => {
     salt = three_books().salt
-    wait(168h * 12)
+    pass_weeks(12)
     editor = signed_in("editor")
     expect weeks_of(previewed(editor, salt, asking(70_000, 1, 6)).to)
       == ["1: 30000 30000 30000 5000", "11: 30000 5000"]
@@ -332,7 +332,7 @@ test "a new length in a pause leaves this week empty, and takes room that has op
     planning = signed_in("editor")
     take_off(planning, off(2, 3))
     _ = planning.send(Server.capacity.fill(week(2), week(3), 30_000, false))
-    wait(168h * 2)
+    pass_weeks(2)
     editor = signed_in("editor")
     _ = moved(editor, salt, asking(70_000, 1, 6))
     expect dates(editor, salt) == ["1: 30000 0 30000 10000", "13: 30000 5000"]
@@ -342,13 +342,13 @@ test "a new length in a pause leaves this week empty, and takes room that has op
 test "a later ready week, or a rewrite that outgrows its gap, still books a reading in full" {
   play(() => {
     salt = three_books().salt
-    wait(168h * 2)
+    pass_weeks(2)
     editor = signed_in("editor")
     expect weeks_of(previewed(editor, salt, asking(20_000, 3, 6)).to) == ["3: 20000", "11: 10000"]
 
     // That leaves a week to spare in the gap.
     _ = moved(editor, salt, asking(90_000, 1, 6))
-    wait(168h * 10)
+    pass_weeks(10)
     later = signed_in("editor")
     expect weeks_of(previewed(later, salt, asking(70_000, 1, 7)).to)[1] == "11: 30000 5000"
     expect weeks_of(previewed(later, salt, asking(70_000, 1, 8)).to)[1] == "13: 30000 5000"
@@ -359,7 +359,7 @@ test "a later ready week, or a rewrite that outgrows its gap, still books a read
 test "a reading that's under way isn't lengthened beyond the room that there is" {
   play(() => {
     moth = three_books().moth
-    wait(168h * 20)
+    pass_weeks(20)
     expect refusal(signed_in("editor"), moth, asking(500_000, 20, 2)) == offers.explain(:first)
   })
 }
@@ -369,7 +369,7 @@ test "the longest book can be cut and made whole again, a year into a reading of
     _ = signed_in("editor").send(Server.capacity.fill(week(1), week(100), 5_000, false))
     _ = signed_in("editor").send(Server.capacity.fill(week(102), week(102), 500_000, false))
     salt = booked(invited("ann"), "Salt", asking(500_000, 1, 1))
-    wait(168h * 52)
+    pass_weeks(52)
     editor = signed_in("editor")
     original = plan_of(editor, salt)
     expect refusal(editor, salt, asking(255_000, 1, 1)) == already_read("255,000")
@@ -381,7 +381,7 @@ test "the longest book can be cut and made whole again, a year into a reading of
 test "the editor is told what has been read, and then takes a length that's enough" with test_tabs {
   play(() => {
     salt = three_books().salt
-    wait(168h * 4)
+    pass_weeks(4)
     tab = signed_in("editor").open_tab("/books/{salt}/move")
     tab.type("Length in words", "90,000")
     expect tab.has_text(css(".alert"), already_read("90,000"))
@@ -426,7 +426,7 @@ test "during the first reading, the page only offers a longer rewrite" with test
   play(() => {
     _ = editor_reading(30_000)
     salt = booked(invited("ann"), "Salt", asking(30_000, 1, 2))
-    wait(168h)
+    pass_weeks(1)
     tab = signed_in("ann").open_tab("/books/{salt}/move")
     expect tab.is_disabled("Ready by Monday") and tab.is_disabled("Length in words")
     tab.type("Weeks to rewrite", "1")
@@ -443,7 +443,7 @@ test "during the first reading, the page only offers a longer rewrite" with test
 test "an author enters a rewritten length, and sees both, even after a restart" with test_tabs {
   play(() => {
     salt = booked_salt()
-    wait(168h * 5)
+    pass_weeks(5)
     tab = signed_in("ann").open_tab("/books/{salt}/move")
     expect tab.is_disabled("Ready by Monday")
     expect tab.has_text(css("main"), "this length is the rewritten draft's")
@@ -477,7 +477,7 @@ test "a book's page offers a rewritten length just while one can be entered" wit
     salt = booked_salt()
     (name, last_chance) = each(("ann", 10), ("editor", 12))
     ahead = each(4, 5, last_chance, last_chance + 1)
-    wait(168h * ahead)
+    pass_weeks(ahead)
     tab = signed_in(name).open_tab("/books/{salt}")
     expect tab.is_visible("enter the rewritten length") == (5 <= ahead <= last_chance)
     if 5 <= ahead <= last_chance {
@@ -491,9 +491,9 @@ test "a later week brings back the manuscript's length, unless the editor has ty
     with test_tabs {
   play(() => {
     salt = booked_salt()
-    wait(168h * 8)
+    pass_weeks(8)
     _ = moved(signed_in("ann"), salt, asking(98_000, 1, 6))
-    wait(168h * each(0, 5))
+    pass_weeks(each(0, 5))
     tab = signed_in("editor").open_tab("/books/{salt}/move")
     for request in [asking(95_000, 14, 6), asking(98_000, 1, 6)] {
       tab.type("Ready by Monday", "{request.ready}")

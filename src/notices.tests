@@ -4,8 +4,8 @@ import test_tabs
 import server/scenarios { checkpoint, kill, last_as_reply, set_peer, start, wait }
 import ./books { Details }
 import ./helpers {
-  asking, booked, editor_reading, id_of, invited, mail_since, mail_to_editor, moved, plan_of,
-  previewed,
+  asking, booked, cancel, editor_reading, id_of, invited, mail_since, mail_to_editor, moved,
+  plan_of, previewed,
 }
 import ./main { play }
 import ./people
@@ -20,7 +20,8 @@ test "an author is mailed for each change by the editor, and not for their own" 
     wait(1m)
     expect since.outgoing_calls("MAIL ann@example.com").is_empty()
 
-    editor.send(Server.books.cancel(salt, Seen.of(moved(editor, salt, asking(30_000, 9, 1)))))
+    _ = moved(editor, salt, asking(30_000, 9, 1))
+    cancel(editor, salt)
     wait(1m)
     sent = since.outgoing_calls("MAIL ann@example.com")
     expect sent.size == 2 and since.outgoing_calls("MAIL bo@example.com").is_empty()
@@ -35,7 +36,8 @@ test "the editor is told what an author has done, but no name, title or note" wi
   play(() => {
     (_, ann, since) = (editor_reading(30_000), invited("annika"), checkpoint())
     salt = booked(ann, "Salt", asking(30_000, 1, 1))
-    ann.send(Server.books.cancel(salt, Seen.of(moved(ann, salt, asking(30_000, 2, 1)))))
+    _ = moved(ann, salt, asking(30_000, 2, 1))
+    cancel(ann, salt)
     wait(1m)
     expect mail_since(since)
       == ["booked", "canceled", "moved"].map(verb => mail_to_editor("editor", verb, salt))
@@ -75,7 +77,8 @@ test "editors aren't told what an editor does with her own book or an author's" 
     wait(1m)
     since = checkpoint()
     for id in [salt, booked(cy, "Moth", asking(30_000, 1, 1))] {
-      cy.send(Server.books.cancel(id, Seen.of(moved(cy, id, asking(30_000, 9, 1)))))
+      _ = moved(cy, id, asking(30_000, 9, 1))
+      cancel(cy, id)
     }
 
     wait(1m)

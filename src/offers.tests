@@ -1,9 +1,11 @@
 import calls { Edit }
 import tasks
-import server/scenarios { kill, start, wait }
+import server/scenarios { kill, start }
 import ../share/plan { Reading }
 import ./capacity { Entry }
-import ./helpers { asking, booked, booked_words, editor_reading, invited, offered, signed_in, week }
+import ./helpers {
+  asking, booked, booked_words, editor_reading, invited, offered, pass_weeks, signed_in, week,
+}
 import ./main { play }
 
 with scenarios
@@ -51,7 +53,7 @@ test "an author is told which reading doesn't fit, or that their week has begun"
     expect ann.send(Server.offers.preview(asking(60_000, 27, 2))) == :refused(explain(:second))
 
     shown = offered(ann, asking(1_000, 1, 1))
-    wait(168h)
+    pass_weeks(1)
     expect signed_in("ann").send(booking(shown)) fails e
       and e.message
         == "It's too late for the week of March 8, 2027. Choose a week that hasn't begun."

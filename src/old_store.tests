@@ -1,14 +1,16 @@
 // Starts the server on a store that an earlier release saved, before plans had a rewritten length.
 // In week 0, Ann and Bo joined by themselves. She booked Salt, and he gave U+200E as both his name
 // and his book's title.
-import calls { Edit, Seen }
+import calls { Edit }
 import test_tabs
-import server/scenarios { wait }
+import server/scenarios
 import ../share/plan { Plan, Reading }
 import ./account
 import ./books { Details }
 import ./calendar
-import ./helpers { asking, dates, moved, off, restore, signed_in, take_off, week }
+import ./helpers {
+  asking, cancel, dates, moved, off, pass_weeks, restore, signed_in, take_off, week,
+}
 import ./history
 import ./main { play }
 
@@ -21,7 +23,7 @@ const log: [u8] = embed "../test/old_store/state.1"
 // would otherwise use again.
 fn play_on_old_store(scene: fn()) {
   play(files: [("data/state.0", start), ("data/state.1", log)], () => {
-    wait(168h * 5)
+    pass_weeks(5)
     scene()
   })
 }
@@ -53,7 +55,7 @@ test "a book that was saved earlier slides for time off, and keeps its history" 
 
 test "a book that was saved earlier keeps what has been read when its length changes" {
   play_on_old_store(() => {
-    wait(168h * 7)
+    pass_weeks(7)
     salt = copy signed_in("ann").send(Server.books.mine())[0]
     expect moved(signed_in("editor"), salt.id, asking(70_000, 1, 6)).second
       == Reading { start: week(11), by_week: [30_000, 5_000] }
@@ -64,7 +66,8 @@ test "a book with an invisible title still opens, and can be moved and canceled"
   play_on_old_store(() => {
     bo = signed_in("bo")
     id = copy bo.send(Server.books.mine())[0].id
-    bo.send(Server.books.cancel(id, Seen.of(moved(bo, id, asking(42_500, 14, 4)))))
+    _ = moved(bo, id, asking(42_500, 14, 4))
+    cancel(bo, id)
     expect bo.open_tab("/books/{id}").is_visible("These dates are no longer held.")
   })
 }
@@ -90,7 +93,7 @@ const canceled_log: [u8] = embed "../test/old_store/canceled/state.1"
 
 test "a book that was canceled earlier is restored by the same rules" {
   play(files: [("data/state.0", canceled_start), ("data/state.1", canceled_log)], () => {
-    wait(168h * 6)
+    pass_weeks(6)
     (editor, ann, bo, cy) =
       (signed_in("editor"), signed_in("ann"), signed_in("bo"), signed_in("cy"))
     [salt, tide, moth] = [copy ann, copy bo, copy cy].map(

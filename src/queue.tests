@@ -3,7 +3,7 @@ import ./planner
 
 fn reading(start: Week, by_week: List<Words>) -> Reading { Reading { start, by_week } }
 
-fn plan_of(first: Reading, rewrite_weeks: RewriteWeeks, second: Reading) -> Plan {
+fn plan_with(first: Reading, rewrite_weeks: RewriteWeeks, second: Reading) -> Plan {
   request = Request { words: Length(first.total()), ready: first.start, rewrite_weeks }
   Plan { request, percent: 50, first, second }
 }
@@ -16,39 +16,39 @@ fn starts(plans: [Plan?]) -> List<(Week, Week)?> {
 }
 
 test "a reading that has begun keeps its earlier weeks, and goes on after the pause" {
-  plan = plan_of(reading(7, [500, 500, 0, 1_000]), 1, reading(12, [1_000]))
+  plan = plan_with(reading(7, [500, 500, 0, 1_000]), 1, reading(12, [1_000]))
   expect slide([plan], room_of([0, 600, 600, 600, 600, 600]))
-    == [some(plan_of(reading(7, [500, 500, 0, 0, 600, 400]), 1, reading(14, [600, 400])))]
+    == [some(plan_with(reading(7, [500, 500, 0, 0, 600, 400]), 1, reading(14, [600, 400])))]
 }
 
 test "words aren't pulled forward into spare room, and spare weeks in a gap are given up" {
-  plan = plan_of(reading(10, [500, 0, 500]), 1, reading(15, [500]))
+  plan = plan_with(reading(10, [500, 0, 500]), 1, reading(15, [500]))
   expect slide([plan], room_of(List.filled(6, 9_000))) == [some(plan)]
   expect slide([plan], room_of([9_000, 9_000, 0, 9_000, 9_000, 9_000]))
-    == [some(plan_of(reading(10, [500, 0, 0, 500]), 1, reading(15, [500])))]
+    == [some(plan_with(reading(10, [500, 0, 0, 500]), 1, reading(15, [500])))]
 }
 
 test "of two readings that were to start together, the one that was booked first stays" {
-  plan = plan_of(reading(10, [1_000]), 1, reading(12, [500]))
+  plan = plan_with(reading(10, [1_000]), 1, reading(12, [500]))
   expect starts(slide([plan, plan], room_of(List.filled(5, 1_000))))
     == [some((10, 12)), some((11, 13))]
 }
 
 test "a second reading's turn goes by its own start, and not by its book's" {
-  older = plan_of(reading(1, [1_000]), 1, reading(10, [500]))
-  newer = plan_of(reading(9, [500, 500]), 1, reading(13, [500]))
+  older = plan_with(reading(1, [1_000]), 1, reading(10, [500]))
+  newer = plan_with(reading(9, [500, 500]), 1, reading(13, [500]))
   expect starts(slide([older, newer], room_of(List.filled(4, 500))))
     == [some((1, 11)), some((9, 13))]
 }
 
 test "a second reading whose first has no room leaves its weeks to others" {
-  stuck = plan_of(reading(10, [4_000]), 1, reading(12, [2_000]))
-  done = plan_of(reading(1, [1_000]), 1, reading(9, [400, 100]))
+  stuck = plan_with(reading(10, [4_000]), 1, reading(12, [2_000]))
+  done = plan_with(reading(1, [1_000]), 1, reading(9, [400, 100]))
   expect starts(slide([stuck, done], room_of([100, 0, 3_999]))) == [none, some((1, 9))]
 }
 
 test "a book that fits exactly slides, and with one word less of room it doesn't" {
-  plan = plan_of(reading(10, [1_000]), 1, reading(12, [500]))
+  plan = plan_with(reading(10, [1_000]), 1, reading(12, [500]))
   expect starts(slide([plan], room_of([0, 1_000, 9_000, 500]))) == [some((11, 13))]
   expect starts(slide([plan], room_of([0, 1_000, 9_000, 499]))) == [none]
   expect slide([], room_of([])).is_empty()
@@ -107,13 +107,13 @@ pub fn week_by_week(books: [Pages], capacity: [Int], from: Int) -> List<Pages?> 
 
 fn pages_of(plan: Plan) -> Pages {
   Pages {
-    first: weeks_of(plan.first),
+    first: week_of_each_page(plan.first),
     rewrite: plan.request.rewrite_weeks,
-    second: weeks_of(plan.second),
+    second: week_of_each_page(plan.second),
   }
 }
 
-fn weeks_of(laid: Reading) -> List<Int> {
+fn week_of_each_page(laid: Reading) -> List<Int> {
   var weeks = List<Int>()
   for i, words in laid.by_week {
     expect words % 100 == 0

@@ -9,8 +9,8 @@ import ./calendar
 import ./capacity { Entry }
 import ./helpers {
   Three, asking, bar_labels, booked, booked_words, cancel, dates, id_of, invited, mail_since,
-  mail_to_author, mail_to_editor, moved, off, offered, outcome_of, plan_of, restore, signed_in,
-  take_off, three_books, wait_until_just_before, week,
+  mail_to_author, mail_to_editor, moved, off, offered, outcome_of, pass_weeks, plan_of, restore,
+  signed_in, take_off, three_books, wait_until_just_before, week,
 }
 import ./history
 import ./main { play }
@@ -116,10 +116,10 @@ test "an editor who canceled her own book can restore it, even once she's an aut
 test "a book whose first reading was done comes back to its rewrite, with both lengths" {
   play(() => {
     salt = three_books().salt
-    wait(168h * 8)
+    pass_weeks(8)
     grown = moved(signed_in("ann"), salt, asking(98_000, 1, 6))
     cancel(signed_in("ann"), salt)
-    wait(168h)
+    pass_weeks(1)
     ann = signed_in("ann")
     restore(ann, salt)
     expect ann.send(Server.books.one(salt)).stage is :rewriting and plan_of(ann, salt) == grown
@@ -130,10 +130,10 @@ test "a book whose first reading was done comes back to its rewrite, with both l
 test "it's too late once the second reading's last week is over" {
   play(() => {
     (moth, canceled_in) = (three_books().moth, each(0, 24))
-    wait(168h * canceled_in)
+    pass_weeks(canceled_in)
     cancel(signed_in("cy"), moth)
     expect is_offered(signed_in("cy"), moth)
-    wait(168h * (25 - canceled_in))
+    pass_weeks(25 - canceled_in)
     person = signed_in(each("cy", "editor"))
     expect not is_offered(person, moth)
     expect refusal(person, moth)
@@ -146,13 +146,13 @@ test "a book isn't put back in a week that began while it was canceled" {
   play(() => {
     salt = three_books().salt
     (canceled_in, last_chance) = each((0, 0), (2, 2), (4, 10), (11, 11))
-    wait(168h * canceled_in)
+    pass_weeks(canceled_in)
     cancel(signed_in("ann"), salt)
-    wait(168h * (last_chance - canceled_in))
+    pass_weeks(last_chance - canceled_in)
     restore(signed_in("ann"), salt)
     cancel(signed_in("ann"), salt)
 
-    wait(168h)
+    pass_weeks(1)
     person = signed_in(each("ann", "editor"))
     expect not is_offered(person, salt)
     expect refusal(person, salt).starts_with("One of its reading weeks began while")
@@ -233,10 +233,10 @@ test "a book stays canceled if one of its weeks has been lowered, left blank or 
 test "a week that's over has to have room too" {
   play(() => {
     salt = three_books().salt
-    wait(168h * 4)
+    pass_weeks(4)
     cancel(signed_in("ann"), salt)
     _ = signed_in("editor").send(Server.capacity.fill(week(4), week(4), 25_000, false))
-    wait(168h)
+    pass_weeks(1)
     expect refusal(signed_in("ann"), salt) == no_room("March 29")
   })
 }
@@ -327,7 +327,7 @@ test "only the editor has the button for her own cancellation, and nobody once i
     hers.close()
 
     cancel(signed_in("cy"), moth)
-    wait(168h * 25)
+    pass_weeks(25)
     late = signed_in(each("cy", "editor")).open_tab("/books/{moth}")
     expect not late.is_visible(button) and late.has_text(css(".card"), "too late to restore")
   })
@@ -336,10 +336,10 @@ test "only the editor has the button for her own cancellation, and nobody once i
 test "a restored book's page shows both of its lengths" with test_tabs {
   play(() => {
     salt = three_books().salt
-    wait(168h * 8)
+    pass_weeks(8)
     _ = moved(signed_in("ann"), salt, asking(98_000, 1, 6))
     cancel(signed_in("ann"), salt)
-    wait(168h)
+    pass_weeks(1)
     tab = signed_in("ann").open_tab("/books/{salt}")
     tab.click(button)
     expect tab.texts(css(".badge")) == ["Rewriting"]

@@ -100,7 +100,7 @@ test "one author never changes another's dates" {
   expect may_save(each("ann", "eve"), "anns", booking_for("ann", 11, 15))
   expect may_save("bo", "new", booking_for("bo", 11, 15))
   expect not may_save("bo", "anns", booking_for(each("ann", "bo"), 11, 15))
-  expect not is_allowed("bo", current => cancel(edit current, "bo", 5))
+  expect not is_allowed("bo", current => save_canceled(edit current, "bo", 5))
   expect not may_save("bo", "new", booking_for("ann", 11, 15))
   expect not may_save("eve", "anns", booking_for("bo", 10, 14))
 }
@@ -135,7 +135,12 @@ test "a book keeps the share that it was booked with" {
 }
 
 // Cancels Ann's book, and lists that as the given person's doing.
-fn cancel(edit current: State, by: Str, when: Week, booking: Booking = booking_for("ann", 10, 14)) {
+fn save_canceled(
+  edit current: State,
+  by: Str,
+  when: Week,
+  booking: Booking = booking_for("ann", 10, 14),
+) {
   ledger.replace(edit current, "anns", Booking { ..booking, is_canceled: true })
   current.events.insert("line {current.events.size()}", Event {
     booking_id: "anns",
@@ -149,7 +154,7 @@ fn cancel(edit current: State, by: Str, when: Week, booking: Booking = booking_f
 
 fn canceled_state(by: Str, when: Week = 5) -> State {
   var sample = sample_state()
-  cancel(edit sample, by, when)
+  save_canceled(edit sample, by, when)
   sample
 }
 
@@ -161,8 +166,8 @@ fn may_restore(user_id: Str, before: State, this_week: Week = 5) -> Bool {
 
 test "a canceled book keeps its dates" {
   (person, later) = (each("ann", "eve"), booking_for("ann", 11, 15))
-  expect is_allowed(person, current => cancel(edit current, person, 5))
-  expect not is_allowed(person, current => cancel(edit current, person, 5, booking: later))
+  expect is_allowed(person, current => save_canceled(edit current, person, 5))
+  expect not is_allowed(person, current => save_canceled(edit current, person, 5, booking: later))
   expect not is_allowed(person, before: canceled_state("ann"), current => {
     ledger.replace(edit current, "anns", Booking { ..later, is_canceled: each(true, false) })
   })
@@ -170,8 +175,8 @@ test "a canceled book keeps its dates" {
 
 test "the history says who canceled a book, and when" {
   expect not may_save("ann", "anns", Booking { ..booking_for("ann", 10, 14), is_canceled: true })
-  expect not is_allowed("eve", current => cancel(edit current, "ann", 5))
-  expect not is_allowed("ann", current => cancel(edit current, "ann", 6))
+  expect not is_allowed("eve", current => save_canceled(edit current, "ann", 5))
+  expect not is_allowed("ann", current => save_canceled(edit current, "ann", 6))
 }
 
 test "an author never undoes the editor's cancellation" {
@@ -182,7 +187,7 @@ test "an author never undoes the editor's cancellation" {
   // Only the latest one counts.
   (earlier, latest) = each(("ann", "eve"), ("eve", "ann"))
   var twice = canceled_state(earlier)
-  cancel(edit twice, latest, 5)
+  save_canceled(edit twice, latest, 5)
   expect may_restore("ann", twice) == (latest == "ann")
 }
 

@@ -6,9 +6,9 @@ import ../share/plan { Plan, Reading }
 import ./books { Details }
 import ./capacity { Entry }
 import ./helpers {
-  Three, asking, bar_labels, booked, booked_words, dates, editor_reading, entered, invited,
-  mail_since, mail_to_author, moved, off, offered, outcome_of, plan_of, previewed, signed_in,
-  take_off, three_books, wait_until_just_before, week, weeks_of,
+  Three, asking, bar_labels, booked, booked_words, cancel, dates, editor_reading, entered, invited,
+  mail_since, mail_to_author, moved, off, offered, outcome_of, pass_weeks, plan_of, previewed,
+  signed_in, take_off, three_books, wait_until_just_before, week, weeks_of,
 }
 import ./main { play }
 import ./moves
@@ -41,7 +41,7 @@ test "a preview lists the weeks to be lowered and the books that move, and chang
 test "a canceled book takes no part" {
   play(() => {
     Three { editor, salt, .. } = three_books()
-    editor.send(Server.books.cancel(salt, Seen.of(plan_of(editor, salt))))
+    cancel(editor, salt)
     expect outcome_of(editor, off(2, 3)).books.is_empty()
   })
 }
@@ -49,7 +49,7 @@ test "a canceled book takes no part" {
 test "a run can't be backward, in the past or over two years off" {
   play(() => {
     _ = three_books()
-    wait(168h * 2)
+    pass_weeks(2)
     editor = signed_in("editor")
     expect refusal(editor, off(1, 2))
       == "You can't change the week of March 8, 2027, which is over."
@@ -105,7 +105,7 @@ test "two weeks off slide two books, which stay there after a restart and when t
 test "she falls ill in a week that has begun" {
   play(() => {
     Three { salt, tide, .. } = three_books()
-    wait(168h * 2)
+    pass_weeks(2)
     editor = signed_in("editor")
     take_off(editor, off(2, 2, 10_000))
     expect dates(editor, salt) == ["1: 30000 10000 30000 25000", "11: 2500 30000 15000"]
@@ -136,9 +136,9 @@ test "of two readings that were to start together, the book that was booked firs
 test "a rewritten book keeps its first reading and both lengths" {
   play(() => {
     Three { salt, .. } = three_books()
-    wait(168h * 8)
+    pass_weeks(8)
     grown = moved(signed_in("ann"), salt, asking(98_000, 1, 6))
-    wait(168h * 4)
+    pass_weeks(4)
     editor = signed_in("editor")
     expect outcome_of(editor, off(12, 13)).books.map(book => copy book.id) == [copy salt]
     take_off(editor, off(12, 13))
@@ -280,7 +280,7 @@ test "an author can neither preview nor take time off, nor accept a move from be
 test "an author can move a reading that has slid out of this week, but not one that has paused" {
   play(() => {
     salt = three_books().salt
-    wait(168h)
+    pass_weeks(1)
     words = each(0, 1)
     take_off(signed_in("editor"), off(1, 1, words))
     expect signed_in("ann").send(Server.books.one(salt)).allowed.has(:delay_manuscript)
