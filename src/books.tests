@@ -3,7 +3,8 @@ import server/scenarios { anonymous, wait }
 import ./capacity { Entry }
 import ./helpers {
   asking, bar_labels, bars, booked, booked_words, editor_reading, id_of, invited, moved,
-  open_by_keyboard, pass_weeks, plan_of, previewed, signed_in, wait_until_just_before, week,
+  open_by_keyboard, pass_weeks, plan_of, previewed, signed_in, three_books, wait_until_just_before,
+  week,
 }
 import ./main { play }
 import ./moves
@@ -134,6 +135,16 @@ test "a gap that's longer than was asked for says by how much" with test_tabs {
     ask(tab, "30000", "Mar 8, 2027", "2")
     expect tab.has_text(css(".phases .rewrite"), "Mar 15 – Apr 18, 2027")
     expect tab.is_visible("2 weeks, and 3 to spare")
+  })
+}
+
+test "dates that run into a new year give both years" with test_tabs {
+  play(() => {
+    _ = three_books().editor.send(Server.capacity.fill(week(43), week(50), 30_000, false))
+    cy = signed_in("cy")
+    tab = cy.open_tab("/books/{booked(cy, "Fern", asking(60_000, 43, 2))}")
+    expect tab.texts(css(".phases .dates"))
+      == ["Dec 27, 2027 – Jan 9, 2028", "Jan 10 – Jan 23, 2028", "Jan 24 – Jan 30, 2028"]
   })
 }
 

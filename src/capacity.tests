@@ -80,6 +80,20 @@ test "the editor fills her weeks, takes one off and clears another" with scenari
   })
 }
 
+test "a fill of blank weeks says so if none of them was blank" with scenarios, test_tabs {
+  play(() => {
+    editor = three_books().editor
+    tab = editor.open_tab("/weeks")
+    tab.type("Words a week", "10,000")
+    tab.type("From the week of", "{week(1)}")
+    tab.type("Through the week of", "{week(4)}")
+    expect tab.is_checked("Only weeks that are blank")
+    tab.click("Fill these weeks")
+    expect tab.is_visible("None of those weeks was blank, so nothing changed.")
+    expect entered(editor, 5)[1..].all(words => words == 30_000)
+  })
+}
+
 test "a new share is for new books, and an old one keeps its own" with scenarios, test_tabs {
   play(() => {
     (editor, ann) = (editor_reading(30_000), invited("ann"))

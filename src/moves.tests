@@ -440,6 +440,21 @@ test "during the first reading, the page only offers a longer rewrite" with test
   })
 }
 
+test "once the second reading has begun, the page has no fields for its author, and says why"
+    with test_tabs {
+  play(() => {
+    salt = three_books().salt
+    (ahead, reason) = each(
+      (11, "The second reading has begun, so only the editor can move it."),
+      (13, "This book has no readings left to move."),
+    )
+
+    pass_weeks(ahead)
+    tab = signed_in("ann").open_tab("/books/{salt}/move")
+    expect tab.is_visible(reason) and tab.count(css("main input, main select")) == 0
+  })
+}
+
 test "an author enters a rewritten length, and sees both, even after a restart" with test_tabs {
   play(() => {
     salt = booked_salt()
@@ -469,6 +484,19 @@ test "an author enters a rewritten length, and sees both, even after a restart" 
     expect tab.is_visible("by ann · 95,000 words, rewritten to 98,000")
     expect tab.texts(css(".phases .second dl > div"))
       == ["Week of May 31 30,000", "Week of Jun 7 19,000"]
+  })
+}
+
+test "a shorter draft is previewed as done sooner, and leaves the first reading" with test_tabs {
+  play(() => {
+    salt = three_books().salt
+    pass_weeks(8)
+    ann = signed_in("ann")
+    tab = ann.open_tab("/books/{salt}/move")
+    tab.type("Length in words", "60,000")
+    expect tab.texts(css("h2[role=status]")) == ["Done by May 23, 2027, 1 week sooner"]
+    tab.click("Take the new dates")
+    expect dates(ann, salt) == ["1: 30000 30000 30000 5000", "11: 30000"]
   })
 }
 

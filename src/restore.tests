@@ -196,6 +196,24 @@ test "a restored book slides for time off like any other" {
   })
 }
 
+test "a book that was corrected and has slid in its first reading comes back with just those words" {
+  play(() => {
+    Three { salt, tide, .. } = three_books()
+    pass_weeks(2)
+    (editor, ann) = (signed_in("editor"), signed_in("ann"))
+    _ = moved(editor, salt, asking(90_000, 1, 6))
+    take_off(editor, off(3, 3))
+    slid: List<Text> = ["1: 30000 30000 0 30000", "11: 2500 30000 12500"]
+    expect dates(ann, salt) == slid and dates(editor, tide) == ["5: 30000 25000", "11: 27500"]
+
+    cancel(ann, salt)
+    restore(ann, salt)
+    expect dates(ann, salt) == slid and ann.send(Server.books.one(salt)).stage is :first_reading
+    expect booked_words(editor, 11)
+      == [0, 30_000, 30_000, 25_000, 0, 0, 0, 0, 30_000, 30_000, 12_500]
+  })
+}
+
 // ## When its room has gone
 
 fn no_room(monday: Str) -> Text {

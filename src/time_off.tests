@@ -6,13 +6,14 @@ import ../share/plan { Plan, Reading }
 import ./books { Details }
 import ./capacity { Entry }
 import ./helpers {
-  Three, asking, bar_labels, booked, booked_words, cancel, dates, editor_reading, entered, invited,
-  mail_since, mail_to_author, moved, off, offered, outcome_of, pass_weeks, plan_of, previewed,
-  signed_in, take_off, three_books, wait_until_just_before, week, weeks_of,
+  Three, asking, bar_labels, booked, booked_words, cancel, dates, editor_reading, entered, id_of,
+  invited, mail_since, mail_to_author, moved, off, offered, outcome_of, pass_weeks, plan_of,
+  previewed, signed_in, take_off, three_books, wait_until_just_before, week, weeks_of,
 }
 import ./main { play }
 import ./moves
 import ./offers
+import ./people
 
 with scenarios
 
@@ -203,6 +204,46 @@ test "a lower week stays, a blank one is closed, and if no book moves, nobody is
     take_off(editor, off(28, 31, 10_000))
     wait(1m)
     expect entered(editor, 32)[28..] == [some(10_000), some(5_000), some(10_000), some(0)]
+    expect mail_since(since).is_empty()
+  })
+}
+
+// The newest line of a book's history, as its page shows it.
+fn latest_change(person: TestClient, id: Str) -> Text {
+  copy person.open_tab("/books/{id}").texts(css("#history li"))[0]
+}
+
+test "a disabled author's book slides too, and they aren't mailed, even once they're enabled"
+    with test_tabs {
+  play(() => {
+    Three { editor, salt, tide, .. } = three_books()
+    bo_id = id_of(editor, "bo")
+    editor.send(Server.people.set_disabled(bo_id, true))
+    wait(1m)
+    since = checkpoint()
+    take_off(editor, off(2, 3))
+    wait(1h)
+    expect dates(editor, tide) == ["6: 25000 30000", "12: 27500"]
+    expect mail_since(since) == [mail_to_author("ann", salt)]
+
+    editor.send(Server.people.set_disabled(bo_id, false))
+    wait(1h)
+    expect latest_change(signed_in("bo"), tide).starts_with("Moved for the editor's time off")
+    expect mail_since(since) == [mail_to_author("ann", salt)]
+  })
+}
+
+test "her own book slides and is listed like any other, and nobody is mailed" with test_tabs {
+  play(() => {
+    editor = three_books().editor
+    wait(1m)
+    since = checkpoint()
+    fern = booked(editor, "Fern", asking(10_000, 6, 1))
+    expect dates(editor, fern) == ["6: 10000", "8: 5000"]
+    take_off(editor, off(6, 6))
+    wait(1h)
+    expect dates(editor, fern) == ["7: 10000", "9: 5000"]
+    expect latest_change(editor, fern).starts_with("Moved for the editor's time off")
     expect mail_since(since).is_empty()
   })
 }
