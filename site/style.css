@@ -48,6 +48,5 @@ h2 { font-family: var(--font-heading); font-size: 1.3rem }
 .sign-in-again[open] { display: grid; gap: 1rem }
 .sign-in-again > .row { order: -1 }
 .sign-in-again::backdrop { background: var(--background) }
-fieldset[name=code] { display: contents }
 
 .account { display: flex; align-items: center; gap: .5rem; color: inherit; text-decoration: none }

@@ -1,10 +1,8 @@
-// Joining, signing in, and a user's own account.
+// Signing in, and a user's own account. Accounts are made by invitation, in people.stet.
 import calls { Edit }
 import server/backend { Password, Session, User }
 import server/private_rows { Private }
-import ../share/joining { anyone_may_join }
 import ./access
-import ./account_mail
 import ./blanks
 import ./state { database, State }
 
@@ -27,12 +25,9 @@ fn own_name(db: State, user: User) -> UserName {
   UserName.of(access.name_of(db, user, user.id)) else panic("every account is given a name")
 }
 
-// The page calls this twice: the first call mails a code, and the second brings it. Without that, a
-// stranger could take someone's address, and be given their records by an editor who goes by it.
-// The function that's passed last runs in the transaction that adds the user. It can refuse them or
-// save rows.
+// The page never calls this. It's here so that anyone who calls it directly is told what they need.
 export mutation join(
-  edit session: Session,
+  edit _session: Session,
   name: UserName,
   email: Text,
   password: Password,
@@ -40,12 +35,8 @@ export mutation join(
 ) by anyone {
   safe to repeat
 
-  if not anyone_may_join { fail calls.forbidden("You need an invitation to join.") }
-  blanks.check_name(name)
-  account_mail.check_can_send()
-  backend.sign_up_with_code(edit session, email, password, code, database, (draft, user) => {
-    draft.state.names.insert(user.id, Private(user.id, name))
-  })
+  _ = (name, email, password, code)  // Without these, a call would be refused for its fields.
+  fail calls.forbidden("You need an invitation to join.")
 }
 
 export mutation sign_in(edit session: Session, email: Text, password: Password) by anyone {

@@ -1,12 +1,8 @@
 import test_tabs { open_tab }
-import server/scenarios { Reply, anonymous, checkpoint, wait }
+import server/scenarios { anonymous, checkpoint, wait }
 import ./helpers { invited, sign_in_by_form }
 import ./main { play }
 import ./reset
-
-fn post_join(name: Str, code: Text?) -> Reply {
-  anonymous().post_call(Server.account.join(name, "{name}@example.com", "a-password", code))
-}
 
 test "signing in takes the right password, which its owner can change" with scenarios, test_tabs {
   play(() => {
@@ -28,7 +24,10 @@ test "nobody joins without an invitation, even by a direct call" with scenarios,
     expect tab.is_visible("New here? Ask the editor for an invitation.")
     expect not tab.is_visible("Create an account")
 
-    reply = post_join("eve", each(none, some("123456")))
+    // This is written out, since `Server.account.join` would follow a change in the fields.
+    fields = `"name":"eve","email":"eve@example.com","password":"a-password"`
+    code = each("", `,"code":"123456"`)
+    reply = anonymous().post("/_calls/account/join", "\{{fields}{code}}")
     expect reply.status() == 403 and reply.contains("You need an invitation to join.")
     anonymous().send(Server.reset.send_link("eve@example.com"))
     wait(1h)

@@ -38,7 +38,6 @@ pub fn add(edit router: backend.Router) {
   reset.add_routes(edit router)
   router.with(whole_calendar, group => time_off.add_routes(edit group))
   backend.add_sign_out(edit router, database)
-  router.background(() => account_mail.send_codes(database))
   router.background(() => account_mail.send_links(database))
   router.background(() => notices.send_to_authors())
   router.background(() => notices.send_to_editors())

@@ -141,8 +141,8 @@ pub State is saved_state.Stored {
   keeps_jobs = true
   staff_role = Role.editor.rank()
 
-  // This runs after every change, whichever mutation, job or sign-up made it. If a rule is broken,
-  // nothing is saved.
+  // This runs after every change, whichever mutation or job made it. If a rule is broken, nothing
+  // is saved.
   fn rules(before: State, after: State, edit tx: saved_state.Tx) {
     State { names, loads, bookings, manuscripts, events, second_percent } = after
     is_editor = roles.is_editor(tx.role)
