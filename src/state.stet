@@ -9,6 +9,7 @@ import ../share/stage { Stage, stage_of }
 import ../share/weeks { Week, week_of }
 import ./roles { Role }
 import ./rules
+import ./totals
 
 // A form shows the message that follows each `where`.
 pub type UserName = Text
@@ -257,7 +258,7 @@ pub State is saved_state.Stored {
 
   // A Load can't be over its capacity, so while its total is right, no week is overfilled.
   fn invariants(before: State, after: State, edit checks: saved_state.Checks) {
-    totals_are_right = rules.totals_are_right(before, after)
+    totals_are_right = totals.are_all_right(before, after)
     kept_totals = checks.keeps_rule("a week's total is the sum of its readings", totals_are_right)
     proved require kept_totals
 
