@@ -6,7 +6,7 @@ import server/saved_state
 import server/store
 import ../share/plan { Percent, Plan, Words }
 import ../share/stage { Stage, stage_of }
-import ../share/weeks { Week, week_of }
+import ../share/weeks { Week }
 import ./roles { Role }
 import ./rules
 import ./totals
@@ -145,115 +145,25 @@ pub State is saved_state.Stored {
   // This runs after every change, whichever mutation or job made it. If a rule is broken, nothing
   // is saved.
   fn rules(before: State, after: State, edit tx: saved_state.Tx) {
-    State { names, loads, bookings, manuscripts, events, second_percent } = after
-    is_editor = roles.is_editor(tx.role)
+    // A new table won't compile until it's listed here, as a reminder to give it rules.
+    State { names: _, loads: _, bookings: _, manuscripts: _, events: _, second_percent: _ } = after
 
-    only_own_name = names.all_changes(before.names, (member_id, _, _) => member_id == tx.user_id)
-    kept_names =
-      tx.keeps_rule("only the editor can set someone else's name", only_own_name or is_editor)
-    proved require kept_names
-
-    // A name's owner is who may read it.
-    owns_own_name = names.all_changes(
-      before.names,
-      (member_id, _, now) => (now?.owner else member_id) == member_id,
-    )
-    kept_name_owners = tx.keeps_rule("a name belongs to the person that it names", owns_own_name)
-    proved require kept_name_owners
-
-    only_own_titles = manuscripts.all_changes(before.manuscripts, (id, _, now) => {
-      now?.owner == tx.user_id and bookings.get(id)?.author_id == tx.user_id
+    // One proved rule has to stay here. Only a function with a `proved require` of its own hands on
+    // those of the checks below, for each change to prove.
+    only_own_dates = after.bookings.all_changes(before.bookings, (_, was, now) => {
+      rules.is_theirs_to_change(was, now, tx.user_id, roles.is_editor(tx.role))
     })
 
-    kept_titles = tx.keeps_rule("only its author can name a book", only_own_titles)
-    proved require kept_titles
+    kept_only_own_dates = tx.keeps_rule("one author never changes another's dates", only_own_dates)
+    proved require kept_only_own_dates
 
-    // The rule above already makes each title its author's, but a proof starts from any rows.
-    was_own_title = manuscripts.all_old_rows(before.manuscripts, row => row.owner == tx.user_id)
-    tx.guard_rule("a title is never taken from its owner", was_own_title)
-
-    kept_history =
-      tx.keeps_rule("the history is never changed", events.all_old_rows(before.events, _ => false))
-    proved require kept_history
-
-    same_terms = second_percent == before.second_percent
-      and loads.all_changes(before.loads, (week, _, _) => {
-        after.load(week).capacity == before.load(week).capacity
-      })
-
-    kept_terms = tx.keeps_rule("only the editor says how much she reads", same_terms or is_editor)
-    proved require kept_terms
-
-    only_own_dates = bookings.all_changes(before.bookings, (_, was, now) => {
-      rules.is_theirs_to_change(was, now, tx.user_id, is_editor)
-    })
-
-    kept_dates = tx.keeps_rule("one author never changes another's dates", only_own_dates)
-    proved require kept_dates
-
-    whole_rewrites =
-      bookings.all_changes(before.bookings, (_, was, now) => rules.keeps_rewrite(was, now))
-    kept_rewrites = tx.keeps_rule("a rewrite is never shortened", whole_rewrites)
-    proved require kept_rewrites
-
-    only_later =
-      bookings.all_changes(before.bookings, (_, was, now) => rules.is_no_sooner(was, now))
-    kept_later = tx.keeps_rule("a move never makes anything sooner", only_later)
-    proved require kept_later
-
-    same_share = bookings.all_changes(before.bookings, (_, was, now) => {
-      now?.plan.percent == (was?.plan.percent else second_percent)
-    })
-
-    kept_share = tx.keeps_rule("a book keeps the share that it was booked with", same_share)
-    proved require kept_share
-
-    same_dates =
-      bookings.all_changes(before.bookings, (_, was, now) => rules.keeps_canceled_dates(was, now))
-    kept_canceled = tx.keeps_rule("a canceled book keeps its dates", same_dates)
-    proved require kept_canceled
-
-    // The next two rules go by the history. A proof doesn't know that a new line sorts last.
-    is_listed = bookings.all_changes(before.bookings, (id, was, now) => {
-      not rules.is_canceling(was, now)
-        or (latest_cancellation(events, id) is some(event)
-          and event.at == tx.now
-          and event.by_editor == (now?.author_id != tx.user_id))
-    })
-
-    tx.guard_rule("the history says who canceled a book, and when", is_listed)
-
-    only_own_undone = bookings.all_changes(before.bookings, (id, was, now) => {
-      not rules.is_restoring(was, now)
-        or is_editor
-        or latest_cancellation(before.events, id)?.by_editor == false
-    })
-
-    kept_hers = tx.keeps_rule("an author never undoes the editor's cancellation", only_own_undone)
-    proved require kept_hers
-
-    back_in_time = bookings.all_changes(before.bookings, (id, was, now) => {
-      not rules.is_restoring(was, now)
-        or rules.has_missed_nothing(now, latest_cancellation(before.events, id), week_of(tx.now))
-    })
-
-    kept_back_in_time =
-      tx.keeps_rule("a book is only restored if it has missed none of its weeks", back_in_time)
-    proved require kept_back_in_time
-
-    in_time = bookings.all_changes(before.bookings, (_, was, now) => {
-      rules.respects_the_past(was, now, week_of(tx.now), is_editor)
-    })
-
-    kept_in_time = tx.keeps_rule("a week that has begun isn't planned again", in_time)
-    proved require kept_in_time
-
-    stays_read = bookings.all_changes(before.bookings, (_, was, now) => {
-      rules.keeps_what_was_read(was, now, week_of(tx.now))
-    })
-
-    kept_read = tx.keeps_rule("what has been read stays read, unless it never came", stays_read)
-    proved require kept_read
+    rules.check_names(before, after, edit tx)
+    rules.check_titles(before, after, edit tx)
+    rules.check_history(before, after, edit tx)
+    rules.check_weeks_and_share(before, after, edit tx)
+    rules.check_moves(before, after, edit tx)
+    rules.check_restoring(before, after, edit tx)
+    rules.check_the_past(before, after, edit tx)
   }
 
   // A Load can't be over its capacity, so while its total is right, no week is overfilled.

@@ -17,7 +17,8 @@ pub fn are_all_right(before: State, after: State) -> Bool {
     (week, _, _) => week_adds_up(before, after, week),
   )
     and after.bookings.all_changes(before.bookings, (_, was, now) => {
-      booking_is_counted(before, after, was, known) and booking_is_counted(before, after, now, known)
+      booking_is_counted(before, after, was, known)
+        and booking_is_counted(before, after, now, known)
     })
 
   prove every week: Week {
@@ -42,13 +43,11 @@ fn week_adds_up(before: State, after: State, week: Week) -> Bool {
 }
 
 // Whether each steady week of one booking adds up. Checking a week reads every booking that has
-// changed, and at a start or in time off that can be all of them, so it isn't repeated for the weeks
-// that are `known` to be right.
+// changed, and at a start or in time off that can be all of them, so it isn't repeated for the
+// weeks that are `known` to be right.
 fn booking_is_counted(before: State, after: State, touched: Booking?, known: Set<Week>) -> Bool {
   claim result == every week: Week {
-    if touched is some(it)
-        and not known.has(week)
-        and is_steady_week_of(before, after, it, week) {
+    if touched is some(it) and not known.has(week) and is_steady_week_of(before, after, it, week) {
       week_adds_up(before, after, week)
     }
   }
@@ -102,7 +101,10 @@ proof fn starts_right(empty: State, stored: State, week: Week, known: Set<Week>)
 
   spec was_checked = is_start(empty, stored)
     and (stored.loads.row(week) is none or week_adds_up(empty, stored, week))
-    and every id: Text { booking_is_counted(empty, stored, stored.bookings.row(id), known) }
+    and every id: Text {
+      booking_is_counted(empty, stored, stored.bookings.row(id), known)
+    }
+
   claim if was_checked { stored.load(week).booked == stored.words_booked(week) }
 
   if not was_checked { return }
