@@ -1,6 +1,7 @@
 // Who may see and do what. Queries and mutations get their rows from these functions, and don't
 // test the user themselves. An export that takes `Staff` is only for the editor.
 import calls
+import json { Json }
 import server/backend { Staff, User }
 import server/members { Members }
 import server/private_rows { Private }
@@ -58,14 +59,22 @@ pub fn manuscript(db: State, user: User, id: Str) -> Manuscript {
 
 fn no_such_book() -> calls.CallError { calls.not_found("We can't find that book.") }
 
-pub type Action = delay_manuscript | extend_rewrite | resize_draft | cancel | rename
+pub type Action =
+  | change_manuscript  // a later ready week, or a new length before the first reading is over
+  | extend_rewrite
+  | resize_draft  // a new length after that
+  | cancel
+  | rename
+
+// A book's reply lists its actions, and callers know the first by this name.
+pub Action is Json { change_manuscript as "delay_manuscript" }
 
 // What NOTES.md lets someone do with a book that they may see. It goes by the dates and not by
 // stages, so that a slip in `timing_rules` or in `stage_of` would show.
 pub spec fn may(user: User, booking: Booking, action: Action, this_week: Week) -> Bool {
   (plan, by_editor) = (booking.plan, user.role >= roles.Role.editor.rank())
   match action {
-    :delay_manuscript => not booking.is_canceled and (by_editor or this_week < plan.first.start)
+    :change_manuscript => not booking.is_canceled and (by_editor or this_week < plan.first.start)
     :extend_rewrite => not booking.is_canceled and (by_editor or this_week < plan.second.start)
     :resize_draft => not booking.is_canceled
       and this_week > plan.first.end()
@@ -99,18 +108,18 @@ fn refusal(user: User, booking: Booking, action: Action, this_week: Week) -> Str
 
 // The first row that matches wins.
 table timing_rules(action: Action, stage: Stage, by_editor: Bool) -> Str? {
-  :rename           | _                            | _    => none
-  _                 | :canceled                    | _    => "This book has been canceled."
-  :cancel           | :finished                    | _    => "Both readings are over, so there's nothing to cancel."
-  :cancel           | _                            | _    => none
-  :resize_draft     | :finished                    | _    => "Both readings are over, so it's too late for a new length."
-  :resize_draft     | :waiting or :first_reading   | _    => "There's no rewritten draft until the first reading is over."
-  _                 | _                            | true => none
-  _                 | :waiting                     | _    => none
-  :delay_manuscript | _                            | _    => "The first reading has begun, so only the editor can move it."
-  :extend_rewrite   | :first_reading or :rewriting | _    => none
-  :resize_draft     | :rewriting                   | _    => none
-  _                 | _                            | _    => "The second reading has begun, so only the editor can move it."
+  :rename            | _                            | _    => none
+  _                  | :canceled                    | _    => "This book has been canceled."
+  :cancel            | :finished                    | _    => "Both readings are over, so there's nothing to cancel."
+  :cancel            | _                            | _    => none
+  :resize_draft      | :finished                    | _    => "Both readings are over, so it's too late for a new length."
+  :resize_draft      | :waiting or :first_reading   | _    => "There's no rewritten draft until the first reading is over."
+  _                  | _                            | true => none
+  _                  | :waiting                     | _    => none
+  :change_manuscript | _                            | _    => "The first reading has begun, so only the editor can move it."
+  :extend_rewrite    | :first_reading or :rewriting | _    => none
+  :resize_draft      | :rewriting                   | _    => none
+  _                  | _                            | _    => "The second reading has begun, so only the editor can move it."
 }
 
 // Restoring goes by the history too, which only a book's own page reads, so it isn't an Action.

@@ -24,6 +24,14 @@ test "a book can be opened by its author and the editor, and nobody else" {
   })
 }
 
+test "a book's reply names its actions as callers know them" {
+  play(() => {
+    (_, ann) = (editor_reading(30_000), invited("ann"))
+    reply = ann.post_call(Server.books.one(booked(ann, "Salt", asking(10_000, 1, 1))))
+    expect reply.contains(`"allowed":["delay_manuscript","extend_rewrite","cancel","rename"]`)
+  })
+}
+
 test "canceling frees a book's weeks once, and nobody is moved into them" {
   play(() => {
     (editor, ann, bo) = (editor_reading(30_000), invited("ann"), invited("bo"))

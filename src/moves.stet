@@ -1,4 +1,5 @@
-// Previewing a later delivery or a new length, and giving up a book's dates for the new ones.
+// A *move* gives a book a later ready week, a longer rewrite or a new length, so it can end sooner
+// as well as later. This file previews one, and gives up the book's dates for the new ones.
 import calls { Seen }
 import server/backend { Now, Tx, User }
 import ../share/plan { Length, Percent, Plan, Request, longest_rewritten }
@@ -21,17 +22,17 @@ pub type MoveOffer = dates(Move) | refused(Text)
 spec fn could_move(db: State, user: User, booking: Booking, to: Plan, this_week: Week) -> Bool {
   (was, asked) = (booking.plan.latest_request(), to.latest_request())
   action: Action = if asked.ready != was.ready {
-    :delay_manuscript
+    :change_manuscript
   } else if asked.words == was.words {
     :extend_rewrite
   } else if this_week > booking.plan.first.end() {
     :resize_draft
   } else {
-    :delay_manuscript
+    :change_manuscript
   }
 
   access.may(user, booking, action, this_week)
-    and (if action is :delay_manuscript {
+    and (if action is :change_manuscript {
       to.rewritten_words is none
     } else {
       to.request.words == booking.plan.request.words
@@ -90,7 +91,7 @@ export query preview(user: User, db: State, now: Now, id: Text, request: Request
   }
 
   booking = access.booking(db, user, id)
-  to = later_plan(db, user, booking, request, week_of(now)) catch refusal {
+  to = plan_for_move(db, user, booking, request, week_of(now)) catch refusal {
     return :refused(refusal.message)
   }
 
@@ -119,7 +120,7 @@ export mutation accept(user: User, edit db: State, edit tx: Tx, id: Text, seen: 
   }
 
   booking = access.booking(db, user, id)
-  to = later_plan(db, user, booking, seen.value.to.latest_request(), week_of(tx.now))
+  to = plan_for_move(db, user, booking, seen.value.to.latest_request(), week_of(tx.now))
   seen.check_unchanged(
     Move { from: booking.plan, to },
     "The calendar has just changed, so nothing was moved. Look over the dates again.",
@@ -130,7 +131,13 @@ export mutation accept(user: User, edit db: State, edit tx: Tx, id: Text, seen: 
   history.record(edit db.events, edit tx, id, moved, :moved)
 }
 
-fn later_plan(db: State, user: User, booking: Booking, request: Request, this_week: Week) -> Plan {
+fn plan_for_move(
+  db: State,
+  user: User,
+  booking: Booking,
+  request: Request,
+  this_week: Week,
+) -> Plan {
   // A move only takes room that's spare, or that the book already had.
   claim if succeeds {
     every week: Week {
@@ -140,13 +147,16 @@ fn later_plan(db: State, user: User, booking: Booking, request: Request, this_we
 
   booked = booking.plan
   action = action_for(booked, request, this_week)
+
+  // Whoever may make any move may extend the rewrite, so the first test only chooses the reason. An
+  // author whose second reading has begun is told that, whatever they asked for.
   access.permit(user, booking, :extend_rewrite, this_week)
   access.permit(user, booking, action, this_week)
-  check_is_later(booked.latest_request(), request, this_week)
+  check_is_a_move(booked.latest_request(), request, this_week)
 
-  manuscript_words = if action is :delay_manuscript { request.words } else { booked.request.words }
+  manuscript_words = if action is :change_manuscript { request.words } else { booked.request.words }
   check_second_is_shorter(manuscript_words, request.words, booked.percent)
-  planner.postpone(
+  planner.replan(
     booked,
     Request { ..request, words: manuscript_words },
     ledger.room(db.loads, this_week, freeing: booking),
@@ -162,9 +172,9 @@ fn later_plan(db: State, user: User, booking: Booking, request: Request, this_we
 
 // A later ready week means that the pages never came, so any length with it is the manuscript's.
 fn action_for(booked: Plan, request: Request, this_week: Week) -> Action {
-  if request.ready != booked.request.ready { return :delay_manuscript }
+  if request.ready != booked.request.ready { return :change_manuscript }
   if request.words == booked.latest_request().words { return :extend_rewrite }
-  if this_week > booked.first.end() { :resize_draft } else { :delay_manuscript }
+  if this_week > booked.first.end() { :resize_draft } else { :change_manuscript }
 }
 
 fn check_second_is_shorter(manuscript_words: Length, latest_words: Length, percent: Percent) {
@@ -176,7 +186,7 @@ fn check_second_is_shorter(manuscript_words: Length, latest_words: Length, perce
   }
 }
 
-fn check_is_later(current: Request, request: Request, this_week: Week) {
+fn check_is_a_move(current: Request, request: Request, this_week: Week) {
   if request == current {
     fail calls.invalid("That's the plan that this book already has.")
   }

@@ -91,6 +91,16 @@ test "once a reading has begun, only the editor can move it" {
   })
 }
 
+test "an author whose second reading has begun is told that, whatever they ask for" {
+  play(() => {
+    salt = three_books().salt
+    pass_weeks(each(11, 13))
+    request = each(asking(95_000, 14, 6), asking(98_000, 1, 6), asking(95_000, 1, 7))
+    expect refusal(signed_in("ann"), salt, request)
+      == "The second reading has begun, so only the editor can move it."
+  })
+}
+
 test "an author can lengthen the rewrite in each of its weeks, up to the last" {
   play(() => {
     _ = editor_reading(30_000)

@@ -12,6 +12,12 @@ pub fn Room.spare(self, week: Int) -> Size { @by_week.get(week - @start) else 0 
 
 pub fn Room.end(self) -> Week { @start + @by_week.size }
 
+// A move needs this of its room, so that it puts nothing new in a week that has begun. No week
+// comes after `last_week`, so in that one the room starts there too, and is empty.
+pub spec fn Room.is_still_to_come(self, this_week: Week) -> Bool {
+  @start > this_week or @start == last_week
+}
+
 // All the words that are free from `from` on.
 pub spec fn Room.total_from(self, from: Int) -> Int {
   @by_week[min(max(from - @start, 0), @by_week.size)..].sum()
@@ -202,7 +208,7 @@ pub data AlreadyRead { words: Int }
 // Plans a book again for a later delivery, a longer rewrite or a new length. A reading that still
 // suits stays just as it is. Neither starts sooner, even if room has opened up, since an author who
 // asks for more time mustn't be given less.
-pub fn postpone(
+pub fn replan(
   current: Plan,
   request: Request,
   room: Room,
@@ -210,19 +216,20 @@ pub fn postpone(
   rewritten_words: Length? = none,
 ) -> Plan fails NoRoom | AlreadyRead {
   proved require second_length(rewritten_words else request.words, current.percent) < request.words
-  proved require room.start > this_week or room.start == last_week
+  proved require room.is_still_to_come(this_week)
   claim never panics
   claim if succeeds {
-    result.request == request
-      and result.rewritten_words == rewritten_words
-      and result.percent == current.percent
-  }
-
-  claim if succeeds {
-    result.first.start >= current.first.start and result.second.start >= current.second.start
+    result.request == request and result.rewritten_words == rewritten_words
   }
 
   claim if succeeds { is_fair_move(current, result, room, this_week) }
+
+  // `is_fair_move` covers the next three too. They're kept on purpose, and worded without it, so
+  // that a slip there would show.
+  claim if succeeds { result.percent == current.percent }
+  claim if succeeds {
+    result.first.start >= current.first.start and result.second.start >= current.second.start
+  }
 
   claim if succeeds
       and request.words == current.request.words
@@ -230,6 +237,7 @@ pub fn postpone(
     result.first == current.first
   }
 
+  // `is_fair_move` lets a second reading stay, and this says when it has to.
   claim if succeeds
       and current.second.total()
         == second_length(rewritten_words else request.words, current.percent)
@@ -264,7 +272,7 @@ fn keep_or_spread(
   room: Room,
   this_week: Week,
 ) -> Reading? {
-  proved require words > 0 and (room.start > this_week or room.start == last_week)
+  proved require words > 0 and room.is_still_to_come(this_week)
 
   if current.start < from { return spread(words, from, room) }
   if current.total() == words { return current }
@@ -276,7 +284,7 @@ fn keep_or_spread(
 // words that the reading has there, so it's filled as it was until none are left.
 fn resize(current: Reading, words: Words, room: Room, this_week: Week) -> Reading? {
   proved require words > 0 and current.is_under_way(this_week)
-  proved require room.start > this_week or room.start == last_week
+  proved require room.is_still_to_come(this_week)
   claim never panics
   claim fails == (words <= read_before(current, this_week))
   claim if succeeds and result is some(resized) {

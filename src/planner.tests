@@ -74,13 +74,13 @@ test "plans match a model that places one word at a time" (
 test "a delay leaves alone a reading that still suits, though there's room for it sooner" {
   current = planned(2_000, 10, 1, [0, 0, 2_000, 0, 0, 0, 1_000])
   roomy = Room { start: 10, by_week: List.filled(12, 9_000) }
-  a_little = postpone(current, Request { words: 2_000, ready: 11, rewrite_weeks: 3 }, roomy, 9)
+  a_little = replan(current, Request { words: 2_000, ready: 11, rewrite_weeks: 3 }, roomy, 9)
   expect a_little.first == current.first and a_little.second == current.second
 
-  a_lot = postpone(current, Request { words: 2_000, ready: 13, rewrite_weeks: 3 }, roomy, 9)
+  a_lot = replan(current, Request { words: 2_000, ready: 13, rewrite_weeks: 3 }, roomy, 9)
   expect (a_lot.first.start, a_lot.second.start) == (13, 17)
 
-  longer = postpone(current, Request { words: 10_000, ready: 10, rewrite_weeks: 1 }, roomy, 9)
+  longer = replan(current, Request { words: 10_000, ready: 10, rewrite_weeks: 1 }, roomy, 9)
   expect longer.first == Reading { start: 12, by_week: [9_000, 1_000] }
   expect longer.second == Reading { start: 16, by_week: [5_000] }
 }

@@ -324,7 +324,7 @@ test "an author can move a reading that has slid out of this week, but not one t
     pass_weeks(1)
     words = each(0, 1)
     take_off(signed_in("editor"), off(1, 1, words))
-    expect signed_in("ann").send(Server.books.one(salt)).allowed.has(:delay_manuscript)
+    expect signed_in("ann").send(Server.books.one(salt)).allowed.has(:change_manuscript)
       == (words == 0)
   })
 }

@@ -34,7 +34,7 @@ view MoveScreen(id: Text) at "/books/{id}/move" in Shell {
 
 view MovePlanner(book: Book) {
   live current = book.plan.latest_request()
-  live is_week_locked = not book.allowed.has(:delay_manuscript)
+  live is_week_locked = not book.allowed.has(:change_manuscript)
   live is_length_locked = @is_week_locked and not book.allowed.has(:resize_draft)
   var ready: Week = book.plan.request.ready
   var rewrite_weeks: RewriteWeeks? = book.plan.request.rewrite_weeks
