@@ -1,8 +1,9 @@
 // Keeps each week's total in step with the bookings, and says what room that leaves. The
 // functions with loops are only given the weeks, so privacy.stet can tell that no title sways them.
-import ../share/plan { Plan, Words }
+import ../share/plan { Plan }
 import ../share/weeks { Week, last_week, weeks_ahead }
 import ./planner { Room }
+import ./queue { Capacities }
 import ./state { Booking, Bookings, Load, Loads, State, load_in }
 
 // What can still be booked in a week: all that's spare, in each of the 104 weeks after this one.
@@ -93,16 +94,21 @@ pub spec fn has_moved(before: Bookings, after: Bookings, books: [Slid]) -> Bool 
     }
 }
 
-// Gives the books their new plans, and each week of `lowered` its new capacity. A blank week only
-// stays blank if it comes after `last_off`. The totals change once for all the books, since moving
-// one at a time could overfill a week on the way.
-pub fn slide(edit db: State, books: [Slid], lowered: Room, last_off: Week) {
+// Gives the books their new plans, and the weeks their new capacities. The totals change once for all
+// the books, since moving one at a time could overfill a week on the way.
+pub fn slide(edit db: State, books: [Slid], capacities: Capacities) {
   proved require are_saved(db, books)
   proved require every book in books {
     every week: Week {
-      if not (lowered.start <= week < lowered.end()) {
+      if not (capacities.start <= week < capacities.end()) {
         book.to.words_in(week) == book.from.words_in(week)
       }
+    }
+  }
+
+  proved require every week: Week {
+    if capacities.start <= week < capacities.end() and db.loads.has(week) {
+      capacities.entered(week) is not none
     }
   }
 
@@ -113,19 +119,17 @@ pub fn slide(edit db: State, books: [Slid], lowered: Room, last_off: Week) {
   }
 
   claim every week: Week {
-    if lowered.start <= week < lowered.end() {
-      db.load(week).capacity == lowered.spare(week)
-        and (db.loads.has(week) == (week <= last_off or (old db).loads.has(week))
-          or lowered.spare(week) > 0)
+    if capacities.start <= week < capacities.end() {
+      db.loads.row(week)?.capacity == capacities.entered(week)
     } else {
       db.loads.row(week) == (old db).loads.row(week)
     }
   }
 
   prove every week: Week {
-    if not (lowered.start <= week < lowered.end()) { gain(books, week) == 0 }
+    if not (capacities.start <= week < capacities.end()) { gain(books, week) == 0 }
   } by {
-    if not (lowered.start <= week < lowered.end()) {
+    if not (capacities.start <= week < capacities.end()) {
       sum_same(books, book => book.to.words_in(week) - book.from.words_in(week), _ => 0)
     }
   }
@@ -140,24 +144,22 @@ pub fn slide(edit db: State, books: [Slid], lowered: Room, last_off: Week) {
     db.bookings.put(book.id, Booking { ..saved, plan: book.to })
   }
 
-  for week in lowered.start..lowered.end() {
+  for week in capacities.start..capacities.end() {
     invariant every other: Week {
-      if lowered.start <= other < week {
-        db.load(other).capacity == lowered.spare(other)
-          and (db.loads.has(other) == (other <= last_off or (old db).loads.has(other))
-            or lowered.spare(other) > 0)
+      if capacities.start <= other < week {
+        db.loads.row(other)?.capacity == capacities.entered(other)
           and db.load(other).booked - (old db).load(other).booked == gain(books, other)
       } else {
         db.loads.row(other) == (old db).loads.row(other)
       }
     }
 
-    (load, capacity) = (db.load(week), Words(lowered.spare(week)))
-    booked = load.booked + books.sum(book => book.to.words_in(week) - book.from.words_in(week))
+    entered = capacities.entered(week)
+    gained = books.sum(book => book.to.words_in(week) - book.from.words_in(week))
+    (capacity, booked) = (entered else 0, db.load(week).booked + gained)
     if booked > capacity { panic("the queue only slides into room that's there") }
-    if week <= last_off or Load(capacity, booked) != load {
-      db.loads.put(week, Load(capacity, booked))
-    }
+    load = Load(capacity, booked)
+    if entered is not none and db.loads.get(week) != load { db.loads.put(week, load) }
   }
 }
 

@@ -4,8 +4,24 @@
 // NOTES.md fills one week after another. This gives the same dates by going through the words in
 // the order of their turn, and giving each the earliest room that's left.
 import ../share/plan { Plan, Reading, Words }
-import ../share/weeks { Week }
+import ../share/weeks { Week, last_week }
 import ./planner { Room }
+
+// The editor's figure for each week from `start` on, whatever is booked in it. A blank week is
+// none.
+pub data Capacities { start: Week, by_week: List<Words?> } where start + by_week.size <= last_week
+
+pub fn Capacities.end(self) -> Week { @start + @by_week.size }
+
+pub fn Capacities.entered(self, week: Int) -> Words? { try @by_week.get(week - @start) }
+
+// The room that there would be with nothing booked.
+fn Capacities.empty_room(self) -> Room {
+  claim result.start == @start and result.end() == @end()
+  claim every week: Week { result.spare(week) == (@entered(week) else 0) }
+
+  Room { start: @start, by_week: @by_week.map(words => Size(words else 0)) }
+}
 
 // Whether `now` is `was` with nothing changed but that some words from `from` on are read later.
 pub spec fn has_slid(was: Plan, now: Plan, from: Week) -> Bool {
@@ -30,26 +46,27 @@ pub spec fn is_put_off(was: Reading, placed: Reading?, from: Week) -> Bool {
     and (was.end() >= from or placed == was)
 }
 
-// Lays the plans out again in `room`, which has each week's whole capacity from the first week off.
+// Lays the plans out again in `capacities`, which start with the first week off.
 // `plans` is in the order that they were booked. One whose words don't all fit comes back as none.
-pub fn slide(plans: [Plan], room: Room) -> List<Plan?> {
+pub fn slide(plans: [Plan], capacities: Capacities) -> List<Plan?> {
   claim result.size == plans.size
   claim every at in 0..plans.size {
     if result[at] is some(plan) {
-      has_slid(plans[at], plan, room.start) and plan.second.end() < room.end()
+      has_slid(plans[at], plan, capacities.start) and plan.second.end() < capacities.end()
     }
   }
 
   claim every week: Week {
-    if week >= room.start {
-      result.sum(plan => plan?.words_in(week) else 0) <= room.spare(week)
+    if week >= capacities.start {
+      result.sum(plan => plan?.words_in(week) else 0) <= (capacities.entered(week) else 0)
     }
   }
 
+  room = capacities.empty_room()
   var spare = copy room
   var books = plans.map(plan => Book.starting(plan, room.start))
   for due in room.start..room.end() {
-    invariant is_under_way(books, plans, spare, room)
+    invariant is_all_accounted_for(books, plans, spare, room)
 
     for at in in_turn(plans, due) { books[at].place(due, edit spare) }
   }
@@ -80,7 +97,7 @@ pub fn slide(plans: [Plan], room: Room) -> List<Plan?> {
 }
 
 // Each word of the room is either still spare or has gone to one book.
-spec fn is_under_way(books: [Book], plans: [Plan], spare: Room, room: Room) -> Bool {
+spec fn is_all_accounted_for(books: [Book], plans: [Plan], spare: Room, room: Room) -> Bool {
   books.size == plans.size
     and spare.start == room.start
     and (every at in 0..books.size {

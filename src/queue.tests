@@ -8,8 +8,9 @@ fn plan_with(first: Reading, rewrite_weeks: RewriteWeeks, second: Reading) -> Pl
   Plan { request, percent: 50, first, second }
 }
 
-// The room in each week from week 10 on.
-fn room_of(by_week: List<Size>) -> Room { Room { start: 10, by_week } }
+fn from_week_10(by_week: List<Words>) -> Capacities {
+  Capacities { start: 10, by_week: by_week.map(words => some(words)) }
+}
 
 fn starts(plans: [Plan?]) -> List<(Week, Week)?> {
   plans.map(plan => plan.map(it => (it.first.start, it.second.start)))
@@ -17,41 +18,41 @@ fn starts(plans: [Plan?]) -> List<(Week, Week)?> {
 
 test "a reading that has begun keeps its earlier weeks, and goes on after the pause" {
   plan = plan_with(reading(7, [500, 500, 0, 1_000]), 1, reading(12, [1_000]))
-  expect slide([plan], room_of([0, 600, 600, 600, 600, 600]))
+  expect slide([plan], from_week_10([0, 600, 600, 600, 600, 600]))
     == [some(plan_with(reading(7, [500, 500, 0, 0, 600, 400]), 1, reading(14, [600, 400])))]
 }
 
 test "words aren't pulled forward into spare room, and spare weeks in a gap are given up" {
   plan = plan_with(reading(10, [500, 0, 500]), 1, reading(15, [500]))
-  expect slide([plan], room_of(List.filled(6, 9_000))) == [some(plan)]
-  expect slide([plan], room_of([9_000, 9_000, 0, 9_000, 9_000, 9_000]))
+  expect slide([plan], from_week_10(List.filled(6, 9_000))) == [some(plan)]
+  expect slide([plan], from_week_10([9_000, 9_000, 0, 9_000, 9_000, 9_000]))
     == [some(plan_with(reading(10, [500, 0, 0, 500]), 1, reading(15, [500])))]
 }
 
 test "of two readings that were to start together, the one that was booked first stays" {
   plan = plan_with(reading(10, [1_000]), 1, reading(12, [500]))
-  expect starts(slide([plan, plan], room_of(List.filled(5, 1_000))))
+  expect starts(slide([plan, plan], from_week_10(List.filled(5, 1_000))))
     == [some((10, 12)), some((11, 13))]
 }
 
 test "a second reading's turn goes by its own start, and not by its book's" {
   older = plan_with(reading(1, [1_000]), 1, reading(10, [500]))
   newer = plan_with(reading(9, [500, 500]), 1, reading(13, [500]))
-  expect starts(slide([older, newer], room_of(List.filled(4, 500))))
+  expect starts(slide([older, newer], from_week_10(List.filled(4, 500))))
     == [some((1, 11)), some((9, 13))]
 }
 
 test "a second reading whose first has no room leaves its weeks to others" {
   stuck = plan_with(reading(10, [4_000]), 1, reading(12, [2_000]))
   done = plan_with(reading(1, [1_000]), 1, reading(9, [400, 100]))
-  expect starts(slide([stuck, done], room_of([100, 0, 3_999]))) == [none, some((1, 9))]
+  expect starts(slide([stuck, done], from_week_10([100, 0, 3_999]))) == [none, some((1, 9))]
 }
 
 test "a book that fits exactly slides, and with one word less of room it doesn't" {
   plan = plan_with(reading(10, [1_000]), 1, reading(12, [500]))
-  expect starts(slide([plan], room_of([0, 1_000, 9_000, 500]))) == [some((11, 13))]
-  expect starts(slide([plan], room_of([0, 1_000, 9_000, 499]))) == [none]
-  expect slide([], room_of([])).is_empty()
+  expect starts(slide([plan], from_week_10([0, 1_000, 9_000, 500]))) == [some((11, 13))]
+  expect starts(slide([plan], from_week_10([0, 1_000, 9_000, 499]))) == [none]
+  expect slide([], from_week_10([])).is_empty()
 }
 
 // ## A slow model
@@ -147,7 +148,7 @@ test "the queue slides as it would if each week were filled in turn" (
   }
 
   for week in from..=from + span { capacity[week] = min(capacity[week], most * 2) }
-  room = Room { start: from, by_week: capacity[from..].map(pages => Size(pages * 100)) }
-  expect slide(plans, room).map(plan => plan.map(pages_of))
+  by_week = capacity[from..].map(pages => some(Words(pages * 100)))
+  expect slide(plans, Capacities { start: from, by_week }).map(plan => plan.map(pages_of))
     == week_by_week(plans.map(pages_of), capacity, from)
 }

@@ -9,8 +9,8 @@ import ./capacity
 import ./history
 import ./ledger
 import ./ledger { Slid }
-import ./planner { Room }
 import ./queue
+import ./queue { Capacities }
 import ./state { Booking, Loads, State, load_in }
 
 // `words` is the most that she can read in each week of the run.
@@ -18,8 +18,8 @@ pub data Run { from: Week, through: Week, words: Words }
 
 pub data Lowered { key week: Week, was: Words }
 
-// All that a run would change. It has no titles or names, which can change harmlessly. `closed` has
-// the weeks that are blank, and would be entered at 0.
+// All that a run would change, as the editor is shown it. It has no titles or names, which can
+// change harmlessly. `closed` has the weeks that are blank, and would be entered at 0.
 pub data Outcome { run: Run, lowered: List<Lowered>, closed: List<Week>, books: List<Slid> }
 
 pub data Label { title: Text, author: Text }
@@ -86,13 +86,7 @@ export mutation accept(staff: Staff, edit db: State, edit tx: Tx, seen: Seen<Out
     "The calendar has just changed, so no time off was taken. Look over the new preview.",
   )
 
-  ledger.slide(
-    edit db,
-    outcome.books,
-    room(db.loads, outcome.run, week_of(tx.now)),
-    outcome.run.through,
-  )
-
+  ledger.slide(edit db, outcome.books, capacities_after(db.loads, outcome.run, week_of(tx.now)))
   for book in outcome.books {
     moved = db.bookings.get(book.id) else panic("a booking is never removed")
     history.record(edit db.events, edit tx, book.id, moved, :slid)
@@ -135,7 +129,7 @@ fn work_out(staff: Staff, db: State, run: Run, this_week: Week) -> Outcome {
     every week: Week {
       if week >= run.from {
         words_in(db.bookings.entries(), week) + ledger.gain(result.books, week)
-          <= run.limit(week, db.load(week).capacity)
+          <= (run.applied_to(week, db.loads.row(week)?.capacity) else 0)
       }
     }
   }
@@ -155,8 +149,8 @@ fn work_out(staff: Staff, db: State, run: Run, this_week: Week) -> Outcome {
 
   capacity.check_run(run.from, run.through, this_week)
   queued = queued_from(db, run.from)
-  laid_out =
-    queue.slide(queued.map(((_, booking)) => copy booking.plan), room(db.loads, run, this_week))
+  plans = queued.map(((_, booking)) => copy booking.plan)
+  laid_out = queue.slide(plans, capacities_after(db.loads, run, this_week))
 
   var books = List<Slid>(), stranded = List<Label>()
   for at, (id, booking) in queued {
@@ -178,7 +172,12 @@ fn work_out(staff: Staff, db: State, run: Run, this_week: Week) -> Outcome {
   }
 
   if not stranded.is_empty() { fail no_room_for(stranded) }
-  Outcome { run, lowered: lowered(db.loads, run), closed: blank_weeks(db.loads, run), books }
+  Outcome {
+    run,
+    lowered: weeks_to_lower(db.loads, run),
+    closed: weeks_to_close(db.loads, run),
+    books,
+  }
 }
 
 // The books that have words in `from` or later. Ids sort by when they were made, so these are in
@@ -212,20 +211,21 @@ fn queued_from(db: State, from: Week) -> List<(Text, Booking)> {
   queued
 }
 
-// What each week could hold in all, from the run's first week to the last that she can enter.
-fn room(loads: Loads, run: Run, this_week: Week) -> Room {
+// Her weeks as they'll be once the run is taken, from its first to the last that she can enter. The
+// books are laid out in these, and these are what's saved.
+fn capacities_after(loads: Loads, run: Run, this_week: Week) -> Capacities {
   size = min(this_week + weeks_ahead + 1, last_week) - run.from
   by_week =
-    List.filled_by(size, i => Size(run.limit(run.from + i, load_in(loads, run.from + i).capacity)))
-  Room { start: run.from, by_week }
+    List.filled_by(size, i => run.applied_to(run.from + i, loads.get(run.from + i)?.capacity))
+  Capacities { start: run.from, by_week }
 }
 
-// What becomes of the capacity that she entered for a week.
-fn Run.limit(self, week: Week, entered: Words) -> Words {
-  if @from <= week <= @through { min(entered, @words) } else { entered }
+// What becomes of her figure for a week. In the run, a higher one is lowered and a blank is closed.
+fn Run.applied_to(self, week: Week, entered: Words?) -> Words? {
+  if @from <= week <= @through { min(entered else 0, @words) } else { entered }
 }
 
-fn lowered(loads: Loads, run: Run) -> List<Lowered> {
+fn weeks_to_lower(loads: Loads, run: Run) -> List<Lowered> {
   List
     .filled_by(run.through - run.from + 1, i => {
       Lowered { week: run.from + i, was: load_in(loads, run.from + i).capacity }
@@ -233,7 +233,7 @@ fn lowered(loads: Loads, run: Run) -> List<Lowered> {
     .filter(it => it.was > run.words)
 }
 
-fn blank_weeks(loads: Loads, run: Run) -> List<Week> {
+fn weeks_to_close(loads: Loads, run: Run) -> List<Week> {
   List
     .filled_by(run.through - run.from + 1, i => Week(run.from + i))
     .filter(it => not loads.has(it))
