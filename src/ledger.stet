@@ -94,8 +94,8 @@ pub spec fn has_moved(before: Bookings, after: Bookings, books: [Slid]) -> Bool 
     }
 }
 
-// Gives the books their new plans, and the weeks their new capacities. The totals change once for all
-// the books, since moving one at a time could overfill a week on the way.
+// Gives the books their new plans, and the weeks their new capacities. The totals change once for
+// all the books, since moving one at a time could overfill a week on the way.
 pub fn slide(edit db: State, books: [Slid], capacities: Capacities) {
   proved require are_saved(db, books)
   proved require every book in books {

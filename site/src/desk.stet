@@ -58,8 +58,7 @@ pub view OnTheDesk(desk: Desk) {
 
 fn progress(reading: Reading, week: Week) -> Text {
   if week == reading.end() { return "notes due on Sunday" }
-  done = reading.by_week[..week - reading.start + 1].sum(words => Int(words))
-  "{done * 100 / reading.total()}% done by Sunday"
+  "{reading.read_by(week) * 100 / reading.total()}% done by Sunday"
 }
 
 // A manuscript or a new draft that's due on the Monday of `week`.

@@ -3,7 +3,7 @@ import calls
 import router
 import widgets/toasts
 import ../../share/plan { Length, Plan, Reading, Request, RewriteWeeks }
-import ../../share/weeks { Week, weeks_ahead }
+import ../../share/weeks { Week }
 import ../../src/books { Book }
 import ../../src/moves { Move }
 import ./book_screen
@@ -41,11 +41,7 @@ view MovePlanner(book: Book) {
   var words: Length? = book.plan.latest_request().words
   live is_late = @ready != @current.ready
 
-  // The screen may be open as a week begins. A week that was chosen stays in the list then, and a
-  // field that's now locked goes back to what's booked.
-  live soonest = max(@current.ready, book.this_week) + 1
-  live first_choice = if @ready == @current.ready { @soonest } else { min(@ready, @soonest) }
-
+  // The screen may be open as a week begins. A field that's then locked goes back to what's booked.
   task undo_locked_week {
     run while @is_week_locked
 
@@ -73,8 +69,12 @@ view MovePlanner(book: Book) {
       <label>
         "Ready by Monday"
         <select value={edit @ready} disabled={@is_week_locked}>
-          <option value={@current.ready}>"{wording.full_date(@current.ready)} (as booked)"</option>
-          <WeekOptions from={@first_choice} through={book.this_week + weeks_ahead}/>
+          <WeekOptions
+            chosen={@ready}
+            soonest={max(@current.ready, book.this_week) + 1}
+            this_week={book.this_week}
+            booked={@current.ready}
+          />
         </select>
       </label>
       <Field

@@ -4,7 +4,7 @@ import icons { Icon }
 import router
 import widgets/toasts
 import ../../share/plan { Length, Plan, Request, RewriteWeeks }
-import ../../share/weeks { Week, weeks_ahead }
+import ../../share/weeks { Week }
 import ../../src/offers { Availability, Offer }
 import ./layout { Field, Shell }
 import ./phases { Phases }
@@ -37,8 +37,9 @@ view PlanScreen() at "/plan" in Shell {
           "Ready by Monday"
           <select value={edit @ready}>
             <WeekOptions
-              from={min(@ready, @availability.this_week + 1)}
-              through={@availability.this_week + weeks_ahead}
+              chosen={@ready}
+              soonest={@availability.this_week + 1}
+              this_week={@availability.this_week}
             />
           </select>
         </label>
