@@ -127,26 +127,32 @@ view MonthRow(month: Month) {
 view WeekTile(load: WeekLoad) {
   var draft = Draft.of(load.entry)
   live capacity = load.entry.words else 0
-  var refused: Text? = none  // what the field had, if its last entry was refused
+  var unsaved: Text? = none  // what she last submitted, until it's saved or the week changes
+  var is_saving = false
 
-  // A refusal is about the week as it was, so it goes when that changes, unless she's typing again.
+  // A figure that's unsaved and isn't being saved has been refused, by the form or by the server.
+  // That was about the week as it was, so it goes when the week changes, unless she's typing again.
   // Giving the form a new key wouldn't do, since the refusal would then be shown as a notice.
   task drop_refusal {
     restart on load
 
-    if @refused.take() != @draft.words.text() { return }
+    if @is_saving { return }
+    refused = @unsaved.take()
+    if refused != @draft.words.text() { return }
     tile =
       document.element("#week-{load.week}").as<HTMLFormElement>() else panic("a tile is a form")
     await tile.reset()
   }
 
   fn save(change: Edit<Entry>) {
-    typed = @refused.take()
+    @is_saving = true
     _ = await Server.capacity.set_week(load.week, change) catch refusal {
       await next_draw()  // A change that comes with the refusal may be its reason.
-      @refused = typed
+      @is_saving = false
       fail refusal
     }
+
+    (@unsaved, @is_saving) = (none, false)
   }
 
   <form
@@ -156,8 +162,7 @@ view WeekTile(load: WeekLoad) {
     edits={edit @draft}
     key={load.week}
     on.submit={
-      // If the form refuses it, `save` is never called.
-      @refused = @draft.words.text()
+      @unsaved = @draft.words.text()
       await save(form)
     }
   >
