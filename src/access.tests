@@ -218,6 +218,10 @@ fn set_up_users(name: Str) -> Customer {
   leaver = invited("left-{name}", :editor)
   leaver_id = id_of(editor, "left-{name}")
 
+  // The tests vary this call, so it's for someone whose role nothing else relies on.
+  _ = invited("promoted-{name}")
+  editor.send(Server.people.set_role(id_of(editor, "promoted-{name}"), :editor))
+
   // The book is small, so that the same dates can be booked again and again.
   id = booked(author, state.Title.of("The {name} book") else never, asking(1_000, 2, 3))
   _ = moved(author, id, asking(1_000, 3, 3))
